@@ -1,0 +1,41 @@
+import system { FakeDisk }
+import ./sample_elf { Layout }
+
+with Fs, Disk, FileInfo, FileControl = FakeDisk.new()
+
+fn read_bytes(bytes: [u8]) -> Library {
+  io.save("sample.so", bytes, durable: false)
+  read_library(io.open("sample.so"))
+}
+
+const sample = Library {
+  soname: "libcodec.so.1",
+  interpreter: "/lib/ld.so",
+  needed: ["libm.so.6", "libc.so.6"],
+  rpath: "/old",
+  runpath: "$ORIGIN/lib",
+}
+
+test "a library reads back in every layout" (layout: Layout) {
+  expect read_bytes(sample_elf.build(sample, layout)) == sample
+  expect read_bytes(sample_elf.build(Library {}, layout)) == Library {}
+}
+
+test "other files aren't called damaged" {
+  expect read_bytes(each("", "text ".repeat(40))) fails elf_image.NotElf {}
+}
+
+test "a file that's cut short is damaged" {
+  bytes = sample_elf.build(sample)
+  for size in 64..bytes.size { expect read_bytes(bytes[..size]) fails Damage.truncated }
+}
+
+test "no damaged byte makes the reader panic or hang" {
+  bytes = sample_elf.build(sample, Layout { is_64_bit: each(true, false) })
+  value: u8 = each(0, 0x7f, 0xff)
+  for position in 0..bytes.size {
+    var damaged = copy bytes
+    damaged[position] = value
+    _ = read_bytes(damaged) catch e { expect e is not io.Error(_) }
+  }
+}

@@ -1,0 +1,89 @@
+// Writes small ELF files for tests. It shares no code or constant with the reader.
+import ./elf { Library }
+
+pub data Layout { is_64_bit: Bool = true }
+
+const base_address = 0x40_0000
+const headers_size = 256
+
+type Writer {
+  layout: Layout,
+  body: List<u8> = [],
+  strings: List<u8> = [0],
+  dynamic: List<(Int, Int)> = [],
+}
+
+fn Writer.offset(self) -> Int { headers_size + @body.size }
+
+fn Writer.halves(edit self, numbers: [Int]) {
+  for n in numbers { @body.put_le16(u16(n)) }
+}
+
+fn Writer.words(edit self, numbers: [Int]) {
+  for n in numbers { @body.put_le32(u32(n)) }
+}
+
+fn Writer.addresses(edit self, numbers: [Int]) {
+  for n in numbers {
+    if @layout.is_64_bit { @body.put_le64(u64(n)) } else { @body.put_le32(u32(n)) }
+  }
+}
+
+fn Writer.string(edit self, text: Str) -> Int {
+  offset = @strings.size
+  @strings.extend(text)
+  @strings.push(0)
+  offset
+}
+
+fn Writer.name_entry(edit self, code: Int, name: Str) {
+  offset = @string(name)
+  @dynamic.push((code, offset))
+}
+
+fn Writer.start_table(edit self, code: Int) { @dynamic.push((code, base_address + @offset())) }
+
+pub fn build(library: Library, layout: Layout = Layout {}) -> List<u8> {
+  var writer = Writer { layout }, segments = List<Segment>()
+  if library.interpreter is some(path) {
+    segments.push(Segment { kind: 3, offset: writer.offset(), size: path.size + 1 })
+    writer.body.extend(path)
+    writer.body.push(0)
+  }
+
+  for name in library.needed { writer.name_entry(1, name) }
+  if library.soname is some(name) { writer.name_entry(14, name) }
+  if library.rpath is some(path) { writer.name_entry(15, path) }
+  if library.runpath is some(path) { writer.name_entry(29, path) }
+
+  writer.start_table(5)
+  writer.dynamic.push((10, writer.strings.size))
+  writer.body.extend(writer.strings)
+
+  start = writer.offset()
+  for (code, value) in copy writer.dynamic { writer.addresses([code, value]) }
+  writer.addresses([0, 0])
+  segments.push(Segment { kind: 2, offset: start, size: writer.offset() - start })
+  segments.push(Segment { kind: 1, offset: 0, size: writer.offset() })
+  headers(segments, layout) + writer.body
+}
+
+data Segment { kind: Int, offset: Int, size: Int }
+
+fn headers(segments: [Segment], layout: Layout) -> List<u8> {
+  var writer = Writer { layout }
+  (class, machine, size, row_size) = if layout.is_64_bit { (2, 62, 64, 56) } else { (1, 3, 52, 32) }
+  writer.body = [0x7f, 'E', 'L', 'F', u8(class), 1, 1]
+  writer.body.grow_to(16, 0)
+  writer.halves([3, machine, 1, 0])
+  writer.addresses([0, size, 0])
+  writer.halves([0, 0, size, row_size, segments.size, 0, 0, 0])
+  for segment in segments {
+    address = base_address + segment.offset
+    writer.addresses([segment.kind, segment.offset, address, 0, segment.size, segment.size, 0])
+    if not layout.is_64_bit { writer.words([0]) }
+  }
+
+  writer.body.grow_to(headers_size, 0)
+  writer.body
+}
