@@ -1,7 +1,16 @@
 // Reads what a program or a library tells the dynamic loader about itself.
+part elf_symbols
+
 import io
 import system
-import ./elf_image { Damage, Entry, Image }
+import ./elf_image { Class, Damage, Entry, Image, to_size, u16_at, u32_at }
+
+// A function or a variable that other files can be bound to.
+pub data Export {
+  name: Text,
+  tag: Text? = none,      // its explicit version, such as OPENSSL_3.0.0
+  is_weak: Bool = false,  // weak or unique, as C++'s inline functions and their statics are
+}
 
 pub data Library {
   soname: Text? = none,
@@ -9,17 +18,24 @@ pub data Library {
   needed: List<Text> = [],
   rpath: Text? = none,
   runpath: Text? = none,
+  exports: List<Export> = [],
+  // The names that the loader looks up for this file. That includes the file's uses of its own
+  // exports, unless they were bound when it was linked.
+  lookups: List<Text> = [],
 }
 
 pub fn read_library(file: io.File) -> Library {
   image = elf_image.open(file)
   strings = Strings { bytes: image.table(:strtab, :strsz) }
+  (exports, lookups) = read_symbols(image, strings)
   Library {
     soname: strings.of_entry(image, :soname),
     interpreter: image.interpreter().map(path => system.decode_file_name(path)),
     needed: image.values(:needed).map(offset => strings.at(offset)),
     rpath: strings.of_entry(image, :rpath),
     runpath: strings.of_entry(image, :runpath),
+    exports,
+    lookups,
   }
 }
 

@@ -14,11 +14,27 @@ const sample = Library {
   needed: ["libm.so.6", "libc.so.6"],
   rpath: "/old",
   runpath: "$ORIGIN/lib",
+  exports: [
+    Export { name: "codec_open" },
+    Export { name: "codec_read", tag: "CODEC_1" },
+    Export { name: "codec_read", tag: "CODEC_2", is_weak: true },
+  ],
+  lookups: ["malloc", "codec_open"],
 }
 
 test "a library reads back in every layout" (layout: Layout) {
   expect read_bytes(sample_elf.build(sample, layout)) == sample
   expect read_bytes(sample_elf.build(Library {}, layout)) == Library {}
+}
+
+test "a library that exports nothing still looks names up" (layout: Layout) {
+  library = Library { lookups: ["malloc", "free"] }
+  expect read_bytes(sample_elf.build(library, layout)) == library
+}
+
+test "the linker's own names aren't exports" {
+  library = Library { exports: [Export { name: "_init" }, Export { name: "_end" }] }
+  expect read_bytes(sample_elf.build(library)).exports.is_empty()
 }
 
 test "other files aren't called damaged" {

@@ -12,21 +12,34 @@ pub table Damage | message: Str {
   bad_address    | "a table is outside its segments"
   missing_table  | "a table is missing"
   bad_string     | "a name is outside its string table"
+  bad_version    | "a symbol has a version that isn't defined"
 }
 
-pub table Class | word_size: Int | segment_size: Int {
-  elf32         | 4              | 32
-  elf64         | 8              | 56
+pub table Class | word_size: Int | segment_size: Int | symbol_size: Int {
+  elf32         | 4              | 32                | 16
+  elf64         | 8              | 56                | 24
 }
 
 // The entries of the dynamic section that we use, named as in elf.h without DT_.
 pub table Entry | code: u64 {
   needed        | 1
+  pltrelsz      | 2
+  hash          | 4
   strtab        | 5
+  symtab        | 6
+  rela          | 7
+  relasz        | 8
   strsz         | 10
   soname        | 14
   rpath         | 15
+  rel           | 17
+  relsz         | 18
+  pltrel        | 20
+  jmprel        | 23
   runpath       | 29
+  gnu_hash      | 0x6fff_fef5
+  versym        | 0x6fff_fff0
+  verdef        | 0x6fff_fffc
 }
 
 const pt_load = 1
@@ -42,6 +55,7 @@ pub type Image {
   segments: List<Segment>,
   dynamic: List<(u64, u64)>,
   pub readonly class: Class,
+  pub readonly machine: u16,
 }
 
 pub fn u16_at(bytes: [u8], at: Int) -> u16 { bytes.le16(at) else fail Damage.truncated }
@@ -73,7 +87,7 @@ pub fn open(file: io.File) -> Image {
 
   segments = read_segments(file, class, header)
   dynamic = read_dynamic(file, class, segments)
-  Image { file, segments, dynamic, class }
+  Image { file, segments, dynamic, class, machine: u16_at(header, 18) }
 }
 
 fn read_segments(file: io.File, class: Class, header: [u8]) -> List<Segment> {

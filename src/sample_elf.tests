@@ -1,7 +1,7 @@
 // Writes small ELF files for tests. It shares no code or constant with the reader.
 import ./elf { Library }
 
-pub data Layout { is_64_bit: Bool = true }
+pub data Layout { is_64_bit: Bool = true, has_gnu_hash: Bool = true }
 
 const base_address = 0x40_0000
 const headers_size = 256
@@ -56,6 +56,7 @@ pub fn build(library: Library, layout: Layout = Layout {}) -> List<u8> {
   if library.rpath is some(path) { writer.name_entry(15, path) }
   if library.runpath is some(path) { writer.name_entry(29, path) }
 
+  writer.symbol_tables(library)
   writer.start_table(5)
   writer.dynamic.push((10, writer.strings.size))
   writer.body.extend(writer.strings)
@@ -66,6 +67,80 @@ pub fn build(library: Library, layout: Layout = Layout {}) -> List<u8> {
   segments.push(Segment { kind: 2, offset: start, size: writer.offset() - start })
   segments.push(Segment { kind: 1, offset: 0, size: writer.offset() })
   headers(segments, layout) + writer.body
+}
+
+fn Writer.symbol_tables(edit self, library: Library) {
+  exported = library.exports.map(export => export.name)
+  undefined: List<Text> = [""] + library.lookups.filter(name => not exported.has(name))
+  @start_table(6)
+  for name in undefined {
+    @symbol(name, binding: if name == "" { 0 } else { 1 }, section: 0)
+  }
+
+  for export in library.exports {
+    @symbol(export.name, binding: if export.is_weak { 2 } else { 1 }, section: 9)
+  }
+
+  @hash_table(undefined.size, exported.size)
+  @versions(undefined.size, library.exports)
+  names = undefined + exported
+  @relocations(library.lookups.filter_map(name => names.find(name)))
+}
+
+fn Writer.symbol(edit self, name: Str, binding: Int, section: Int) {
+  offset = @string(name)
+  @words([offset])
+  if not @layout.is_64_bit { @addresses([0x1000, 1]) }
+  @halves([binding * 16 + 2, section])
+  if @layout.is_64_bit { @addresses([0x1000, 1]) }
+}
+
+// The table has one chain. Its hashes are left as zeros.
+fn Writer.hash_table(edit self, undefined: Int, exported: Int) {
+  if not @layout.has_gnu_hash {
+    @start_table(4)
+    @words([1, undefined + exported])
+    return
+  }
+
+  @start_table(0x6fff_fef5)
+  first = if exported == 0 { 0 } else { undefined }
+  @words([1, max(first, 1), 1, 0])
+  @addresses([0])
+  @words([first])
+  for index in 0..exported {
+    @words([if index == exported - 1 { 1 } else { 0 }])
+  }
+}
+
+fn Writer.versions(edit self, undefined: Int, exports: [elf.Export]) {
+  tags = Set.of(exports.filter_map(export => export.tag)).keys()
+  if tags.is_empty() { return }
+
+  @start_table(0x6fff_fff0)
+  @halves(List.filled(undefined, 0))
+  @halves(exports.map(export => 2 + (tags.find_where(tag => export.tag == tag) else -1)))
+  @start_table(0x6fff_fffc)
+  for index, tag in ["the file's own name"] + tags {
+    offset = @string(tag)
+    @halves([1, 0, index + 1, 1])
+    @words([0, 20, if index == tags.size { 0 } else { 28 }, offset, 0])
+  }
+}
+
+fn Writer.relocations(edit self, symbols: [Size]) {
+  start = @offset()
+  @start_table(23)
+  for symbol in symbols {
+    if @layout.is_64_bit {
+      @addresses([0x2000, (symbol << 32) + 7, 0])
+    } else {
+      @addresses([0x2000, (symbol << 8) + 7])
+    }
+  }
+
+  size = @offset() - start
+  @dynamic.extend([(2, size), (20, if @layout.is_64_bit { 7 } else { 17 })])
 }
 
 data Segment { kind: Int, offset: Int, size: Int }
