@@ -1,0 +1,89 @@
+// Decides whether a file that we've opened is still the one that the process loaded.
+import system { FileTime }
+import ./memory_map { FileId, MappedFile }
+
+pub data Mount { device: Int, is_overlay: Bool }
+
+// What the system says of the open file.
+pub data OnDisk {
+  id: FileId,
+  mount: Mount?,
+  created: FileTime?,
+  modified: FileTime,
+  changed: FileTime,  // Unlike `modified` it can't be set back, but chmod and ln move it too.
+}
+
+// When the process started. The kernel only gives that, and a file's times, to a clock tick.
+pub data Start { earliest: FileTime, latest: FileTime } where earliest <= latest
+
+pub table Doubt | message: Str {
+  replaced      | "another file has taken its place on disk"
+  overwritten   | "it has been overwritten since it was loaded"
+  modified      | "it has changed on disk since the process started"
+}
+
+// Returns none if the file's symbols may be used as evidence.
+pub fn doubt(mapped: MappedFile, disk: OnDisk, start: Start) -> Doubt? {
+  // Another inode is never trusted.
+  claim if disk.id.inode != mapped.id.inode { result == :replaced }
+
+  // Nor is the same number on another device, unless the file's mount explains the difference.
+  claim if result is none and disk.id.device != mapped.id.device {
+    disk.mount is some(mount) and (mount.device == mapped.id.device or mount.is_overlay)
+  }
+
+  // Nor is a file that was there when the process started, and has been written to since.
+  claim if disk.created is some(created) and created <= start.latest {
+    if disk.modified > start.latest and disk.changed > start.latest { result is not none }
+  }
+
+  // The mapped file is always trusted if nobody has touched it.
+  claim if disk.id == mapped.id and disk.changed < start.earliest { result is none }
+
+  if not is_same_inode(mapped.id, disk) { return :replaced }
+
+  // `cp` keeps the inode but truncates it, and the kernel then discards even the pages that the
+  // loader relocated.
+  if disk.changed >= start.earliest and not mapped.has_written_pages { return :overwritten }
+  if may_differ_from_loaded(disk, start) { :modified } else { none }
+}
+
+// The map and `stat` can give different devices for one file. On btrfs the map has the mount's and
+// `stat` the subvolume's. On an overlay before Linux 6.8, the map has that of a layer underneath.
+fn is_same_inode(mapped: FileId, disk: OnDisk) -> Bool {
+  disk.id.inode == mapped.inode
+    and (disk.id.device == mapped.device
+      or disk.mount?.device == mapped.device
+      or disk.is_overlay())
+}
+
+// Nothing records when a file was mapped, so the start of the process stands in for that.
+fn may_differ_from_loaded(disk: OnDisk, start: Start) -> Bool {
+  if disk.changed <= start.latest { return false }
+
+  // An overlay writes to a new copy with the same inode number, and the process keeps the original.
+  if disk.is_overlay() { return true }
+
+  // A library that's unpacked while the process runs has to be written before it can be loaded.
+  is_new = disk.created is some(created) and created > start.latest
+  disk.modified > start.latest and not is_new
+}
+
+fn OnDisk.is_overlay(self) -> Bool { @mount is some(mount) and mount.is_overlay }
+
+// Reads /proc/PID/mountinfo, whose lines are like `36 35 98:0 / /mnt rw shared:1 - ext4 /dev/a rw`,
+// and returns the mounts by their ids.
+pub fn parse_mounts(mountinfo: [u8]) -> Map<Int, Mount>? {
+  var mounts = Map<Int, Mount>()
+  for line in mountinfo.split('\n') {
+    if line.is_empty() { continue }
+    (fields, file_system) = line.cut_bytes(" - ")
+    [id, _, device, ..] = fields.split(' ').list() else return none
+    mounts[try id.to_int()] = Mount {
+      device: try memory_map.parse_device(device, 10),
+      is_overlay: (try file_system).starts_with("overlay "),
+    }
+  }
+
+  mounts
+}
