@@ -1,0 +1,35 @@
+// Lays out process 42 on a fake disk: its libraries, and its files in /proc.
+import file_details
+import io
+import system
+import ./elf { Library }
+import ./sample_elf
+
+pub fn write(path: Str, contents: [u8]) {
+  io.make_folders(system.any_path(path.cut_last('/').0))
+  io.save(system.any_path(path), contents)
+}
+
+// Returns the lines that the memory map has for the file that's at `path` now.
+pub fn mapping_of(path: Str) -> Text {
+  stat = io.stat(system.any_path(path)) else panic("the file has to be written first")
+  device = "{(stat.device / 256).hex(2)}:{(stat.device % 256).hex(2)}"
+  "1000-2000 r-xp 00000000 {device} {stat.inode}    {path}\nAnonymous:  4 kB\n"
+}
+
+// The first file is the program. The process starts long after any time on the disk.
+pub fn start(files: [(Str, Library)]) {
+  for (path, library) in files { write(path, sample_elf.build(library)) }
+  write("/proc/42/smaps", files.map(((path, _)) => mapping_of(path)).join(""))
+  write("/proc/42/stat", "42 (a) b) S{" 0".repeat(18)} 900000000000 0\n")
+  write("/proc/42/mountinfo", "")
+  io.make_folders("/proc/42/task/42")
+  link(files[0].0, "/proc/42/exe")
+  link("/", "/proc/42/root")
+}
+
+pub fn link(target: Str, at: Str) {
+  file_details.make_symlink(system.any_path(target), system.any_path(at))
+}
+
+pub fn add_to_map(lines: Str) { io.append_lines("/proc/42/smaps", lines) }

@@ -1,0 +1,179 @@
+// Takes a snapshot of a live process, from /proc and the files that it has mapped.
+import file_details
+import io
+import system { FileTime }
+import unix { FileInfo, Process }
+import ./elf
+import ./elf_image { Damage, NotElf }
+import ./evidence { Mount, OnDisk, Start }
+import ./memory_map { FileId, MappedFile }
+import ./snapshot { Contents, Exclusion, LoadedFile, Snapshot }
+
+pub type Pid = Int where it > 0
+
+pub table Problem | message: Str {
+  no_such_process | "there's no such process"
+  denied          | "only its owner or root may read its memory map"
+  no_memory       | "it has no memory map: it's a kernel thread, or it has exited"
+  unknown_format  | "its files in /proc aren't in the expected format"
+}
+
+// `thread` is the one whose folder in /proc we read.
+type Target { thread: Int, start: Start, mounts: Map<Int, Mount> }
+
+pub fn take_snapshot(pid: Pid) -> Snapshot {
+  read_process(pid) catch io.Error(e) {
+    if e.reason is :missing { fail Problem.no_such_process }
+    if e.reason is :denied { fail Problem.denied }
+    fail e
+  }
+}
+
+fn read_process(pid: Pid) -> Snapshot {
+  (thread, mapped_files) = find_map(pid)
+  mounts =
+    evidence.parse_mounts(io.read("/proc/{thread}/mountinfo")) else fail Problem.unknown_format
+  target = Target { thread, start: read_start(pid), mounts }
+  program_id = file_id(system.any_path("/proc/{thread}/exe"))
+  examined = mapped_files.map(mapped => target.examine(mapped))
+
+  // The process kept running, so a file may have been unloaded and its inode given to another.
+  still_mapped = read_map(thread)
+  if still_mapped.is_empty() { fail Problem.no_memory }
+
+  var files = List<LoadedFile>()
+  for index, outcome in take examined {
+    var file = outcome else continue
+    if not is_intact(mapped_files[index], still_mapped) {
+      file.contents = :left_out(:changed_meanwhile)
+    }
+
+    files.push(file)
+  }
+
+  Snapshot { pid, program: files.find_where(file => program_id == file.id), files }
+}
+
+fn is_intact(earlier: MappedFile, later: [MappedFile]) -> Bool {
+  later.any(
+    file => file.id == earlier.id and (file.has_written_pages or not earlier.has_written_pages)
+  )
+}
+
+// A process lives on if its main thread exits, but then only the other threads show its map.
+fn find_map(pid: Pid) -> (Int, List<MappedFile>) {
+  others = io.list_names("/proc/{pid}/task").filter_map(name => name.to_int())
+  for thread in [Int(pid)] + others {
+    files = read_map(thread)
+    if not files.is_empty() { return (thread, files) }
+  }
+
+  fail Problem.no_memory
+}
+
+fn read_map(thread: Int) -> List<MappedFile> {
+  smaps = io.read("/proc/{thread}/smaps")
+  mappings = memory_map.parse(smaps) catch _ { fail Problem.unknown_format }
+  memory_map.loaded_files(mappings)
+}
+
+// The unit of times in /proc, which is also the most that a file's time can lag the clock.
+const tick = 10ms
+
+fn read_start(pid: Pid) -> Start {
+  ticks = parse_start_ticks(io.read("/proc/{pid}/stat")) else fail Problem.unknown_format
+  booted = Clock.now() - 1us * (Process.read_clock(:since_boot) / 1000)
+  started = booted + tick * ticks
+  Start { earliest: FileTime.of(started - tick), latest: FileTime.of(started + tick) }
+}
+
+// It's field 22. Field 2 is the command's name in parentheses, which may contain anything.
+fn parse_start_ticks(stat: [u8]) -> Int? {
+  (_, fields) = stat.cut_last(')')
+  (try (try fields).words().get(19)).to_int()
+}
+
+fn file_id(path: Path) -> FileId? {
+  stat = try io.stat(path)
+  FileId { device: stat.device, inode: stat.inode }
+}
+
+// Where an absolute path of the process's leads, even if it's in a container.
+fn Target.own_path(self, path: Str) -> Path { system.any_path("/proc/{@thread}/root{path}") }
+
+// Returns none for a file that turns out to be no program or library, such as a font or a device.
+fn Target.examine(self, mapped: MappedFile) -> LoadedFile? {
+  (id, contents) = @find_and_read(mapped) catch NotElf {} { return none }
+  LoadedFile { id, path: mapped.name, other_paths: mapped.other_names, contents }
+}
+
+fn Target.find_and_read(self, mapped: MappedFile) -> (FileId, Contents) {
+  var exclusion: Exclusion? = none
+  for name in mapped.possible_paths() {
+    // The map has a container's paths as the container sees them, but a chroot's as we do.
+    for path in [@own_path(name), system.any_path(name)] {
+      return @read_if_mapped(path, mapped) catch Exclusion(reason) {
+        if reason is not :deleted { exclusion = exclusion else reason }
+        continue
+      }
+    }
+  }
+
+  (mapped.id, :left_out(exclusion else :deleted))
+}
+
+// Fails with an Exclusion if the path doesn't lead to the mapped inode, so another path still may.
+fn Target.read_if_mapped(self, path: Path, mapped: MappedFile) -> (FileId, Contents) {
+  {
+    // Opening a device can have effects, so only a regular file is opened.
+    file = file_details.open_regular_file(path) catch io.Error { reason: :not_file, .. } {
+      if file_id(path) == mapped.id { fail NotElf {} }
+      fail Exclusion.doubted(:replaced)
+    }
+
+    file.fail_if_changed(() => @judge_and_read(file, mapped))
+  } catch io.Error(e) {
+    fail match e.reason {
+      :missing | :not_folder => Exclusion.deleted
+      :changed => Exclusion.changed_meanwhile
+      else => Exclusion.unreadable(e.reason)
+    }
+  }
+}
+
+// The file is judged and read through one handle, so it can't be swapped in between.
+fn Target.judge_and_read(self, file: io.File, mapped: MappedFile) -> (FileId, Contents) {
+  disk = @describe(file)
+  if evidence.doubt(mapped, disk, @start) is some(doubt) {
+    if doubt is :replaced { fail Exclusion.doubted(doubt) }
+    return (disk.id, :left_out(:doubted(doubt)))
+  }
+
+  library = elf.read_library(file) catch Damage(damage) {
+    return (disk.id, :left_out(:damaged(damage)))
+  }
+
+  (disk.id, :library(library))
+}
+
+fn Target.describe(self, file: io.File) -> OnDisk {
+  metadata = file_details.metadata_of(file)
+  var disk = OnDisk {
+    id: FileId { device: metadata.device, inode: metadata.inode },
+    mount: none,
+    created: none,
+    modified: metadata.modified,
+    changed: metadata.changed,
+  }
+
+  match FileInfo.id_of(file.handle) {
+    :ok(identity) => {
+      disk.mount = @mounts.get(identity.mount)
+      disk.created = identity.created.map(nanos => FileTime.from_nanos(nanos))
+    }
+    :unsupported => {}
+    :failed(reason) => fail file.error(reason)
+  }
+
+  disk
+}

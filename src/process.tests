@@ -1,0 +1,78 @@
+import system { Disk, FakeDisk }
+import unix { FakeProcess }
+import ./elf { Export, Library }
+import ./fake_process { add_to_map, mapping_of, write }
+import ./sample_elf
+
+with Fs, Disk, FileInfo, FileControl = FakeDisk.new(), Process = FakeProcess.new()
+
+const codec = Library { exports: [Export { name: "codec_open" }] }
+const codec_path = "/lib/libcodec.so"
+
+fn start() {
+  fake_process.start([("/bin/app", Library {}), (codec_path, codec)])
+}
+
+fn library_contents() -> List<Contents> { take_snapshot(42).files[1..].map(file => file.contents) }
+
+test "the program and its libraries are read" {
+  start()
+  expect take_snapshot(42).program == 0
+  expect library_contents() == [:library(codec)]
+}
+
+test "a file that has been replaced or deleted is left out" {
+  start()
+  write(codec_path, sample_elf.build(codec))
+  expect library_contents() == [:left_out(:doubted(:replaced))]
+  io.remove(system.any_path(codec_path))
+  expect library_contents() == [:left_out(:deleted)]
+}
+
+test "a file is still read if one of its names is left" {
+  start()
+  file_details.make_hard_link(system.any_path(codec_path), "/lib/alias.so")
+  add_to_map(mapping_of("/lib/alias.so"))
+  write(codec_path, "something else")
+  expect library_contents() == [:library(codec)]
+}
+
+test "a container's file is read, and not the host's file at the same path" {
+  start()
+  io.make_folders("/container/lib")
+  io.rename(system.any_path(codec_path), "/container/lib/libcodec.so")
+  write(codec_path, sample_elf.build(Library {}))
+  io.remove("/proc/42/root")
+  fake_process.link("/container", "/proc/42/root")
+  expect library_contents() == [:library(codec)]
+}
+
+test "a damaged library is reported, and a file that's no library is ignored" {
+  start()
+  write("/lib/short.so", sample_elf.build(codec)[..300])
+  write("/lib/font.ttf", "glyphs")
+  add_to_map(mapping_of("/lib/short.so") + mapping_of("/lib/font.ttf"))
+  expect library_contents() == [:library(codec), :left_out(:damaged(:truncated))]
+}
+
+test "a file that can't be opened isn't called deleted" {
+  start()
+  file_details.chmod(system.any_path(codec_path), 0)
+  expect library_contents() == [:left_out(:unreadable(:denied))]
+}
+
+test "a file that's unloaded during the snapshot is left out" {
+  start()
+  Fs.read.answer_next(:ok(io.read("/proc/42/smaps")))
+  write("/proc/42/smaps", mapping_of("/bin/app"))
+  expect library_contents() == [:left_out(:changed_meanwhile)]
+}
+
+test "a process that can't be examined says why" {
+  start()
+  expect take_snapshot(43) fails Problem.no_such_process
+  write("/proc/42/smaps", "")
+  expect take_snapshot(42) fails Problem.no_memory
+  file_details.chmod("/proc/42/smaps", 0)
+  expect take_snapshot(42) fails Problem.denied
+}

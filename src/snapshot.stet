@@ -1,0 +1,44 @@
+// What was learned about a process. All of the analysis works on this, and touches no file.
+import system { FsError }
+import ./elf { Export, Library }
+import ./elf_image { Damage }
+import ./evidence { Doubt }
+import ./memory_map { FileId }
+
+// Other modules refer to a file by its index in `files`.
+pub data Snapshot { pid: Int, files: List<LoadedFile>, program: Size? = none }
+
+pub data LoadedFile {
+  id: FileId,  // as `stat` gives it, or as the map does if the file wasn't found
+  path: Text,
+  other_paths: List<Text> = [],
+  contents: Contents,
+}
+
+// A file that's left out holds no symbols, so nothing can use them by mistake.
+pub type Contents = library(Library) | left_out(Exclusion)
+
+pub type Exclusion =
+  | deleted
+  | doubted(Doubt)
+  | changed_meanwhile
+  | unreadable(FsError)
+  | damaged(Damage)
+
+pub fn Exclusion.message(self) -> Text {
+  match self {
+    :deleted => "it's no longer on disk"
+    :doubted(doubt) => doubt.message
+    :changed_meanwhile => "it was changed or unloaded while it was being read"
+    :unreadable(reason) => "it can't be read: {reason}"
+    :damaged(damage) => "it's damaged: {damage.message}"
+  }
+}
+
+pub fn LoadedFile.library(self) -> read Library? {
+  if @contents is :library(library) { library } else { none }
+}
+
+pub fn LoadedFile.exports(self) -> [Export] {
+  if @contents is :library(library) { library.exports } else { [] }
+}
