@@ -42,3 +42,6 @@ pub fn LoadedFile.library(self) -> read Library? {
 pub fn LoadedFile.exports(self) -> [Export] {
   if @contents is :library(library) { library.exports } else { [] }
 }
+
+// The last part of the file's path.
+pub fn LoadedFile.name(self) -> Str { @path.trim_suffix(" (deleted)").cut_last('/').1 else @path }
