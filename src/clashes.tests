@@ -1,0 +1,61 @@
+import ./sample_files { exporting }
+
+fn summary(files: [LoadedFile]) -> List<Text> {
+  find(files).map(group => {
+    names = group.names.map(each => each.name).join(" ")
+    "{group.risk.name} {group.kinship.name} {group.files} {names}"
+  })
+}
+
+test "groups are ranked by their risk" {
+  files = [
+    exporting("/libssl.so.1", "connect@V1"),
+    exporting("/libssl.so.3", "connect@V3", lookups: "connect"),
+    exporting("/a.so", "plugin_init"),
+    exporting("/b.so", "plugin_init"),
+    exporting("/libidle.so.1", "rest wait"),
+    exporting("/libidle.so.2", "rest wait"),
+    exporting("/c.so", "log"),
+    exporting("/d.so", "log", lookups: "log"),
+    exporting("/libz.so.1", "inflate"),
+    exporting("/libz.so.2", "inflate", lookups: "inflate"),
+  ]
+
+  expect summary(files) == [
+    "high rivals [8, 9] inflate",
+    "medium strangers [6, 7] log",
+    "medium rivals [4, 5] rest wait",
+    "low strangers [2, 3] plugin_init",
+    "kept_apart rivals [0, 1] connect",
+  ]
+}
+
+test "strangers that share a weak name or a tag are a low risk" {
+  word = each("f?", "f@GLIBC_2")
+  expect summary([exporting("/a.so", word, "f"), exporting("/b.so", word)])
+    == ["low strangers [0, 1] f"]
+}
+
+test "a stranger's untagged name collides with rivals that are kept apart from each other" {
+  files = [exporting("/z.so.1", "f@V1"), exporting("/z.so.2", "f@V2"), exporting("/app", "f", "f")]
+  expect summary(files) == ["medium strangers [0, 1, 2] f", "kept_apart rivals [0, 1] f"]
+}
+
+test "a clash between rivals doesn't count again against a stranger" {
+  files = [exporting("/z.so.1", "f", "f"), exporting("/z.so.2", "f"), exporting("/app", "f?")]
+  expect summary(files) == ["high rivals [0, 1] f", "low strangers [0, 1, 2] f"]
+}
+
+type Small = Int where 0 <= it < 3
+
+test "grouping loses no shared name" (drawn: [(Small, List<(Small, Small)>); 4]) {
+  files = drawn.map(((stem, words)) => {
+    exported = words.map(((name, tag)) => if tag == 0 { "f{name}" } else { "f{name}@V{tag}" })
+    exporting("/lib{stem}.so", exported.join(" "))
+  })
+
+  groups = find(files)
+  for name in collisions.shared_names(files) { expect groups.any(group => group.names.has(name)) }
+
+  for group in groups { expect group.files.size > 1 }
+}
