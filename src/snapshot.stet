@@ -8,6 +8,8 @@ import ./memory_map { FileId }
 // Other modules refer to a file by its index in `files`.
 pub data Snapshot { pid: Int, files: List<LoadedFile>, program: Size? = none }
 
+pub fn Snapshot.is_complete(self) -> Bool { @files.all(file => file.contents is :library(_)) }
+
 pub data LoadedFile {
   id: FileId,  // as `stat` gives it, or as the map does if the file wasn't found
   path: Text,

@@ -1,0 +1,124 @@
+// Words the findings for a person to read.
+import printf
+import ./clashes { Group, Kinship, Risk }
+import ./collisions { Definition, SharedName }
+import ./snapshot { LoadedFile, Snapshot }
+
+// How many names each list shows, unless the user asks for all of them.
+const short_list = 10
+
+table risk_title(risk: Risk) -> Str {
+  :high       => "HIGH"
+  :medium     => "MEDIUM"
+  :low        => "LOW"
+  :kept_apart => "KEPT APART"
+}
+
+table kinship_title(kinship: Kinship) -> Str {
+  :rivals    => "rival versions of one library"
+  :strangers => "files with some names in common"
+}
+
+type Report { snapshot: read Snapshot, shows_all: Bool, text: Text = "" }
+
+pub fn render(snapshot: Snapshot, groups: [Group], shows_all: Bool) -> Text {
+  var report = Report { snapshot, shows_all }
+  report.add_summary(groups)
+  for index, group in groups { report.add_group(index + 1, group) }
+  report.add_left_out()
+  report.text
+}
+
+// Paths and names come from the process, so they mustn't be able to forge a line or move the
+// cursor.
+fn Report.line(edit self, text: Str) { @text.add("{printf.replace_control_chars(text)}\n") }
+
+fn Report.paragraph(edit self, first_line: Str) {
+  @line("")
+  @line(first_line)
+}
+
+fn Report.add_summary(edit self, groups: [Group]) {
+  files = @snapshot.files
+  program = @snapshot.program.map(index => ": {files[index].path}") else ""
+  compared = files.count(file => file.contents is :library(_))
+  likely = groups.count(group => group.risk.is_likely).with_noun("likely clash", "likely clashes")
+  @line("Process {@snapshot.pid}{program}")
+  @line(
+    "Compared {compared} of {files.size.with_noun("loaded file", "loaded files")}, and found {likely}."
+  )
+}
+
+fn Report.add_group(edit self, number: Int, group: Group) {
+  @paragraph("{number}. {risk_title(group.risk)}: {kinship_title(group.kinship)}")
+  for position, index in group.files {
+    @paragraph("  [{position + 1}] {@snapshot.files[index].path}")
+    @add_details(index)
+  }
+
+  colliding = group.names.filter(name => name.collides()).sorted_by(name => not name.is_looked_up)
+  @add_names("Could collide", colliding, group)
+  @add_names("Kept apart by version tags", group.names.filter(name => not name.collides()), group)
+}
+
+fn Report.add_details(edit self, index: Size) {
+  file = @snapshot.files[index]
+  @line("      {describe(file)}")
+  for path in file.other_paths { @line("      also mapped as {path}") }
+}
+
+fn describe(file: LoadedFile) -> Text {
+  match file.contents {
+    :library(library) => {
+      soname = library.soname.map(name => "soname {name}") else "no soname"
+      "{soname}, {library.exports.size.with_noun("export", "exports")}"
+    }
+    :left_out(exclusion) => exclusion.message()
+  }
+}
+
+fn Report.add_names(edit self, title: Str, names: [SharedName], group: Group) {
+  if names.is_empty() { return }
+
+  @paragraph("  {title} ({names.size.with_commas()}):")
+  shown = if @shows_all { names } else { names.first_items(short_list) }
+  for name in shown { @line("      {name_line(name, group)}") }
+  if shown.size < names.size {
+    @line("      ... and {(names.size - shown.size).with_commas()} more, which --all lists")
+  }
+}
+
+fn name_line(shared: SharedName, group: Group) -> Text {
+  if not shared.collides() { return "{shared.name} in {owners(shared.kept_apart, group)}" }
+
+  var line = "{shared.name} in {owners(shared.colliding, group)}"
+  if shared.is_looked_up { line += ", looked up" }
+  if not shared.kept_apart.is_empty() {
+    line += "; kept apart in {owners(shared.kept_apart, group)}"
+  }
+
+  line
+}
+
+// Gives, for example, `[1]@V2 [3](weak)`.
+fn owners(definitions: [Definition], group: Group) -> Text {
+  definitions
+    .map(definition => {
+      position = group.files.find(definition.file) else panic("a group has its names' files")
+      tag = definition.tag.map(name => "@{name}") else ""
+      "[{position + 1}]{tag}{if definition.is_weak { "(weak)" } else { "" }}"
+    })
+    .join(" ")
+}
+
+fn Report.add_left_out(edit self) {
+  if @snapshot.is_complete() { return }
+
+  @paragraph("LEFT OUT: these files' symbols weren't used, so a clash with one would be missed")
+  for index, file in @snapshot.files {
+    if file.contents is :left_out(_) {
+      @paragraph("  {file.path}")
+      @add_details(index)
+    }
+  }
+}
