@@ -1,0 +1,125 @@
+// Works out which loaded file answered each of the names that the files ask for. The kernel keeps
+// no record of that, so this replays the loader's rules, and admits it where they leave a choice.
+import ./search { Environment }
+import ./snapshot { LoadedFile }
+
+pub type Manner = needed | interpreter | preloaded
+
+pub data Request { asker: Size, answer: Size, name: Text, manner: Manner, is_guess: Bool }
+
+// `file_at` returns the loaded file that a path of the process's leads to, if any.
+pub fn resolve(
+  files: [LoadedFile],
+  program: Size?,
+  environment: Environment,
+  file_at: fn(Str) -> Size?,
+) -> List<Request> {
+  var replay = Replay { files, environment, program }
+
+  // At startup the loader works breadth first from the program.
+  if program is some(first) { replay.startup.push(first) }
+  var done = 0
+  while replay.startup.get(done) is some(asker) {
+    replay.answer_all(asker, is_startup: true, file_at)
+    done += 1
+  }
+
+  // The rest were loaded later, in an order that we can't know.
+  for asker in 0..files.size {
+    if not replay.startup.has(asker) { replay.answer_all(asker, is_startup: false, file_at) }
+  }
+
+  replay.requests
+}
+
+type Replay {
+  files: [LoadedFile],
+  environment: read Environment,
+  program: Size?,
+  requests: List<Request> = [],
+  startup: List<Size> = [],             // the files that were surely loaded at startup, in order
+  loaded_for: Map<Size, Size> = Map(),  // which file first asked for each of those
+}
+
+fn Replay.answer_all(edit self, asker: Size, is_startup: Bool, file_at: fn(Str) -> Size?) {
+  for (name, manner) in @names_asked_by(asker) {
+    found = @search(asker, name, file_at)
+    (answers, is_guess) = @choose(name, found, is_startup)
+    for answer in answers {
+      if answer == asker { continue }
+      @requests.push(Request { asker, answer, name, manner, is_guess })
+      if is_startup and not is_guess and not @startup.has(answer) {
+        @startup.push(answer)
+        @loaded_for[answer] = asker
+      }
+    }
+  }
+}
+
+fn Replay.names_asked_by(self, asker: Size) -> List<(Text, Manner)> {
+  library = @files[asker].library()
+  var names = List<(Text, Manner)>()
+  if @program == asker {
+    if library?.interpreter is some(path) { names.push((path, :interpreter)) }
+    for name in @environment.preloads { names.push((name, :preloaded)) }
+  }
+
+  for name in library?.needed else [] { names.push((name, :needed)) }
+  names
+}
+
+// Returns the first loaded file on the asker's search path.
+fn Replay.search(self, asker: Size, name: Str, file_at: fn(Str) -> Size?) -> Size? {
+  var loaders: List<read LoadedFile> = [@files[asker]], current = asker
+  while (@loaded_for.get(current) else @program) is some(parent) and parent != current {
+    loaders.push(@files[parent])
+    current = parent
+  }
+
+  for path in @environment.paths_for(name, loaders) {
+    if file_at(path) is some(file) { return file }
+  }
+
+  none
+}
+
+// Returns the files that may have answered to a name, and whether that's a guess.
+fn Replay.choose(self, name: Str, found: Size?, is_startup: Bool) -> (List<Size>, Bool) {
+  // Two files are never both said to be the one that answered.
+  claim result.1 or result.0.size == 1
+
+  // The loader doesn't search for a soname that it has already, except in dlmopen's new namespace.
+  var answers = List<Size>()
+  if @startup.first_where(file => has_soname(@files[file], name)) is some(loaded) {
+    answers.push(loaded)
+    if found is some(file) and not is_startup { answers.push_unique(file) }
+  } else if found is some(file) and is_startup {
+    answers.push(file)
+  } else {
+    answers = @files_where(file => has_soname(file, name))
+    if found is some(file) { answers.push_unique(file) }
+  }
+
+  if answers.is_empty() { return (@files_where(file => is_called(file, name)), true) }
+
+  // The soname of a file that's left out is unknown, but libfoo.so.1.2 was probably libfoo.so.1.
+  left_out = @files_where(file => file.library() is none and is_called(file, name))
+  for file in left_out { answers.push_unique(file) }
+  (answers, answers.size > 1)
+}
+
+fn Replay.files_where(self, test: fn(LoadedFile) -> Bool) -> List<Size> {
+  var indexes = List<Size>()
+  for index, file in @files {
+    if test(file) { indexes.push(index) }
+  }
+
+  indexes
+}
+
+fn has_soname(file: LoadedFile, name: Str) -> Bool { file.library()?.soname == name }
+
+fn is_called(file: LoadedFile, name: Str) -> Bool {
+  last_part = name.cut_last('/').1 else name
+  file.name() == last_part or file.name().starts_with("{last_part}.")
+}

@@ -1,0 +1,65 @@
+import ./elf { Library }
+import ./sample_files { loaded }
+
+const libz = Library { soname: "libz.so.1" }
+const app = Library { needed: ["libz.so.1"], runpath: "$ORIGIN" }
+
+// The first file is the program. Gives `0>1` if file 0 asks for file 1, and `0?1` if it may.
+fn trace_of(files: [LoadedFile], preloads: [Text] = [], link: (Str, Size)? = none) -> Text {
+  requests = resolve(files, 0, Environment { preloads }, path => {
+    if link is some((name, target)) and name == path { return target }
+    files.find_where(file => file.path == path)
+  })
+
+  requests.map(each => "{each.asker}{if each.is_guess { "?" } else { ">" }}{each.answer}").join(" ")
+}
+
+fn two_copies(program: Library) -> List<LoadedFile> {
+  [loaded("/app/main", program), loaded("/opt/libz.so.1", libz), loaded("/app/libz.so.1", libz)]
+}
+
+test "a soname that only one file has needs no search" {
+  expect trace_of([loaded("/app/main", app), loaded("/anywhere/z", libz)]) == "0>1"
+}
+
+test "the search path chooses between two files with one soname" {
+  expect trace_of(two_copies(app)) == "0>2"
+  expect trace_of(two_copies(Library { ..app, runpath: none })) == "0?1 0?2"
+}
+
+test "a preloaded file answers to its soname, whatever the search path says" {
+  expect trace_of(two_copies(app), preloads: ["/opt/libz.so.1"]) == "0>1 0>1"
+}
+
+test "a library that's loaded at startup gets the program's copy, and not its own" {
+  program = Library { ..app, needed: ["/opt/plug.so", "libz.so.1"] }
+  expect trace_of(two_copies(program) + [loaded("/opt/plug.so", app)]) == "0>3 0>2 3>2"
+}
+
+test "a later plug-in may have either copy" {
+  expect trace_of(two_copies(app) + [loaded("/opt/plug.so", app)]) == "0>2 3?2 3?1"
+}
+
+test "an RPATH is inherited from the library that a file was loaded for" {
+  files = two_copies(Library { needed: ["/a.so"], rpath: "/app" }) + [
+    loaded("/a.so", Library { needed: ["/b.so"], rpath: "/opt" }),
+    loaded("/b.so", Library { needed: ["libz.so.1"] }),
+  ]
+
+  expect trace_of(files) == "0>3 3>4 4>1"
+}
+
+test "a file with no soname is found through its link, or else guessed by its name" {
+  files = [loaded("/app/main", app), loaded("/app/libz.so.1.3", Library {})]
+  expect trace_of(files, link: ("/app/libz.so.1", 1)) == "0>1"
+  expect trace_of(files) == "0?1"
+}
+
+test "after an upgrade, the new file doesn't take the credit for the old one" {
+  replaced = LoadedFile {
+    ..loaded("/app/libz.so.1.2 (deleted)", libz),
+    contents: :left_out(:deleted),
+  }
+
+  expect trace_of([loaded("/app/main", app), replaced, loaded("/app/libz.so.1", libz)]) == "0?2 0?1"
+}
