@@ -23,6 +23,7 @@ pub fn start(files: [(Str, Library)]) {
   write("/proc/42/smaps", files.map(((path, _)) => mapping_of(path)).join(""))
   write("/proc/42/stat", "42 (a) b) S{" 0".repeat(18)} 900000000000 0\n")
   write("/proc/42/mountinfo", "")
+  write("/proc/42/environ", "")
   io.make_folders("/proc/42/task/42")
   link(files[0].0, "/proc/42/exe")
   link("/", "/proc/42/root")

@@ -34,9 +34,13 @@ test "the whole report on two rivals" with scenarios {
 
         [1] /app/libcodec.so.1
             soname libcodec.so.1, 4 exports
+            from /app/viewer (the program)
+              needs libcodec.so.1 => this file
 
         [2] /usr/libcodec.so.2
             soname libcodec.so.2, 5 exports
+            from /usr/driver.so (probably opened with dlopen)
+              needs libcodec.so.2 => this file
 
         Could collide (3):
             open in [1] [2], looked up
@@ -62,6 +66,8 @@ test "a report that leaves a file out isn't a clean bill of health" with scenari
 
         /usr/libcodec.so.2
             it's no longer on disk
+            from /usr/driver.so (opened with dlopen, or needed by a file that was left out)
+              needs libcodec.so.2 => this file (a guess)
 
       """
     expect run_command("42") == CommandResult { exit_code: 3, stdout }

@@ -7,6 +7,8 @@ import ./elf
 import ./elf_image { Damage, NotElf }
 import ./evidence { Mount, OnDisk, Start }
 import ./memory_map { FileId, MappedFile }
+import ./requests
+import ./search { Environment }
 import ./snapshot { Contents, Exclusion, LoadedFile, Snapshot }
 
 pub type Pid = Int where it > 0
@@ -51,7 +53,11 @@ fn read_process(pid: Pid) -> Snapshot {
     files.push(file)
   }
 
-  Snapshot { pid, program: files.find_where(file => program_id == file.id), files }
+  files.sort_by(file => file.path[..])  // Addresses differ from run to run.
+  program = files.find_where(file => program_id == file.id)
+  environment = target.read_environment()
+  resolved = requests.resolve(files, program, environment, path => target.file_at(path, files))
+  Snapshot { pid, files, program, requests: resolved }
 }
 
 fn is_intact(earlier: MappedFile, later: [MappedFile]) -> Bool {
@@ -98,8 +104,30 @@ fn file_id(path: Path) -> FileId? {
   FileId { device: stat.device, inode: stat.inode }
 }
 
-// Where an absolute path of the process's leads, even if it's in a container.
-fn Target.own_path(self, path: Str) -> Path { system.any_path("/proc/{@thread}/root{path}") }
+// Where a path of the process's leads, even if it's in a container.
+fn Target.own_path(self, path: Str) -> Path {
+  base = if path.starts_with("/") { "root" } else { "cwd/" }
+  system.any_path("/proc/{@thread}/{base}{path}")
+}
+
+// Like the loader, this passes over a path that can't be followed.
+fn Target.file_at(self, path: Str, files: [LoadedFile]) -> Size? {
+  id = try (file_id(@own_path(path)) catch _ { none })
+  files.find_where(file => file.id == id)
+}
+
+fn Target.read_environment(self) -> Environment {
+  Environment.parse(
+    io.read("/proc/{@thread}/environ"),
+    @read_loader_settings("/etc/ld.so.preload"),
+    @read_loader_settings("/etc/ld.so.cache"),
+  )
+}
+
+// The loader does without these files if it can't read them.
+fn Target.read_loader_settings(self, path: Str) -> List<u8> {
+  file_details.open_regular_file(@own_path(path)).read_all() catch _ { [] }
+}
 
 // Returns none for a file that turns out to be no program or library, such as a font or a device.
 fn Target.examine(self, mapped: MappedFile) -> LoadedFile? {

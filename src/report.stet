@@ -1,7 +1,9 @@
 // Words the findings for a person to read.
 import printf
+import ./chains { Chains }
 import ./clashes { Group, Kinship, Risk }
 import ./collisions { Definition, SharedName }
+import ./requests { Manner }
 import ./snapshot { LoadedFile, Snapshot }
 
 // How many names each list shows, unless the user asks for all of them.
@@ -19,10 +21,21 @@ table kinship_title(kinship: Kinship) -> Str {
   :strangers => "files with some names in common"
 }
 
-type Report { snapshot: read Snapshot, shows_all: Bool, text: Text = "" }
+table manner_verb(manner: Manner) -> Str {
+  :needed      => "needs"
+  :interpreter => "is started by"
+  :preloaded   => "preloads"
+}
+
+type Report { snapshot: read Snapshot, chains: Chains, shows_all: Bool, text: Text = "" }
 
 pub fn render(snapshot: Snapshot, groups: [Group], shows_all: Bool) -> Text {
-  var report = Report { snapshot, shows_all }
+  var report = Report {
+    snapshot,
+    chains: Chains(snapshot.files.size, snapshot.program, snapshot.requests),
+    shows_all,
+  }
+
   report.add_summary(groups)
   for index, group in groups { report.add_group(index + 1, group) }
   report.add_left_out()
@@ -65,6 +78,39 @@ fn Report.add_details(edit self, index: Size) {
   file = @snapshot.files[index]
   @line("      {describe(file)}")
   for path in file.other_paths { @line("      also mapped as {path}") }
+  @add_chain(index)
+}
+
+fn Report.add_chain(edit self, index: Size) {
+  files = @snapshot.files
+  chain = @chains.leading_to(index)
+  if chain.first() is some(first) {
+    @line("      from {files[first.asker].path} ({@origin(first.asker)})")
+  } else {
+    @line("      {@origin(index)}")
+  }
+
+  for step in chain {
+    answer = if step.answer == index { "this file" } else { files[step.answer].path[..] }
+    @line("        {manner_verb(step.manner)} {step.name} => {answer}{guess_note(step.is_guess)}")
+  }
+
+  for request in @snapshot.requests {
+    if request.answer == index and chain.last()?.asker != request.asker {
+      @line("      also asked for by {files[request.asker].path}{guess_note(request.is_guess)}")
+    }
+  }
+}
+
+fn guess_note(is_guess: Bool) -> Str {
+  if is_guess { " (a guess)" } else { "" }
+}
+
+// Says why a file that begins a chain is in the process.
+fn Report.origin(self, index: Size) -> Text {
+  if @snapshot.program == index { return "the program" }
+  if @snapshot.is_complete() { return "probably opened with dlopen" }
+  "opened with dlopen, or needed by a file that was left out"
 }
 
 fn describe(file: LoadedFile) -> Text {

@@ -4,9 +4,10 @@ import ./elf { Export, Library }
 import ./elf_image { Damage }
 import ./evidence { Doubt }
 import ./memory_map { FileId }
+import ./requests { Request }
 
 // Other modules refer to a file by its index in `files`.
-pub data Snapshot { pid: Int, files: List<LoadedFile>, program: Size? = none }
+pub data Snapshot { pid: Int, files: List<LoadedFile>, program: Size?, requests: List<Request> }
 
 pub fn Snapshot.is_complete(self) -> Bool { @files.all(file => file.contents is :library(_)) }
 
