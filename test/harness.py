@@ -1,0 +1,74 @@
+"""Builds real libraries, loads them in a real process, and runs the built tool on it."""
+import os
+import shutil
+import subprocess
+import sys
+
+HOST_SOURCE = os.path.join(os.path.dirname(os.path.abspath(__file__)), "host.c")
+
+
+def require_tools(*tools):
+    for tool in tools:
+        if not shutil.which(tool):
+            with open(os.environ["SKIP_FILE"], "w") as reason:
+                reason.write(f"{tool} isn't installed")
+            sys.exit(0)
+
+
+def library(path, source, *flags, soname=True, tag=None):
+    os.makedirs(os.path.dirname(path) or ".", exist_ok=True)
+    command = ["cc", "-shared", "-fPIC", "-Wl,--no-as-needed", "-o", path, "-xc", "-", "-xnone"]
+    if soname:
+        command.append(f"-Wl,-soname,{os.path.basename(path)}")
+    if tag:
+        with open(f"{path}.map", "w") as script:
+            script.write(f"{tag} {{ global: *; }};")
+        command.append(f"-Wl,--version-script={path}.map")
+    subprocess.run(command + list(flags), input=source, text=True, check=True)
+
+
+class Host:
+    """A running host.c, linked with the given flags."""
+
+    def __init__(self, *flags, env=None):
+        command = ["cc", "-Wl,--no-as-needed", "-o", "host", HOST_SOURCE, *flags, "-ldl", "-pthread"]
+        subprocess.run(command, check=True)
+        self.process = subprocess.Popen(
+            ["./host"], stdin=subprocess.PIPE, stdout=subprocess.PIPE, bufsize=0, env=env
+        )
+        assert self.process.stdout.readline() == b"ok\n"
+
+    def __enter__(self):
+        return self
+
+    def __exit__(self, *_):
+        self.process.kill()
+        self.process.wait()
+
+    def send(self, command, path):
+        self.process.stdin.write(command + os.fsencode(os.path.abspath(path)) + b"\0")
+        answer = self.process.stdout.readline()
+        assert answer == b"ok\n", answer
+
+    def dlopen(self, path):
+        self.send(b"o", path)
+
+    def dlmopen(self, path):
+        self.send(b"n", path)
+
+    def map(self, path, executable):
+        self.send(b"x" if executable else b"r", path)
+
+    def report(self, exit_code, *options):
+        """Returns the tool's report, with paths relative to the working folder."""
+        command = [os.environ["PROGRAM"], *options, str(self.process.pid)]
+        run = subprocess.run(command, capture_output=True, text=True, timeout=120)
+        assert (run.returncode, run.stderr) == (exit_code, ""), run
+        return run.stdout.replace(os.getcwd() + "/", "")
+
+
+def expect_lines(report, *lines):
+    """Checks that the report has these lines in a row, apart from indentation and blank lines."""
+    stripped = "".join(f"{line.strip()}\n" for line in report.splitlines() if line)
+    wanted = "".join(f"{line}\n" for line in lines)
+    assert f"\n{wanted}" in f"\n{stripped}", f"expected:\n{wanted}\nin:\n{report[:5000]}"

@@ -1,0 +1,151 @@
+#!/usr/bin/env python3
+"""Tries each of the spec's rules on a live process, with the real kernel, linker and loader."""
+import os
+import shutil
+import time
+from pathlib import Path
+
+from harness import Host, expect_lines, library, require_tools
+
+CODEC = "int codec_open(void) { return 1; } int codec_read(void) { return codec_open(); }"
+BUNDLED, SYSTEM = "app/libcodec.so.1", "sys/libcodec.so.2"
+
+
+def viewer(*flags, tags=(None, None)):
+    """Starts a program that bundles one version of a library, and a driver that needs another."""
+    library(BUNDLED, CODEC, *flags, tag=tags[0])
+    library(SYSTEM, CODEC, *flags, tag=tags[1])
+    library("sys/libgpu.so", "", SYSTEM, "-Wl,-rpath,$ORIGIN")
+    library("sys/driver.so", "", "sys/libgpu.so", "-Wl,-rpath,$ORIGIN")
+    host = Host(BUNDLED, "-Wl,-rpath,$ORIGIN/app")
+    host.dlopen("sys/driver.so")
+    return host
+
+
+def expect_left_out(host, name, reason):
+    report = host.report(3)
+    expect_lines(report, name, reason)
+    assert "codec_open" not in report, report
+
+
+def test_rivals_and_their_chains():
+    with viewer() as host:
+        expect_lines(
+            host.report(1),
+            "1. HIGH: rival versions of one library",
+            f"[1] {BUNDLED}",
+            "soname libcodec.so.1, 2 exports",
+            "from host (the program)",
+            "needs libcodec.so.1 => this file",
+            f"[2] {SYSTEM}",
+            "soname libcodec.so.2, 2 exports",
+            "from sys/driver.so (probably opened with dlopen)",
+            "needs libgpu.so => sys/libgpu.so",
+            "needs libcodec.so.2 => this file",
+            "Could collide (2):",
+            "codec_open in [1] [2], looked up",
+            "codec_read in [1] [2]",
+        )
+
+
+def test_libraries_that_bind_their_own_names_rank_lower():
+    with viewer("-Wl,-Bsymbolic") as host:
+        expect_lines(host.report(1), "1. MEDIUM: rival versions of one library")
+
+
+def test_version_tags():
+    with viewer(tags=("V1", "V2")) as host:
+        expect_lines(host.report(0), "Kept apart by version tags (2):", "codec_open in [1]@V1 [2]@V2")
+    with viewer(tags=("V1", "V1")) as host:
+        expect_lines(host.report(1), "Could collide (2):", "codec_open in [1]@V1 [2]@V1, looked up")
+    with viewer(tags=(None, "V2")) as host:
+        expect_lines(host.report(1), "Could collide (2):", "codec_open in [1] [2]@V2, looked up")
+
+
+def test_one_file_under_several_names_counts_once():
+    library(BUNDLED, CODEC)
+    os.link(BUNDLED, "libcodec.so.9")
+    with Host() as host:
+        host.dlopen(BUNDLED)
+        host.dlmopen("libcodec.so.9")  # This loads the C library again too.
+        assert "libcodec.so.9" in Path(f"/proc/{host.process.pid}/maps").read_text()
+        assert "codec_open" not in host.report(0)
+
+
+def test_what_is_not_a_loaded_library_is_ignored():
+    library(BUNDLED, CODEC)
+    library(SYSTEM, CODEC)
+    with Host() as host:
+        host.dlopen(BUNDLED)
+        host.map(SYSTEM, executable=False)
+        report = host.report(0, "--all")
+        assert "codec_open" not in report and "stdout" not in report, report
+
+
+def test_a_replaced_or_deleted_file_is_not_evidence():
+    with viewer() as host:
+        shutil.copy(BUNDLED, "new")
+        os.rename("new", SYSTEM)
+        name = f"{SYSTEM} (deleted)"
+        expect_left_out(host, name, "another file has taken its place on disk")
+        os.rename(SYSTEM, name)
+        expect_left_out(host, name, "another file has taken its place on disk")
+        os.remove(name)
+        expect_left_out(host, name, "it's no longer on disk")
+        os.mkfifo(SYSTEM)
+        expect_left_out(host, name, "another file has taken its place on disk")
+
+
+def test_a_file_that_is_copied_over_is_not_evidence():
+    with viewer() as host:
+        shutil.copy2(BUNDLED, SYSTEM)  # This keeps the inode, and sets an old date.
+        expect_left_out(host, SYSTEM, "it has been overwritten since it was loaded")
+
+
+def test_a_file_that_is_patched_is_not_evidence():
+    with viewer() as host:
+        time.sleep(0.1)  # The kernel gives a process's start only to a clock tick.
+        with open(SYSTEM, "r+b") as file:
+            file.write(Path(BUNDLED).read_bytes())
+        expect_left_out(host, SYSTEM, "it has changed on disk since the process started")
+
+
+def test_odd_names_and_equal_sonames():
+    library(BUNDLED, CODEC)
+    odd = os.fsdecode(b"odd \xff\nname (deleted)")
+    shutil.copy(BUNDLED, odd)
+    with Host(BUNDLED, env={"LD_LIBRARY_PATH": "app"}) as host:
+        host.dlopen(odd)
+        expect_lines(
+            host.report(1),
+            "needs libcodec.so.1 => this file",
+            "[2] odd \ufffd\\012name (deleted)",
+            "soname libcodec.so.1, 2 exports",
+            "probably opened with dlopen",
+        )
+
+
+def test_a_preload_and_a_link_to_a_file_with_no_soname():
+    library(BUNDLED, CODEC, soname=False)
+    library(SYSTEM, CODEC)
+    os.symlink("libcodec.so.1", "app/libalias.so")
+    with Host("-Lapp", "-lalias", "-Wl,-rpath,$ORIGIN/app", env={"LD_PRELOAD": SYSTEM}) as host:
+        report = host.report(1)
+        expect_lines(report, "from host (the program)", "needs libalias.so => this file")
+        expect_lines(report, "from host (the program)", f"preloads {SYSTEM} => this file")
+
+
+def test_a_process_whose_main_thread_has_exited():
+    with Host("-DEXIT_MAIN_THREAD") as host:
+        while "zombie" not in Path(f"/proc/{host.process.pid}/status").read_text():
+            time.sleep(0.01)
+        expect_lines(host.report(0), f"Process {host.process.pid}: host")
+
+
+require_tools("cc")
+for name, test in list(globals().items()):
+    if name.startswith("test_"):
+        os.mkdir(name)
+        os.chdir(name)
+        test()
+        os.chdir("..")
