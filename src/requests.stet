@@ -88,16 +88,16 @@ fn Replay.choose(self, name: Str, found: Size?, is_startup: Bool) -> (List<Size>
   // Two files are never both said to be the one that answered.
   claim result.1 or result.0.size == 1
 
-  // The loader doesn't search for a soname that it has already, except in dlmopen's new namespace.
-  var answers = List<Size>()
-  if @startup.first_where(file => has_soname(@files[file], name)) is some(loaded) {
-    answers.push(loaded)
+  namesakes = @files_where(file => has_soname(file, name))
+  var answers = copy namesakes, is_guess = false
+  if @startup.first_where(file => namesakes.has(file)) is some(loaded) {
+    // The loader doesn't search for a soname that it has already, unless dlmopen was used.
+    answers = [loaded]
     if found is some(file) and not is_startup { answers.push_unique(file) }
-  } else if found is some(file) and is_startup {
-    answers.push(file)
-  } else {
-    answers = @files_where(file => has_soname(file, name))
-    if found is some(file) { answers.push_unique(file) }
+  } else if found is some(file) {
+    // After startup, a namesake may have been opened first.
+    answers = [file]
+    is_guess = not is_startup and namesakes.any(other => other != file)
   }
 
   if answers.is_empty() { return (@files_where(file => is_called(file, name)), true) }
@@ -105,7 +105,7 @@ fn Replay.choose(self, name: Str, found: Size?, is_startup: Bool) -> (List<Size>
   // The soname of a file that's left out is unknown, but libfoo.so.1.2 was probably libfoo.so.1.
   left_out = @files_where(file => file.library() is none and is_called(file, name))
   for file in left_out { answers.push_unique(file) }
-  (answers, answers.size > 1)
+  (answers, is_guess or answers.size > 1)
 }
 
 fn Replay.files_where(self, test: fn(LoadedFile) -> Bool) -> List<Size> {

@@ -40,6 +40,10 @@ test "a later plug-in may have either copy" {
   expect trace_of(two_copies(app) + [loaded("/opt/plug.so", app)]) == "0>2 3?2 3?1"
 }
 
+test "a plug-in's search path is the best guess, if the program has neither copy" {
+  expect trace_of(two_copies(Library {}) + [loaded("/opt/plug.so", app)]) == "3?1"
+}
+
 test "an RPATH is inherited from the library that a file was loaded for" {
   files = two_copies(Library { needed: ["/a.so"], rpath: "/app" }) + [
     loaded("/a.so", Library { needed: ["/b.so"], rpath: "/opt" }),
