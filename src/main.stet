@@ -11,7 +11,7 @@ import ./report
 // but some files had to be left out.
 data Options {
   pid: process.Pid,  // the process to examine
-  all: Bool,         // list every shared name, and not just the first ten of each kind
+  all: Bool,         // show every name and every chain, and don't cut long lists short
 }
 
 Options is cli.Cli { pid as "PID", all as "-a --all" }

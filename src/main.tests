@@ -83,6 +83,13 @@ test "a long list is cut short unless --all is given" with scenarios {
   })
 }
 
+test "a harmless overlap only gets its chains with --all" with scenarios {
+  with_process([("/bin/app", library("f")), ("/lib/libz.so", library("f"))], () => {
+    expect run_command("42").stdout.contains("\n\n  [1] /bin/app\n  [2] /lib/libz.so\n\n")
+    expect run_command("--all 42").stdout.contains("1 export\n      probably opened with dlopen\n")
+  })
+}
+
 test "a name can't control the terminal" with scenarios {
   hostile = library("x\u{1b}[2J")
   with_process([("/bin/app", hostile), ("/lib/libz.so", hostile)], () => {

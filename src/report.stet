@@ -6,8 +6,9 @@ import ./collisions { Definition, SharedName }
 import ./requests { Manner }
 import ./snapshot { LoadedFile, Snapshot }
 
-// How many names each list shows, unless the user asks for all of them.
-const short_list = 10
+// How much of each list is shown, unless the user asks for everything.
+const names_shown = 10
+const askers_shown = 3
 
 table risk_title(risk: Risk) -> Str {
   :high       => "HIGH"
@@ -64,9 +65,13 @@ fn Report.add_summary(edit self, groups: [Group]) {
 
 fn Report.add_group(edit self, number: Int, group: Group) {
   @paragraph("{number}. {risk_title(group.risk)}: {kinship_title(group.kinship)}")
+
+  // Nearly every process has a few harmless overlaps, which shouldn't bury the rest.
+  is_detailed = @shows_all or group.kinship is :rivals or group.risk.is_likely
   for position, index in group.files {
-    @paragraph("  [{position + 1}] {@snapshot.files[index].path}")
-    @add_details(index)
+    if is_detailed or position == 0 { @line("") }
+    @line("  [{position + 1}] {@snapshot.files[index].path}")
+    if is_detailed { @add_details(index) }
   }
 
   colliding = group.names.filter(name => name.collides()).sorted_by(name => not name.is_looked_up)
@@ -95,11 +100,10 @@ fn Report.add_chain(edit self, index: Size) {
     @line("        {manner_verb(step.manner)} {step.name} => {answer}{guess_note(step.is_guess)}")
   }
 
-  for request in @snapshot.requests {
-    if request.answer == index and chain.last()?.asker != request.asker {
-      @line("      also asked for by {files[request.asker].path}{guess_note(request.is_guess)}")
-    }
-  }
+  others = @snapshot.requests
+    .filter(each => each.answer == index and chain.last()?.asker != each.asker)
+    .map(each => "also asked for by {files[each.asker].path}{guess_note(each.is_guess)}")
+  @add_list(others, askers_shown)
 }
 
 fn guess_note(is_guess: Bool) -> Str {
@@ -127,10 +131,14 @@ fn Report.add_names(edit self, title: Str, names: [SharedName], group: Group) {
   if names.is_empty() { return }
 
   @paragraph("  {title} ({names.size.with_commas()}):")
-  shown = if @shows_all { names } else { names.first_items(short_list) }
-  for name in shown { @line("      {name_line(name, group)}") }
-  if shown.size < names.size {
-    @line("      ... and {(names.size - shown.size).with_commas()} more, which --all lists")
+  @add_list(names.map(name => name_line(name, group)), names_shown)
+}
+
+fn Report.add_list(edit self, lines: [Text], limit: Size) {
+  shown = if @shows_all { lines } else { lines.first_items(limit) }
+  for line in shown { @line("      {line}") }
+  if shown.size < lines.size {
+    @line("      ... and {(lines.size - shown.size).with_commas()} more, which --all lists")
   }
 }
 
