@@ -56,8 +56,8 @@ class Host:
     def dlmopen(self, path):
         self.send(b"n", path)
 
-    def map(self, path, executable):
-        self.send(b"x" if executable else b"r", path)
+    def map(self, path, as_if_loaded):
+        self.send(b"w" if as_if_loaded else b"r", path)
 
     def report(self, exit_code, *options):
         """Returns the tool's report, with paths relative to the working folder."""

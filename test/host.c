@@ -12,10 +12,13 @@ static const char *load(char command, const char *path) {
   if (command == 'o') return dlopen(path, RTLD_NOW) ? "ok" : dlerror();
   if (command == 'n') return dlmopen(LM_ID_NEWLM, path, RTLD_NOW) ? "ok" : dlerror();
 
+  // 'r' maps a file as a debugger would. 'w' also writes to a page, so that it looks relocated.
   int file = open(path, O_RDONLY);
-  void *map = mmap(NULL, 4096, PROT_READ | (command == 'x' ? PROT_EXEC : 0), MAP_PRIVATE, file, 0);
+  char *map = mmap(NULL, 4096, PROT_READ | PROT_WRITE, MAP_PRIVATE, file, 0);
   close(file);
-  return map == MAP_FAILED ? "mmap failed" : "ok";
+  if (map == MAP_FAILED) return "mmap failed";
+  if (command == 'w') map[0] = 0;
+  return "ok";
 }
 
 static void *serve(void *unused) {

@@ -77,7 +77,7 @@ def test_what_is_not_a_loaded_library_is_ignored():
     library(SYSTEM, CODEC)
     with Host() as host:
         host.dlopen(BUNDLED)
-        host.map(SYSTEM, executable=False)
+        host.map(SYSTEM, as_if_loaded=False)
         report = host.report(0, "--all")
         assert "codec_open" not in report and "stdout" not in report, report
 
