@@ -1,4 +1,6 @@
 // Reads what a program or a library tells the dynamic loader about itself.
+must only panic explicitly
+
 part elf_symbols
 
 import io

@@ -1,6 +1,8 @@
 // An ELF file as its loader sees it: segments at addresses, and the dynamic section. Section
 // headers aren't used, since a library runs without them. Only the parts that are asked for are
 // read.
+must only panic explicitly
+
 import io
 
 // The file isn't a little-endian ELF program or library.

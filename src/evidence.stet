@@ -1,4 +1,6 @@
 // Decides whether a file that we've opened is still the one that the process loaded.
+must only panic explicitly
+
 import system { FileTime }
 import ./memory_map { FileId, MappedFile }
 

@@ -6,6 +6,10 @@ import ./clashes
 import ./process
 import ./report
 
+// Looking does no harm: no file is changed, and no process is started or signaled.
+claim never uses files except [files.read]
+claim never uses programs
+
 // Finds rival versions of a library loaded in a process, and the names over which they could
 // collide. Exits with 0 if no clash is likely, 1 if one is, 2 on an error, and 3 if none was found
 // but some files had to be left out.

@@ -1,4 +1,6 @@
 // Reads /proc/PID/smaps, and works out which files the process has loaded.
+must only panic explicitly
+
 import system
 
 // Identifies a file whatever it's called. The device is encoded as `stat` gives it.

@@ -1,4 +1,6 @@
 // Takes a snapshot of a live process, from /proc and the files that it has mapped.
+must only panic explicitly
+
 import file_details
 import io
 import system { FileTime }
@@ -24,6 +26,8 @@ pub table Problem | message: Str {
 type Target { thread: Int, start: Start, mounts: Map<Int, Mount> }
 
 pub fn take_snapshot(pid: Pid) -> Snapshot {
+  claim never uses elf.read_library except [Target.judge_and_read]
+
   read_process(pid) catch io.Error(e) {
     if e.reason is :missing { fail Problem.no_such_process }
     if e.reason is :denied { fail Problem.denied }
@@ -171,6 +175,11 @@ fn Target.read_if_mapped(self, path: Path, mapped: MappedFile) -> (FileId, Conte
 
 // The file is judged and read through one handle, so it can't be swapped in between.
 fn Target.judge_and_read(self, file: io.File, mapped: MappedFile) -> (FileId, Contents) {
+  // Symbols are only read once the file has been found to be the one that's mapped.
+  claim before elf.read_library(_) {
+    last Target.describe returned facts and evidence.doubt(mapped, facts, @start) is none
+  }
+
   disk = @describe(file)
   if evidence.doubt(mapped, disk, @start) is some(doubt) {
     if doubt is :replaced { fail Exclusion.doubted(doubt) }

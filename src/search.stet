@@ -1,4 +1,6 @@
 // Lists the places where the dynamic loader would look for a library, in its order (see ld.so(8)).
+must only panic explicitly
+
 import system
 import ./snapshot { LoadedFile }
 
