@@ -20,7 +20,7 @@ pub fn label(files: [LoadedFile], names: [SharedName]) -> List<Size> {
     strong_owner_sets.increment(files_of(name.definitions().filter(each => not each.is_weak)))
   }
 
-  stems = files.map(file => stem(file.library()?.soname else file.name()))
+  stems = files.map(file => stem(file))
   for owners in owner_sets {
     var first_with_stem = Map<Text, Size>()
     for file in owners {
@@ -61,7 +61,8 @@ fn overlap_like_rivals(shared: Int, a_size: Size, b_size: Size) -> Bool {
 const version_chars = ascii_set("0123456789.")
 
 // A library's name without its version, so libfoo.so.2 and libfoo-1.4.so both give libfoo.
-fn stem(name: Str) -> Text {
+pub fn stem(file: LoadedFile) -> Text {
+  name = file.library()?.soname else file.name()
   (base, _) = name.cut_text(".so")
   (before, some(suffix)) = base.cut_last('-') else return base
   if suffix.bytes.all(byte => version_chars.has(byte)) { before } else { base }

@@ -68,6 +68,7 @@ test "a report that leaves a file out isn't a clean bill of health" with scenari
             it's no longer on disk
             from /usr/driver.so (opened with dlopen, or needed by a file that was left out)
               needs libcodec.so.2 => this file (a guess)
+            going by its name alone, it may be a rival of /app/libcodec.so.1
 
       """
     expect run_command("42") == CommandResult { exit_code: 3, stdout }

@@ -3,12 +3,13 @@ import printf
 import ./chains { Chains }
 import ./clashes { Group, Kinship, Risk }
 import ./collisions { Definition, SharedName }
+import ./families
 import ./requests { Manner }
 import ./snapshot { LoadedFile, Snapshot }
 
 // How much of each list is shown, unless the user asks for everything.
 const names_shown = 10
-const askers_shown = 3
+const files_shown = 3
 
 table risk_title(risk: Risk) -> Str {
   :high       => "HIGH"
@@ -103,7 +104,7 @@ fn Report.add_chain(edit self, index: Size) {
   others = @snapshot.requests
     .filter(each => each.answer == index and chain.last()?.asker != each.asker)
     .map(each => "also asked for by {files[each.asker].path}{guess_note(each.is_guess)}")
-  @add_list(others, askers_shown)
+  @add_list(others, files_shown)
 }
 
 fn guess_note(is_guess: Bool) -> Str {
@@ -170,9 +171,12 @@ fn Report.add_left_out(edit self) {
 
   @paragraph("LEFT OUT: these files' symbols weren't used, so a clash with one would be missed")
   for index, file in @snapshot.files {
-    if file.contents is :left_out(_) {
-      @paragraph("  {file.path}")
-      @add_details(index)
-    }
+    if file.contents is :library(_) { continue }
+    @paragraph("  {file.path}")
+    @add_details(index)
+    namesakes = @snapshot.files
+      .filter(other => other.id != file.id and families.stem(other) == families.stem(file))
+      .map(other => "going by its name alone, it may be a rival of {other.path}")
+    @add_list(namesakes, files_shown)
   }
 }
