@@ -2,6 +2,7 @@
 """Tries each of the spec's rules on a live process, with the real kernel, linker and loader."""
 import os
 import shutil
+import subprocess
 import time
 from pathlib import Path
 
@@ -108,6 +109,28 @@ def test_a_file_that_is_patched_is_not_evidence():
         with open(SYSTEM, "r+b") as file:
             file.write(Path(BUNDLED).read_bytes())
         expect_left_out(host, SYSTEM, "it has changed on disk since the process started")
+
+
+def test_a_library_that_is_unpacked_while_the_process_runs_is_evidence():
+    library(BUNDLED, CODEC)
+    with Host() as host:
+        time.sleep(0.1)
+        library(SYSTEM, CODEC)
+        host.dlopen(BUNDLED)
+        host.dlopen(SYSTEM)
+        if subprocess.check_output(["stat", "-f", "-c", "%T", "."]) == b"overlayfs\n":
+            expect_left_out(host, SYSTEM, "it has changed on disk since the process started")
+        else:
+            expect_lines(host.report(1), "codec_open in [1] [2], looked up")
+
+
+def test_a_library_that_is_linked_into_the_program():
+    source = "".join(f"int codec_{number}(void) {{ return 0; }}" for number in range(5))
+    Path("codec.c").write_text(source)
+    library(SYSTEM, source)
+    with Host("codec.c", "-rdynamic", "-no-pie") as host:
+        host.dlopen(SYSTEM)
+        expect_lines(host.report(1), "1. MEDIUM: rival versions of one library", "[1] host")
 
 
 def test_odd_names_and_equal_sonames():
