@@ -4,6 +4,10 @@
 - When a mapped file has been deleted or replaced, root could still read the old one through
   /proc/PID/map_files. Does "its symbols are never used" forbid that too? We take it that it does:
   neither file's symbols are used, and the report lists the file as left out.
+- Linux doesn't record when a file was mapped. Should a library that was created after the process
+  started be trusted? We trust it, since programs often unpack their bundled libraries. If it's then
+  patched in place without being truncated, that goes unnoticed, as does such a patch that puts the
+  file's date back. The process sees the patched symbol table too.
 
 ## Rules that always hold
 1. A file is never its own rival, however many times it's mapped and under however many names.
@@ -14,3 +18,22 @@
 5. A likelier clash is never listed below a less likely one.
 6. Looking does no harm: nothing is written, the process isn't stopped, and a damaged library
    doesn't cost me the rest of the report.
+
+## Other rules
+- A file counts as loaded if it has a private mapping that's executable or has been written to. One
+  that's only mapped for reading, or isn't a little-endian ELF program or library, is ignored.
+- A file is known by the device and inode in the map. So two btrfs subvolumes' files with the same
+  inode number count as one.
+- Where `stat` gives another device than the map, the file is only trusted if its mount has the map's
+  device (btrfs), or is an overlay.
+- A file with the right inode is still left out if it has changed since the process started and the
+  process has no relocated pages of it (`cp` over it), or if it's older than the process and has been
+  written to since. On an overlay, any change since the start leaves it out, even `chmod`.
+- A left-out file's name may still be used, for a guess in a chain or a hint of a rival.
+- Exports are the visible definitions in the dynamic symbol table, without the linker's own names
+  (`_init`, `_end`), version markers, or a program's copies of its libraries' variables (`stdout`).
+- Two files are rivals if they share an export and have the same name apart from its version. They
+  also are if they share at least 5 strong exports that make up half of the smaller file's, and
+  either a tenth of the larger's or 50 names. A rival's rival is in the same group.
+- Within a rank, more looked-up collisions come first, and then more collisions.
+- A chain with no guess is preferred, then one from the program, then the shortest.
