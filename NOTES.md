@@ -5,9 +5,10 @@
   /proc/PID/map_files. Does "its symbols are never used" forbid that too? We take it that it does:
   neither file's symbols are used, and the report lists the file as left out.
 - Linux doesn't record when a file was mapped. Should a library that was created after the process
-  started be trusted? We trust it, since programs often unpack their bundled libraries. If it's then
-  patched in place without being truncated, that goes unnoticed, as does such a patch that puts the
-  file's date back. The process sees the patched symbol table too.
+  started be trusted? We trust it, since programs often unpack their bundled libraries. So a rewrite
+  in place of such a file, or one that puts a file's date back, is only noticed if it leaves the
+  process with no relocated pages, as `cp` does. Otherwise we read the new symbol table, which is
+  then the one that the process has mapped too.
 
 ## Rules that always hold
 1. A file is never its own rival, however many times it's mapped and under however many names.
@@ -29,6 +30,8 @@
 - A file with the right inode is still left out if it has changed since the process started and the
   process has no relocated pages of it (`cp` over it), or if it's older than the process and has been
   written to since. On an overlay, any change since the start leaves it out, even `chmod`.
+- A file counts as damaged if its symbols' names add up to over 32 times the size of its symbol and
+  string tables.
 - A left-out file's name may still be used, for a guess in a chain or a hint of a rival.
 - Exports are the visible definitions in the dynamic symbol table, without the linker's own names
   (`_init`, `_end`), version markers, or a program's copies of its libraries' variables (`stdout`).

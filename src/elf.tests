@@ -46,6 +46,12 @@ test "a file that's cut short is damaged" {
   for size in 64..bytes.size { expect read_bytes(bytes[..size]) fails Damage.truncated }
 }
 
+test "a string table that has lost its terminators is damaged" {
+  exports = List.filled(500, Export { name: "a_function_name" }) + [Export { name: "last" }]
+  library = Library { exports }
+  expect read_bytes(sample_elf.build(library).replace("name\0", "name!")) fails Damage.runaway_names
+}
+
 test "no damaged byte makes the reader panic or hang" {
   bytes = sample_elf.build(sample, Layout { is_64_bit: each(true, false) })
   value: u8 = each(0, 0x7f, 0xff)

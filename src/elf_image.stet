@@ -14,6 +14,7 @@ pub table Damage | message: Str {
   bad_address    | "a table is outside its segments"
   missing_table  | "a table is missing"
   bad_string     | "a name is outside its string table"
+  runaway_names  | "its names run into each other"
   bad_version    | "a symbol has a version that isn't defined"
 }
 

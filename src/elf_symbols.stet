@@ -56,24 +56,35 @@ fn read_symbols(image: Image, strings: Strings) -> (List<Export>, List<Text>) {
   rows = image.bytes(address, count * image.class.symbol_size)
   versions = read_versions(image, strings, count)
 
+  // Names overlap a little in any string table. But if its terminators are damaged, each may run to
+  // the end, and copying them all would use up the memory.
+  var bytes_left = (strings.bytes.size + rows.size) * 32
+
   var exports = List<Export>(), lookups = List<Text>()
   for index, row in rows.chunks(image.class.symbol_size).list() {
     symbol = parse_symbol(row, image.class)
     if symbol.binding == stb_local { continue }
 
     name = strings.at(symbol.name)
+    spend(edit bytes_left, name)
     if relocations.symbols.has(index) and symbol.visibility == stv_default { lookups.push(name) }
 
     // A program's copy of a library's variable, such as stdout, is that library's own.
     if not symbol.is_exported() or relocations.copies.has(symbol.address) { continue }
 
     tag = versions.tag_of(index)
+    spend(edit bytes_left, tag else "")
     is_tag_marker = symbol.section == shn_abs and tag == name
     if is_tag_marker or linker_names.has(name) { continue }
     exports.push(Export { name, tag, is_weak: symbol.binding != stb_global })
   }
 
   (exports, lookups)
+}
+
+fn spend(edit bytes_left: Int, text: Str) {
+  if text.size > bytes_left { fail Damage.runaway_names }
+  bytes_left -= text.size
 }
 
 // The symbol table has no size of its own, so it's measured by a hash table.
