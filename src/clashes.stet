@@ -13,7 +13,14 @@ pub table Risk | rank: Int | is_likely: Bool {
 // Rivals look like versions of one library. Strangers only have some names in common.
 pub type Kinship = rivals | strangers
 
-pub data Group { kinship: Kinship, risk: Risk, files: List<Size>, names: List<SharedName> }
+pub type Group {
+  pub readonly kinship: Kinship,
+  pub readonly risk: Risk,
+  pub readonly files: List<Size>,
+  pub readonly names: List<SharedName>,
+}
+  // A group is called safe exactly when none of its names collides.
+  claim (@risk is :kept_apart) == every name in @names { name.colliding.is_empty() }
 
 pub fn find(files: [LoadedFile]) -> List<Group> {
   // A group is never listed below one with a lower risk.
@@ -51,11 +58,16 @@ fn gather(files: [LoadedFile]) -> List<Group> {
     }
   }
 
-  by_family.map((_, shared) => new_group(:rivals, rivals_risk(shared), shared))
-    + by_owners.map((_, shared) => new_group(:strangers, strangers_risk(shared, family_of), shared))
+  by_family.map((_, shared) => new_group(:rivals, shared, family_of))
+    + by_owners.map((_, shared) => new_group(:strangers, shared, family_of))
 }
 
-fn new_group(kinship: Kinship, risk: Risk, names: [SharedName]) -> Group {
+fn new_group(kinship: Kinship, names: [SharedName], family_of: [Size]) -> Group {
+  risk = match kinship {
+    :rivals => rivals_risk(names)
+    :strangers => strangers_risk(names, family_of)
+  }
+
   Group { kinship, risk, files: files_of(names.flat_map(name => name.definitions())), names }
 }
 

@@ -176,8 +176,8 @@ fn Target.read_if_mapped(self, path: Path, mapped: MappedFile) -> (FileId, Conte
 // The file is judged and read through one handle, so it can't be swapped in between.
 fn Target.judge_and_read(self, file: io.File, mapped: MappedFile) -> (FileId, Contents) {
   // Symbols are only read once the file has been found to be the one that's mapped.
-  claim before elf.read_library(_) {
-    last Target.describe returned facts and evidence.doubt(mapped, facts, @start) is none
+  claim before elf.read_library(parsed) {
+    last Target.describe(_, parsed) returned facts and evidence.doubt(mapped, facts, @start) is none
   }
 
   disk = @describe(file)
