@@ -10,9 +10,15 @@ pub data Mount { device: Int, is_overlay: Bool }
 pub data OnDisk {
   id: FileId,
   mount: Mount?,
+  size: Int,
   created: FileTime?,
   modified: FileTime,
   changed: FileTime,  // Unlike `modified` it can't be set back, but chmod and ln move it too.
+}
+
+// `io.File.fail_if_changed` wouldn't do, since it misses a write that puts the date back.
+pub fn OnDisk.is_same_version(self, later: OnDisk) -> Bool {
+  (@size, @modified, @changed) == (later.size, later.modified, later.changed)
 }
 
 // When the process started. The kernel only gives that, and a file's times, to a clock tick.

@@ -5,7 +5,16 @@ const start = Start { earliest: FileTime.from_seconds(49), latest: FileTime.from
 
 const id = FileId { device: 0x801, inode: 7 }
 const mapped = MappedFile { id, name: "/libz.so", other_names: [], has_written_pages: true }
-const untouched = OnDisk { id, mount: none, created: before, modified: before, changed: before }
+
+const untouched = OnDisk {
+  id,
+  mount: none,
+  size: 1,
+  created: before,
+  modified: before,
+  changed: before,
+}
+
 const overlay = Mount { device: 40, is_overlay: true }
 
 fn judge(disk: OnDisk) -> Doubt? { doubt(mapped, disk, start) }

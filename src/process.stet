@@ -163,11 +163,10 @@ fn Target.read_if_mapped(self, path: Path, mapped: MappedFile) -> (FileId, Conte
       fail Exclusion.doubted(:replaced)
     }
 
-    file.fail_if_changed(() => @judge_and_read(file, mapped))
+    @judge_and_read(file, mapped)
   } catch io.Error(e) {
     fail match e.reason {
       :missing | :not_folder => Exclusion.deleted
-      :changed => Exclusion.changed_meanwhile
       else => Exclusion.unreadable(e.reason)
     }
   }
@@ -180,17 +179,41 @@ fn Target.judge_and_read(self, file: io.File, mapped: MappedFile) -> (FileId, Co
     last Target.describe(_, parsed) returned facts and evidence.doubt(mapped, facts, @start) is none
   }
 
+  // They're only kept if the file's size and times were the same after the reading as before it.
+  claim if succeeds and result.1 is :library(library) {
+    elf.read_library(file) returned library
+      and after elf.read_library(_) returned _ { Target.describe(_, file) returned _ }
+      and every Target.describe(_, _) returned one {
+        every Target.describe(_, _) returned other {
+          one.size == other.size and one.modified == other.modified and one.changed == other.changed
+        }
+      }
+  }
+
   disk = @describe(file)
   if evidence.doubt(mapped, disk, @start) is some(doubt) {
     if doubt is :replaced { fail Exclusion.doubted(doubt) }
     return (disk.id, :left_out(:doubted(doubt)))
   }
 
-  library = elf.read_library(file) catch Damage(damage) {
-    return (disk.id, :left_out(:damaged(damage)))
+  contents = read_contents(file)
+
+  // This comes first, since a library that's being overwritten can look like anything.
+  if not disk.is_same_version(@describe(file)) { return (disk.id, :left_out(:changed_meanwhile)) }
+  (disk.id, contents else fail NotElf {})
+}
+
+// Returns none for a file that's no program or library.
+fn read_contents(file: io.File) -> Contents? {
+  library = elf.read_library(file) catch e {
+    match e {
+      NotElf(_) => return none
+      Damage(damage) => return :left_out(:damaged(damage))
+      io.Error(failure) => fail failure
+    }
   }
 
-  (disk.id, :library(library))
+  :library(library)
 }
 
 fn Target.describe(self, file: io.File) -> OnDisk {
@@ -198,6 +221,7 @@ fn Target.describe(self, file: io.File) -> OnDisk {
   var disk = OnDisk {
     id: FileId { device: metadata.device, inode: metadata.inode },
     mount: none,
+    size: metadata.size,
     created: none,
     modified: metadata.modified,
     changed: metadata.changed,

@@ -1,4 +1,5 @@
 import system { Disk, FakeDisk }
+import tasks
 import unix { FakeProcess }
 import ./elf { Export, Library }
 import ./fake_process { add_to_map, mapping_of, write }
@@ -75,4 +76,44 @@ test "a process that can't be examined says why" {
   expect take_snapshot(42) fails Problem.no_memory
   file_details.chmod("/proc/42/smaps", 0)
   expect take_snapshot(42) fails Problem.denied
+}
+
+// Another program's ways of changing a file and keeping its inode.
+type Meddling = patch | patch_and_backdate | truncate
+
+// Changes a file just before one of the reads of it.
+type Meddler { meddling: Meddling, file: io.File, reads_left: Int }
+
+fn Meddler.meddle(self) {
+  date = @file.stat().modified
+  rival = sample_elf.build(Library { exports: [Export { name: "rival_open" }] })
+  if @meddling is :truncate { @file.resize(0) } else { @file.write_at(0, rival) }
+  if @meddling is :patch_and_backdate { file_details.set_metadata(@file, modified: date) }
+}
+
+Meddler is Disk {
+  fn read_at(edit self, file: system.OpenFile, at: Int, edit into: [u8]) -> Disk.read_at {
+    if Disk.stat_file(file) == Disk.stat_file(@file.handle) {
+      if @reads_left == 0 {
+        @meddle() catch e { panic("{e}") }
+      }
+
+      @reads_left -= 1
+    }
+
+    Disk.read_at(file, at, edit into)
+  }
+
+  forward open, open_like, open_to_change, open_above, save_target, draft, draft_in_turn, draft_like
+  forward create_to_replace, publish, copy_range, read_at_yielding, write_at, sync, sync_yielding
+  forward resize, reserve, truncate_and_reopen, size, stat_file, lock, is_locked, sync_parent
+  forward unlink, keep_open, free_space, close, real_path
+}
+
+test "a file that changes at any point while it's being read is left out" {
+  start()
+  file = io.open_to_write(system.any_path(codec_path))
+  _ = tasks.sleep(1s)
+  var meddler = Meddler { meddling: each(Meddling.all), file, reads_left: each(0..8) }
+  with Disk = edit meddler { expect library_contents() == [:left_out(:changed_meanwhile)] }
 }
