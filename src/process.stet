@@ -36,6 +36,16 @@ pub fn take_snapshot(pid: Pid) -> Snapshot {
 }
 
 fn read_process(pid: Pid) -> Snapshot {
+  // The files are checked against a map that was read after all of them had been.
+  claim if succeeds {
+    after Target.examine(_, _) returned _ { read_map called }
+  }
+
+  claim before confirm(_, _, later) { last read_map returned map and map == later }
+  claim if succeeds {
+    last confirm returned confirmed and identical(confirmed, result.files)
+  }
+
   (thread, mapped_files) = find_map(pid)
   mounts =
     evidence.parse_mounts(io.read("/proc/{thread}/mountinfo")) else fail Problem.unknown_format
@@ -47,24 +57,54 @@ fn read_process(pid: Pid) -> Snapshot {
   still_mapped = read_map(thread)
   if still_mapped.is_empty() { fail Problem.no_memory }
 
-  var files = List<LoadedFile>()
-  for index, outcome in take examined {
-    var file = outcome else continue
-    if not is_intact(mapped_files[index], still_mapped) {
-      file.contents = :left_out(:changed_meanwhile)
-    }
-
-    files.push(file)
-  }
-
-  files.sort_by(file => file.path[..])  // Addresses differ from run to run.
+  files = confirm(mapped_files, examined, still_mapped)
   program = files.find_where(file => program_id == file.id)
   environment = target.read_environment()
   resolved = requests.resolve(files, program, environment, path => target.file_at(path, files))
   Snapshot { pid, files, program, requests: resolved }
 }
 
+// Leaves out the files that the later map doesn't bear out. `examined` has an item for each earlier
+// file.
+fn confirm(
+  earlier: [MappedFile],
+  take examined: List<LoadedFile?>,
+  later: [MappedFile],
+) -> List<LoadedFile> {
+  require earlier.size == examined.size
+
+  // A file only keeps its symbols if it's still mapped as it was.
+  claim every file in result {
+    file.contents is :left_out(_)
+      or any i in 0..earlier.size { (old examined)[i] == file and is_intact(earlier[i], later) }
+  }
+
+  // Each program or library has one entry, even if it's left out.
+  claim result.size == (old examined).count(outcome => outcome is not none)
+
+  var files = List<LoadedFile>()
+  for index, outcome in take examined {
+    var file = outcome else continue
+    if not is_intact(earlier[index], later) { file.contents = :left_out(:changed_meanwhile) }
+    files.push(file)
+  }
+
+  files.sort_by(file => file.path[..])  // Addresses differ from run to run.
+  files
+}
+
+// Truncating a file takes its written pages away from the process, though it stays mapped.
 fn is_intact(earlier: MappedFile, later: [MappedFile]) -> Bool {
+  claim if result {
+    any file in later { file.id == earlier.id }
+  }
+
+  claim if result and earlier.has_written_pages {
+    any file in later { file.id == earlier.id and file.has_written_pages }
+  }
+
+  claim if later.has(earlier) { result }
+
   later.any(
     file => file.id == earlier.id and (file.has_written_pages or not earlier.has_written_pages)
   )
@@ -135,6 +175,13 @@ fn Target.read_loader_settings(self, path: Str) -> List<u8> {
 
 // Returns none for a file that turns out to be no program or library, such as a font or a device.
 fn Target.examine(self, mapped: MappedFile) -> LoadedFile? {
+  // Its symbols come from a file that was judged to be this one.
+  claim if result is some(file) and file.contents is :library(_) {
+    any Target.judge_and_read(_, _, judged) returned found {
+      judged == mapped and found.1 == file.contents
+    }
+  }
+
   (id, contents) = @find_and_read(mapped) catch NotElf {} { return none }
   LoadedFile { id, path: mapped.name, other_paths: mapped.other_names, contents }
 }

@@ -69,6 +69,29 @@ test "a file that's unloaded during the snapshot is left out" {
   expect library_contents() == [:left_out(:changed_meanwhile)]
 }
 
+test "a file that's copied over after the map was read is left out" {
+  start()
+  Fs.read.answer_next(:ok(io.read("/proc/42/smaps")))
+  write("/proc/42/smaps", mapping_of("/bin/app") + mapping_of(codec_path).replace("4 kB", "0 kB"))
+  expect library_contents() == [:left_out(:changed_meanwhile)]
+}
+
+test "a file that had no relocated pages to lose is kept" {
+  start()
+  relocated = io.read_text("/proc/42/smaps")
+  unrelocated = relocated.replace("4 kB", "0 kB")
+  write("/proc/42/smaps", each(relocated, unrelocated))
+  Fs.read.answer_next(:ok(copy unrelocated.bytes))
+  expect library_contents() == [:library(codec)]
+}
+
+test "a process that exits during the snapshot gets no report" {
+  start()
+  Fs.read.answer_next(:ok(io.read("/proc/42/smaps")))
+  write("/proc/42/smaps", "")
+  expect take_snapshot(42) fails Problem.no_memory
+}
+
 test "a process that can't be examined says why" {
   start()
   expect take_snapshot(43) fails Problem.no_such_process
