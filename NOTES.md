@@ -5,10 +5,12 @@
   /proc/PID/map_files. Does "its symbols are never used" forbid that too? We take it that it does:
   neither file's symbols are used, and the report lists the file as left out.
 - Linux doesn't record when a file was mapped. Should a library that was created after the process
-  started be trusted? We trust it, since programs often unpack their bundled libraries. So a rewrite
-  in place of such a file, or one that puts a file's date back, is only noticed if it leaves the
-  process with no relocated pages, as `cp` does. Otherwise we read the new symbol table, which is
-  then the one that the process has mapped too.
+  started be trusted? We trust it if it has been read since its last change, as loading does, since
+  programs often unpack their bundled libraries. But a rewrite in place that's followed by another
+  read, or by `touch`, looks the same. So the report lists every such file as UNSURE. Leaving them
+  all out would close that gap in rule 3, and would miss every clash with an unpacked library.
+- A file's times can't tell `chmod`, `ln` or `mv` from a rewrite that puts the date back. Is it right
+  to leave a loaded file out after any of them? We do, since the spec says "never".
 
 ## Rules that always hold
 1. A file is never its own rival, however many times it's mapped and under however many names.
@@ -27,9 +29,12 @@
   inode number count as one.
 - Where `stat` gives another device than the map, the file is only trusted if its mount has the map's
   device (btrfs), or is an overlay.
-- A file with the right inode is still left out if it has changed since the process started and the
-  process has no relocated pages of it (`cp` over it), or if it's older than the process and has been
-  written to since. On an overlay, any change since the start leaves it out, even `chmod`.
+- A file with the right inode is still left out if it has changed in any way since the process
+  started. The exception is one that was created since then, has been read since its last change,
+  still has relocated pages in the process, and isn't on an overlay.
+- A change within a clock tick (10 ms) of the start only leaves a file out if the process has no
+  relocated pages of it. Otherwise the file is UNSURE, unless it has been read since.
+- A file that changes or is unloaded while the tool reads it is left out, and isn't read again.
 - A file counts as damaged if its symbols' names add up to over 32 times the size of its symbol and
   string tables.
 - A left-out file's name may still be used, for a guess in a chain or a hint of a rival.

@@ -13,7 +13,8 @@ pub data OnDisk {
   size: Int,
   created: FileTime?,
   modified: FileTime,
-  changed: FileTime,  // Unlike `modified` it can't be set back, but chmod and ln move it too.
+  changed: FileTime,   // Unlike `modified` it can't be set back, but chmod and ln move it too.
+  accessed: FileTime,  // The first read after a change moves it, unless the mount has noatime.
 }
 
 // `io.File.fail_if_changed` wouldn't do, since it misses a write that puts the date back.
@@ -40,13 +41,28 @@ pub fn doubt(mapped: MappedFile, disk: OnDisk, start: Start) -> Doubt? {
     disk.mount is some(mount) and (mount.device == mapped.id.device or mount.is_overlay)
   }
 
-  // Nor is a file that was there when the process started, and has been written to since.
-  claim if disk.created is some(created) and created <= start.latest {
-    if disk.modified > start.latest and disk.changed > start.latest { result is not none }
+  // Nor is one that has changed in any way since the process started, whatever date it bears,
+  // unless it was also created since then, isn't on an overlay, and has been read since its last
+  // change.
+  claim if result is none and disk.changed > start.latest {
+    disk.created is some(created)
+      and created > start.latest
+      and disk.accessed >= disk.changed
+      and disk.mount?.is_overlay != true
   }
+
+  // Nor is one that may have been truncated under the process.
+  claim if result is none and disk.changed >= start.earliest { mapped.has_written_pages }
 
   // The mapped file is always trusted if nobody has touched it.
   claim if disk.id == mapped.id and disk.changed < start.earliest { result is none }
+
+  // So is one that was unpacked and then loaded.
+  claim if disk.id == mapped.id and mapped.has_written_pages and disk.mount?.is_overlay != true {
+    if disk.created is some(created) and start.latest < created and disk.changed <= disk.accessed {
+      result is none
+    }
+  }
 
   if not is_same_inode(mapped.id, disk) { return :replaced }
 
@@ -73,8 +89,20 @@ fn may_differ_from_loaded(disk: OnDisk, start: Start) -> Bool {
   if disk.is_overlay() { return true }
 
   // A library that's unpacked while the process runs has to be written before it can be loaded.
+  // Loading counts as a read, so a change that came after the last read also came after the
+  // loading.
   is_new = disk.created is some(created) and created > start.latest
-  disk.modified > start.latest and not is_new
+  not is_new or disk.accessed < disk.changed
+}
+
+// Whether a file that's trusted could still have been rewritten since it was loaded. Any later read
+// hides the rewrite of a new file, and a change within a tick of the start may be on either side of
+// it.
+pub fn is_unsure(disk: OnDisk, start: Start) -> Bool {
+  claim if disk.changed > start.latest { result }
+  claim if disk.changed < start.earliest { not result }
+
+  disk.changed > start.latest or (disk.changed >= start.earliest and disk.accessed < disk.changed)
 }
 
 fn OnDisk.is_overlay(self) -> Bool { @mount is some(mount) and mount.is_overlay }

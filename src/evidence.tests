@@ -13,6 +13,7 @@ const untouched = OnDisk {
   created: before,
   modified: before,
   changed: before,
+  accessed: around,
 }
 
 const overlay = Mount { device: 40, is_overlay: true }
@@ -29,17 +30,26 @@ test "an inode number only counts on its own file system" {
   expect judge(OnDisk { ..other, mount: overlay }) is none
 }
 
-test "a write in place is noticed, but a new link or a date in the future isn't one" {
+test "a write in place is noticed, even if the date is put back and the file is read again" {
   written = OnDisk {
     ..untouched,
-    created: each(some(before), none),
-    modified: after,
+    created: each(some(before), some(around), none),
+    modified: each(before, after),
     changed: after,
+    accessed: each(around, after),
   }
 
   expect judge(written) == :modified
-  expect judge(OnDisk { ..untouched, changed: after }) is none
+}
+
+test "a date in the future isn't a change" {
   expect judge(OnDisk { ..untouched, modified: after }) is none
+}
+
+test "a change as the process starts is trusted, with a warning if no read came after it" {
+  disk = OnDisk { ..untouched, changed: each(start.earliest, start.latest), accessed: before }
+  expect judge(disk) is none and is_unsure(disk, start)
+  expect not is_unsure(OnDisk { ..disk, accessed: disk.changed }, start)
 }
 
 test "a copy over the file is noticed, even if it keeps the old date" {
@@ -47,9 +57,17 @@ test "a copy over the file is noticed, even if it keeps the old date" {
   expect doubt(MappedFile { ..mapped, has_written_pages: false }, disk, start) == :overwritten
 }
 
-test "a file that's newer than the process is trusted, except on an overlay" {
-  unpacked = OnDisk { ..untouched, created: after, modified: after, changed: after }
-  expect judge(unpacked) is none
+test "a file that's newer than the process is trusted until it's changed, except on an overlay" {
+  unpacked = OnDisk {
+    ..untouched,
+    created: after,
+    modified: after,
+    changed: after,
+    accessed: after,
+  }
+
+  expect judge(unpacked) is none and is_unsure(unpacked, start)
+  expect judge(OnDisk { ..unpacked, changed: FileTime.from_seconds(91) }) == :modified
   expect judge(OnDisk { ..unpacked, mount: overlay }) == :modified
 }
 

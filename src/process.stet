@@ -173,20 +173,22 @@ fn Target.read_loader_settings(self, path: Str) -> List<u8> {
   file_details.open_regular_file(@own_path(path)).read_all() catch _ { [] }
 }
 
+data Reading { id: FileId, contents: Contents, is_unsure: Bool = false }
+
 // Returns none for a file that turns out to be no program or library, such as a font or a device.
 fn Target.examine(self, mapped: MappedFile) -> LoadedFile? {
   // Its symbols come from a file that was judged to be this one.
   claim if result is some(file) and file.contents is :library(_) {
     any Target.judge_and_read(_, _, judged) returned found {
-      judged == mapped and found.1 == file.contents
+      judged == mapped and found.contents == file.contents and found.is_unsure == file.is_unsure
     }
   }
 
-  (id, contents) = @find_and_read(mapped) catch NotElf {} { return none }
-  LoadedFile { id, path: mapped.name, other_paths: mapped.other_names, contents }
+  Reading { id, contents, is_unsure } = @find_and_read(mapped) catch NotElf {} { return none }
+  LoadedFile { id, path: mapped.name, other_paths: mapped.other_names, contents, is_unsure }
 }
 
-fn Target.find_and_read(self, mapped: MappedFile) -> (FileId, Contents) {
+fn Target.find_and_read(self, mapped: MappedFile) -> Reading {
   var exclusion: Exclusion? = none
   for name in mapped.possible_paths() {
     // The map has a container's paths as the container sees them, but a chroot's as we do.
@@ -198,11 +200,11 @@ fn Target.find_and_read(self, mapped: MappedFile) -> (FileId, Contents) {
     }
   }
 
-  (mapped.id, :left_out(exclusion else :deleted))
+  Reading { id: mapped.id, contents: :left_out(exclusion else :deleted) }
 }
 
 // Fails with an Exclusion if the path doesn't lead to the mapped inode, so another path still may.
-fn Target.read_if_mapped(self, path: Path, mapped: MappedFile) -> (FileId, Contents) {
+fn Target.read_if_mapped(self, path: Path, mapped: MappedFile) -> Reading {
   {
     // Opening a device can have effects, so only a regular file is opened.
     file = file_details.open_regular_file(path) catch io.Error { reason: :not_file, .. } {
@@ -220,14 +222,14 @@ fn Target.read_if_mapped(self, path: Path, mapped: MappedFile) -> (FileId, Conte
 }
 
 // The file is judged and read through one handle, so it can't be swapped in between.
-fn Target.judge_and_read(self, file: io.File, mapped: MappedFile) -> (FileId, Contents) {
+fn Target.judge_and_read(self, file: io.File, mapped: MappedFile) -> Reading {
   // Symbols are only read once the file has been found to be the one that's mapped.
   claim before elf.read_library(parsed) {
     last Target.describe(_, parsed) returned facts and evidence.doubt(mapped, facts, @start) is none
   }
 
   // They're only kept if the file's size and times were the same after the reading as before it.
-  claim if succeeds and result.1 is :library(library) {
+  claim if succeeds and result.contents is :library(library) {
     elf.read_library(file) returned library
       and after elf.read_library(_) returned _ { Target.describe(_, file) returned _ }
       and every Target.describe(_, _) returned one {
@@ -237,17 +239,27 @@ fn Target.judge_and_read(self, file: io.File, mapped: MappedFile) -> (FileId, Co
       }
   }
 
+  // If the file has changed since the process started, they never come without a warning.
+  claim if succeeds and result.contents is :library(_) and not result.is_unsure {
+    every Target.describe(_, _) returned facts { facts.changed <= @start.latest }
+  }
+
   disk = @describe(file)
   if evidence.doubt(mapped, disk, @start) is some(doubt) {
     if doubt is :replaced { fail Exclusion.doubted(doubt) }
-    return (disk.id, :left_out(:doubted(doubt)))
+    return Reading { id: disk.id, contents: :left_out(:doubted(doubt)) }
   }
 
-  contents = read_contents(file)
+  parsed = read_contents(file)
 
   // This comes first, since a library that's being overwritten can look like anything.
-  if not disk.is_same_version(@describe(file)) { return (disk.id, :left_out(:changed_meanwhile)) }
-  (disk.id, contents else fail NotElf {})
+  if not disk.is_same_version(@describe(file)) {
+    return Reading { id: disk.id, contents: :left_out(:changed_meanwhile) }
+  }
+
+  contents = parsed else fail NotElf {}
+  is_unsure = contents is :library(_) and evidence.is_unsure(disk, @start)
+  Reading { id: disk.id, contents, is_unsure }
 }
 
 // Returns none for a file that's no program or library.
@@ -272,6 +284,7 @@ fn Target.describe(self, file: io.File) -> OnDisk {
     created: none,
     modified: metadata.modified,
     changed: metadata.changed,
+    accessed: metadata.accessed,
   }
 
   match FileInfo.id_of(file.handle) {

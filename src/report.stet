@@ -40,6 +40,7 @@ pub fn render(snapshot: Snapshot, groups: [Group], shows_all: Bool) -> Text {
 
   report.add_summary(groups)
   for index, group in groups { report.add_group(index + 1, group) }
+  report.add_unsure()
   report.add_left_out()
   report.text
 }
@@ -164,6 +165,17 @@ fn owners(definitions: [Definition], group: Group) -> Text {
       "[{position + 1}]{tag}{if definition.is_weak { "(weak)" } else { "" }}"
     })
     .join(" ")
+}
+
+fn Report.add_unsure(edit self) {
+  paths = @snapshot.files.filter_map(file => if file.is_unsure { some(file.path) } else { none })
+  if paths.is_empty() { return }
+
+  @paragraph(
+    "UNSURE: these files' symbols were used, but they're too new to rule out a rewrite since loading"
+  )
+  @line("")
+  for path in paths { @line("  {path}") }
 }
 
 fn Report.add_left_out(edit self) {

@@ -16,6 +16,7 @@ pub data LoadedFile {
   path: Text,
   other_paths: List<Text> = [],
   contents: Contents,
+  is_unsure: Bool = false,  // Its symbols are used, though its times can't rule out a rewrite.
 }
 
 // A file that's left out holds no symbols, so nothing can use them by mistake.

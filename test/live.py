@@ -9,6 +9,8 @@ from pathlib import Path
 from harness import Host, expect_lines, library, require_tools
 
 CODEC = "int codec_open(void) { return 1; } int codec_read(void) { return codec_open(); }"
+UNRELATED = CODEC.replace("codec", "other")
+CHANGED = "it has changed on disk since the process started"
 BUNDLED, SYSTEM = "app/libcodec.so.1", "sys/libcodec.so.2"
 
 
@@ -21,6 +23,11 @@ def viewer(*flags, tags=(None, None)):
     host = Host(BUNDLED, "-Wl,-rpath,$ORIGIN/app")
     host.dlopen("sys/driver.so")
     return host
+
+
+def let_clock_tick():
+    """The kernel gives a process's start, and a file's times, only to a clock tick."""
+    time.sleep(0.1)
 
 
 def expect_left_out(host, name, reason):
@@ -103,25 +110,72 @@ def test_a_file_that_is_copied_over_is_not_evidence():
         expect_left_out(host, SYSTEM, "it has been overwritten since it was loaded")
 
 
+def patch(path, source):
+    """Writes over a file without truncating it, so the process keeps its relocated pages."""
+    with open(path, "r+b") as file:
+        file.write(Path(source).read_bytes())
+
+
+def can_trust_new_files():
+    """Whether this folder's file system records reads, and isn't an overlay."""
+    Path("probe").write_text("x")
+    os.utime("probe", (0, 0))
+    Path("probe").read_text()
+    kind = subprocess.check_output(["stat", "-f", "-c", "%T", "."])
+    return os.stat("probe").st_atime > 0 and kind != b"overlayfs\n"
+
+
 def test_a_file_that_is_patched_is_not_evidence():
     with viewer() as host:
-        time.sleep(0.1)  # The kernel gives a process's start only to a clock tick.
-        with open(SYSTEM, "r+b") as file:
-            file.write(Path(BUNDLED).read_bytes())
-        expect_left_out(host, SYSTEM, "it has changed on disk since the process started")
+        let_clock_tick()
+        patch(SYSTEM, BUNDLED)
+        expect_left_out(host, SYSTEM, CHANGED)
+
+
+def test_a_file_that_is_patched_and_backdated_is_not_evidence():
+    library(BUNDLED, CODEC)
+    library(SYSTEM, UNRELATED)
+    let_clock_tick()
+    with Host() as host:
+        host.dlopen(BUNDLED)
+        host.dlopen(SYSTEM)
+        assert SYSTEM not in host.report(0)
+        let_clock_tick()
+        dates = os.stat(SYSTEM)
+        patch(SYSTEM, BUNDLED)
+        os.utime(SYSTEM, ns=(dates.st_atime_ns, dates.st_mtime_ns))
+        expect_left_out(host, SYSTEM, CHANGED)
+        Path(SYSTEM).read_bytes()
+        expect_left_out(host, SYSTEM, CHANGED)
+
+
+def unpack_and_load(host, source):
+    let_clock_tick()
+    library(SYSTEM, source)
+    host.dlopen(BUNDLED)
+    host.dlopen(SYSTEM)
 
 
 def test_a_library_that_is_unpacked_while_the_process_runs_is_evidence():
     library(BUNDLED, CODEC)
     with Host() as host:
-        time.sleep(0.1)
-        library(SYSTEM, CODEC)
-        host.dlopen(BUNDLED)
-        host.dlopen(SYSTEM)
-        if subprocess.check_output(["stat", "-f", "-c", "%T", "."]) == b"overlayfs\n":
-            expect_left_out(host, SYSTEM, "it has changed on disk since the process started")
+        unpack_and_load(host, CODEC)
+        if can_trust_new_files():
+            report = host.report(1)
+            expect_lines(report, "codec_open in [1] [2], looked up")
+            assert SYSTEM in report.split("\nUNSURE: ")[1]
         else:
-            expect_lines(host.report(1), "codec_open in [1] [2], looked up")
+            expect_left_out(host, SYSTEM, CHANGED)
+
+
+def test_an_unpacked_library_that_is_patched_is_not_evidence():
+    library(BUNDLED, CODEC)
+    with Host() as host:
+        unpack_and_load(host, UNRELATED)
+        let_clock_tick()
+        patch(SYSTEM, BUNDLED)
+        expect_left_out(host, SYSTEM, CHANGED)
+        expect_left_out(host, SYSTEM, CHANGED)  # The first look mustn't have counted as a read.
 
 
 def test_a_library_that_is_linked_into_the_program():
