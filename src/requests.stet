@@ -1,6 +1,6 @@
 // Works out which loaded file answered each of the names that the files ask for. The kernel keeps
 // no record of that, so this replays the loader's rules, and admits it where they leave a choice.
-import ./search { Environment }
+import ./search { Environment, Opened }
 import ./snapshot { LoadedFile }
 
 pub type Manner = needed | interpreter | preloaded
@@ -39,21 +39,31 @@ type Replay {
   requests: List<Request> = [],
   startup: List<Size> = [],             // the files that were surely loaded at startup, in order
   loaded_for: Map<Size, Size> = Map(),  // which file first asked for each of those
+  opened_as: Map<Size, Text> = Map(),   // the path that each was found at, if it still can be
+  answered: Map<Text, Size> = Map(),    // the names that they were asked for by
 }
 
 fn Replay.answer_all(edit self, asker: Size, is_startup: Bool, file_at: fn(Str) -> Size?) {
   for (name, manner) in @names_asked_by(asker) {
     found = @search(asker, name, file_at)
-    (answers, is_guess) = @choose(name, found, is_startup)
+    (answers, is_guess) = @choose(name, found?.file, is_startup)
     for answer in answers {
       if answer == asker { continue }
       @requests.push(Request { asker, answer, name, manner, is_guess })
-      if is_startup and not is_guess and not @startup.has(answer) {
-        @startup.push(answer)
-        @loaded_for[answer] = asker
-      }
     }
+
+    if is_startup and not is_guess { @note_startup(asker, name, answers[0], found) }
   }
+}
+
+fn Replay.note_startup(edit self, asker: Size, name: Str, answer: Size, found: Found?) {
+  // A name with $ORIGIN in it means something else to each file that asks for it.
+  if not name.has('$') { @answered[name] = answer }
+  if @startup.has(answer) { return }
+
+  @startup.push(answer)
+  @loaded_for[answer] = asker
+  if found is some(place) { @opened_as[answer] = place.path }
 }
 
 fn Replay.names_asked_by(self, asker: Size) -> List<(Text, Manner)> {
@@ -68,19 +78,30 @@ fn Replay.names_asked_by(self, asker: Size) -> List<(Text, Manner)> {
   names
 }
 
+data Found { file: Size, path: Text }
+
 // Returns the first loaded file on the asker's search path.
-fn Replay.search(self, asker: Size, name: Str, file_at: fn(Str) -> Size?) -> Size? {
-  var loaders: List<read LoadedFile> = [@files[asker]], current = asker
+fn Replay.search(self, asker: Size, name: Str, file_at: fn(Str) -> Size?) -> Found? {
+  var loaders: List<Opened> = [@opened(asker)], current = asker
   while (@loaded_for.get(current) else @program) is some(parent) and parent != current {
-    loaders.push(@files[parent])
+    loaders.push(@opened(parent))
     current = parent
   }
 
   for path in @environment.paths_for(name, loaders) {
-    if file_at(path) is some(file) { return file }
+    if file_at(path) is some(file) { return Found { file, path } }
   }
 
   none
+}
+
+fn Replay.opened(self, index: Size) -> Opened {
+  Opened { file: @files[index], path: @opened_as.get(index) else @files[index].path }
+}
+
+// The loader knows a file by its soname, and by every name that it has been asked for by.
+fn Replay.known_from_startup(self, name: Str) -> Size? {
+  @answered.get(name) else @startup.first_where(file => has_soname(@files[file], name))
 }
 
 // Returns the files that may have answered to a name, and whether that's a guess.
@@ -90,8 +111,8 @@ fn Replay.choose(self, name: Str, found: Size?, is_startup: Bool) -> (List<Size>
 
   namesakes = @files_where(file => has_soname(file, name))
   var answers = copy namesakes, is_guess = false
-  if @startup.first_where(file => namesakes.has(file)) is some(loaded) {
-    // The loader doesn't search for a soname that it has already, unless dlmopen was used.
+  if @known_from_startup(name) is some(loaded) {
+    // The loader doesn't search for a name that it has already, unless dlmopen was used.
     answers = [loaded]
     if found is some(file) and not is_startup { answers.push_unique(file) }
   } else if found is some(file) {

@@ -67,3 +67,25 @@ test "after an upgrade, the new file doesn't take the credit for the old one" {
 
   expect trace_of([loaded("/app/main", app), replaced, loaded("/app/libz.so.1", libz)]) == "0?2 0?1"
 }
+
+test "a name keeps its first answer, even if that file has no soname" {
+  files = [
+    loaded("/app/main", Library { ..app, needed: ["libz.so.1", "/opt/plug.so"] }),
+    loaded("/opt/libz.so.1", Library {}),
+    loaded("/app/libz.so.1", Library {}),
+    loaded("/opt/plug.so", app),
+  ]
+
+  expect trace_of(files) == "0>2 0>3 3>2"
+}
+
+test "a name with $ORIGIN in it has an answer for each folder" {
+  own_copy = Library { needed: ["$ORIGIN/libz.so.1"] }
+  program = Library { needed: ["$ORIGIN/libz.so.1", "/opt/plug.so"] }
+  expect trace_of(two_copies(program) + [loaded("/opt/plug.so", own_copy)]) == "0>2 0>3 3>1"
+}
+
+test "a library that's found through a link looks beside the link" {
+  files = two_copies(Library { needed: ["/app/link.so"] }) + [loaded("/opt/plug.so", app)]
+  expect trace_of(files, link: ("/app/link.so", 3)) == "0>3 3>2"
+}

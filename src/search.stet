@@ -53,8 +53,12 @@ fn cache_string(cache: [u8], offset_at: Int) -> Text? {
   system.decode_file_name(rest[..try rest.find(0)])
 }
 
+// A loaded file, with the path that it was opened by. If that's a link, $ORIGIN is the link's
+// folder.
+pub data Opened { file: read LoadedFile, path: Str }
+
 // `loaders` has the file that asks for the name, then the file that it was loaded for, and so on.
-pub fn Environment.paths_for(self, name: Str, loaders: [read LoadedFile]) -> List<Text> {
+pub fn Environment.paths_for(self, name: Str, loaders: [Opened]) -> List<Text> {
   require not loaders.is_empty()
 
   asker = loaders[0]
@@ -63,7 +67,7 @@ pub fn Environment.paths_for(self, name: Str, loaders: [read LoadedFile]) -> Lis
   var folders = List<Text>()
   if runpath(asker) is none {
     for loader in loaders {
-      if runpath(loader) is none { folders += split_path(loader.library()?.rpath, loader) }
+      if runpath(loader) is none { folders += split_path(loader.file.library()?.rpath, loader) }
     }
   }
 
@@ -78,15 +82,15 @@ pub fn Environment.paths_for(self, name: Str, loaders: [read LoadedFile]) -> Lis
   paths + (@cache.get(name) else []) + defaults
 }
 
-fn runpath(file: LoadedFile) -> Text? { file.library()?.runpath }
+fn runpath(owner: Opened) -> Text? { owner.file.library()?.runpath }
 
-fn split_path(list: Text?, owner: LoadedFile) -> List<Text> {
+fn split_path(list: Text?, owner: Opened) -> List<Text> {
   folders = list else return []
   if folders == "" { return [] }
   folders.split(':').map(folder => expand_origin(if folder == "" { "." } else { folder }, owner))
 }
 
-fn expand_origin(path: Str, owner: LoadedFile) -> Text {
+fn expand_origin(path: Str, owner: Opened) -> Text {
   (folder, _) = owner.path.cut_last('/')
   path.replace(`${ORIGIN}`, "$ORIGIN").replace("$ORIGIN", folder)
 }

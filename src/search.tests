@@ -10,7 +10,10 @@ const environment = Environment {
 
 fn paths(name: Str, asker: Library) -> List<Text> {
   files = [loaded("/plug/in.so", asker), loaded("/app/main", Library { rpath: "$ORIGIN/lib" })]
-  environment.paths_for(name, [files[0], files[1]])
+  environment.paths_for(name, [
+    Opened { file: files[0], path: files[0].path },
+    Opened { file: files[1], path: files[1].path },
+  ])
 }
 
 test "an RPATH comes first, and is inherited" {
