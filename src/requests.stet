@@ -20,14 +20,21 @@ pub fn resolve(
   if program is some(first) { replay.startup.push(first) }
   var done = 0
   while replay.startup.get(done) is some(asker) {
-    replay.answer_all(asker, is_startup: true, file_at)
+    is_sure = replay.answer_all(asker, is_startup: true, file_at)
     done += 1
+
+    // From here on, a file that we can't follow may have asked for a name first.
+    if not is_sure or files[asker].library() is none { break }
   }
 
-  // The rest were loaded later, in an order that we can't know.
+  // The rest made their requests in an order that we can't know.
+  var rest = List<Size>()
   for asker in 0..files.size {
-    if not replay.startup.has(asker) { replay.answer_all(asker, is_startup: false, file_at) }
+    if not replay.startup[..done].has(asker) { rest.push(asker) }
   }
+
+  replay.search_everywhere(rest, file_at)
+  for asker in rest { _ = replay.answer_all(asker, is_startup: false, file_at) }
 
   replay.requests
 }
@@ -41,9 +48,13 @@ type Replay {
   loaded_for: Map<Size, Size> = Map(),  // which file first asked for each of those
   opened_as: Map<Size, Text> = Map(),   // the path that each was found at, if it still can be
   answered: Map<Text, Size> = Map(),    // the names that they were asked for by
+  // for the later names, the files on anyone's search path
+  reachable: Map<Text, List<Size>> = Map(),
 }
 
-fn Replay.answer_all(edit self, asker: Size, is_startup: Bool, file_at: fn(Str) -> Size?) {
+// Returns whether every name had a sure answer.
+fn Replay.answer_all(edit self, asker: Size, is_startup: Bool, file_at: fn(Str) -> Size?) -> Bool {
+  var is_sure = true
   for (name, manner) in @names_asked_by(asker) {
     found = @search(asker, name, file_at)
     (answers, is_guess) = @choose(name, found?.file, is_startup)
@@ -53,7 +64,10 @@ fn Replay.answer_all(edit self, asker: Size, is_startup: Bool, file_at: fn(Str) 
     }
 
     if is_startup and not is_guess { @note_startup(asker, name, answers[0], found) }
+    if is_guess { is_sure = false }
   }
+
+  is_sure
 }
 
 fn Replay.note_startup(edit self, asker: Size, name: Str, answer: Size, found: Found?) {
@@ -95,6 +109,19 @@ fn Replay.search(self, asker: Size, name: Str, file_at: fn(Str) -> Size?) -> Fou
   none
 }
 
+fn Replay.search_everywhere(edit self, askers: [Size], file_at: fn(Str) -> Size?) {
+  var opened = List<Opened>(), names = Set<Text>()
+  for index in 0..@files.size { opened.push(@opened(index)) }
+  for asker in askers { names.extend(@files[asker].library()?.needed else []) }
+
+  folders = @environment.all_folders(opened, @program)
+  for name in names {
+    if name.has('/') or @known_from_startup(name) is not none { continue }
+    paths = folders.map(folder => "{folder}/{name}") + @environment.system_paths(name)
+    @reachable[name] = paths.filter_map(path => file_at(path))
+  }
+}
+
 fn Replay.opened(self, index: Size) -> Opened {
   Opened { file: @files[index], path: @opened_as.get(index) else @files[index].path }
 }
@@ -115,18 +142,27 @@ fn Replay.choose(self, name: Str, found: Size?, is_startup: Bool) -> (List<Size>
     // The loader doesn't search for a name that it has already, unless dlmopen was used.
     answers = [loaded]
     if found is some(file) and not is_startup { answers.push_unique(file) }
-  } else if found is some(file) {
-    // After startup, a namesake may have been opened first.
+  } else if (is_startup or name.starts_with("/")) and found is some(file) {
     answers = [file]
-    is_guess = not is_startup and namesakes.any(other => other != file)
+  } else {
+    // Another file may have had the name first, or have been found on a path that we don't know of.
+    if found is some(file) { answers = [file] }
+    candidates = @candidates(name)
+    if answers.is_empty() { return (candidates, true) }
+    is_guess = candidates.any(other => not answers.has(other))
   }
-
-  if answers.is_empty() { return (@files_where(file => is_called(file, name)), true) }
 
   // The soname of a file that's left out is unknown, but libfoo.so.1.2 was probably libfoo.so.1.
   left_out = @files_where(file => file.library() is none and is_called(file, name))
   for file in left_out { answers.push_unique(file) }
   (answers, is_guess or answers.size > 1)
+}
+
+// Returns the files that the loader may know by this name.
+fn Replay.candidates(self, name: Str) -> List<Size> {
+  var files = @files_where(file => has_soname(file, name) or is_called(file, name))
+  for file in @reachable.get(name) else [] { files.push_unique(file) }
+  files
 }
 
 fn Replay.files_where(self, test: fn(LoadedFile) -> Bool) -> List<Size> {

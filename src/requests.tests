@@ -89,3 +89,29 @@ test "a library that's found through a link looks beside the link" {
   files = two_copies(Library { needed: ["/app/link.so"] }) + [loaded("/opt/plug.so", app)]
   expect trace_of(files, link: ("/app/link.so", 3)) == "0>3 3>2"
 }
+
+test "a plug-in's answer is a guess if another file may have had the name first" {
+  unnamed = Library {}
+  files = [
+    loaded("/app/main", Library { runpath: "/app" }),
+    loaded("/opt/libz.so.1", unnamed),
+    loaded("/opt/plug.so", app),
+  ]
+  expect trace_of(files) == "2>1"
+  expect trace_of(files + [loaded("/x/libz.so.1", unnamed)]) == "2?1"
+  expect trace_of(files + [loaded("/x/other.so", unnamed)], link: ("/app/libz.so.1", 3)) == "2?1"
+}
+
+test "a plug-in that needs a whole path gets that file" {
+  plugin = loaded("/opt/plug.so", Library { needed: ["/opt/libz.so.1"] })
+  expect trace_of(two_copies(Library {}) + [plugin]) == "3>1"
+}
+
+test "a file that's left out may have asked for a name first" {
+  files = two_copies(Library { needed: ["/lost.so", "/opt/plug.so"] }) + [
+    LoadedFile { ..loaded("/lost.so", app), contents: :left_out(:changed_meanwhile) },
+    loaded("/opt/plug.so", app),
+  ]
+
+  expect trace_of(files) == "0>3 0>4 4?1"
+}

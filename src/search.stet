@@ -78,8 +78,23 @@ pub fn Environment.paths_for(self, name: Str, loaders: [Opened]) -> List<Text> {
   paths = folders.map(folder => "{folder}/{name}")
   if folders.find_where(folder => folder.has('$')) is some(unknown) { return paths[..unknown] }
 
+  paths + @system_paths(name)
+}
+
+pub fn Environment.system_paths(self, name: Str) -> List<Text> {
   defaults = ["/lib64", "/usr/lib64", "/lib", "/usr/lib"].map(folder => "{folder}/{name}")
-  paths + (@cache.get(name) else []) + defaults
+  (@cache.get(name) else []) + defaults
+}
+
+// Returns the folders that a search may have tried before the system's, whichever file it was for.
+pub fn Environment.all_folders(self, files: [Opened], program: Size?) -> Set<Text> {
+  var folders = Set<Text>()
+  if program is some(index) { folders.extend(split_path(@library_path, files[index])) }
+  for owner in files {
+    folders.extend(split_path(runpath(owner) else owner.file.library()?.rpath, owner))
+  }
+
+  folders
 }
 
 fn runpath(owner: Opened) -> Text? { owner.file.library()?.runpath }

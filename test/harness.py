@@ -59,10 +59,23 @@ class Host:
     def map(self, path, as_if_loaded):
         self.send(b"w" if as_if_loaded else b"r", path)
 
+    def answer_to(self, name):
+        """Returns the file that the loader gave for a name. It keeps to its first answer."""
+        self.process.stdin.write(b"q" + os.fsencode(name) + b"\0")
+        return os.path.relpath(os.path.realpath(self.process.stdout.readline().decode().strip()))
+
+    def mapped(self, paths):
+        """Returns those of the paths that are in the memory map."""
+        with open(f"/proc/{self.process.pid}/maps") as lines:
+            return {os.path.relpath(line.split()[-1]) for line in lines} & set(paths)
+
+    def examine(self, *options):
+        command = [os.environ["PROGRAM"], *options, str(self.process.pid)]
+        return subprocess.run(command, capture_output=True, text=True, timeout=120)
+
     def report(self, exit_code, *options):
         """Returns the tool's report, with paths relative to the working folder."""
-        command = [os.environ["PROGRAM"], *options, str(self.process.pid)]
-        run = subprocess.run(command, capture_output=True, text=True, timeout=120)
+        run = self.examine(*options)
         assert (run.returncode, run.stderr) == (exit_code, ""), run
         return run.stdout.replace(os.getcwd() + "/", "")
 

@@ -3,6 +3,7 @@
 #define _GNU_SOURCE
 #include <dlfcn.h>
 #include <fcntl.h>
+#include <link.h>
 #include <pthread.h>
 #include <stdio.h>
 #include <sys/mman.h>
@@ -11,6 +12,13 @@
 static const char *load(char command, const char *path) {
   if (command == 'o') return dlopen(path, RTLD_NOW) ? "ok" : dlerror();
   if (command == 'n') return dlmopen(LM_ID_NEWLM, path, RTLD_NOW) ? "ok" : dlerror();
+
+  // 'q' asks which loaded file the loader gives for a name, and loads nothing.
+  if (command == 'q') {
+    struct link_map *file = NULL;
+    void *handle = dlopen(path, RTLD_NOW | RTLD_NOLOAD);
+    return handle && dlinfo(handle, RTLD_DI_LINKMAP, &file) == 0 ? file->l_name : "nothing";
+  }
 
   // 'r' maps a file as a debugger would. 'w' also writes to a page, so that it looks relocated.
   int file = open(path, O_RDONLY);
