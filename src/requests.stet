@@ -7,6 +7,53 @@ pub type Manner = needed | interpreter | preloaded
 
 pub data Request { asker: Size, answer: Size, name: Text, manner: Manner, is_guess: Bool }
 
+spec fn asks_for(
+  file: LoadedFile,
+  is_program: Bool,
+  preloads: [Text],
+  name: Text,
+  manner: Manner,
+) -> Bool {
+  match manner {
+    :needed => file.contents is :library(library) and library.needed.has(name)
+    :interpreter =>
+      is_program and file.contents is :library(library) and library.interpreter == name
+    :preloaded => is_program and preloads.has(name)
+  }
+}
+
+// The asker really asks for that name, in that way.
+spec fn is_real(request: Request, files: [LoadedFile], program: Size?, preloads: [Text]) -> Bool {
+  request.asker < files.size
+    and asks_for(
+      files[request.asker],
+      program == request.asker,
+      preloads,
+      request.name,
+      request.manner,
+    )
+}
+
+// If another file has the name as its soname, the request is marked as a guess, unless it's for a
+// whole path or its answer was loaded at startup.
+spec fn is_honest(request: Request, files: [LoadedFile], startup: [Size]) -> Bool {
+  request.is_guess
+    or startup.has(request.answer)
+    or request.name.starts_with("/")
+    or every other, file in files {
+      other == request.answer or file.library()?.soname != request.name
+    }
+}
+
+// The first file is the program, and each other one is the sure answer to a file before it.
+spec fn is_startup_order(order: [Size], program: Size?, requests: [Request]) -> Bool {
+  every position, file in order {
+    program == file or any request in requests {
+      request.answer == file and not request.is_guess and order[..position].has(request.asker)
+    }
+  }
+}
+
 // `file_at` returns the loaded file that a path of the process's leads to, if any.
 pub fn resolve(
   files: [LoadedFile],
@@ -14,6 +61,15 @@ pub fn resolve(
   environment: Environment,
   file_at: fn(Str) -> Size?,
 ) -> List<Request> {
+  // No request is made up.
+  claim every request in result { is_real(request, files, program, environment.preloads) }
+
+  // A choice between namesakes is marked as a guess, unless the answer came with the program.
+  claim any startup: List<Size> {
+    is_startup_order(startup, program, result)
+      and every request in result { is_honest(request, files, startup) }
+  }
+
   var replay = Replay { files, environment, program }
 
   // At startup the loader works breadth first from the program.
@@ -51,36 +107,64 @@ type Replay {
   // for the later names, the files on anyone's search path
   reachable: Map<Text, List<Size>> = Map(),
 }
+  claim every request in @requests { is_real(request, @files, @program, @environment.preloads) }
+  claim every request in @requests { is_honest(request, @files, @startup) }
+  claim is_startup_order(@startup, @program, @requests)
+  claim every _, file in @answered { @startup.has(file) }
 
 // Returns whether every name had a sure answer.
 fn Replay.answer_all(edit self, asker: Size, is_startup: Bool, file_at: fn(Str) -> Size?) -> Bool {
+  proved require not is_startup or @startup.has(asker)
+
+  claim identical(@files, old @files) and identical(@environment, old @environment)
+  claim @program == old @program
+
   var is_sure = true
   for (name, manner) in @names_asked_by(asker) {
+    invariant not is_startup or @startup.has(asker)
+
     found = @search(asker, name, file_at)
     (answers, is_guess) = @choose(name, found?.file, is_startup)
     for answer in answers {
-      if answer == asker { continue }
-      @requests.push(Request { asker, answer, name, manner, is_guess })
+      invariant not is_startup or @startup.has(asker)
+
+      @record(Request { asker, answer, name, manner, is_guess }, is_startup, found)
     }
 
-    if is_startup and not is_guess { @note_startup(asker, name, answers[0], found) }
     if is_guess { is_sure = false }
   }
 
   is_sure
 }
 
-fn Replay.note_startup(edit self, asker: Size, name: Str, answer: Size, found: Found?) {
-  // A name with $ORIGIN in it means something else to each file that asks for it.
-  if not name.has('$') { @answered[name] = answer }
-  if @startup.has(answer) { return }
+fn Replay.record(edit self, request: Request, is_startup: Bool, found: Found?) {
+  proved require is_real(request, @files, @program, @environment.preloads)
+  proved require if is_startup {
+    @startup.has(request.asker)
+  } else {
+    is_honest(request, @files, @startup)
+  }
 
-  @startup.push(answer)
-  @loaded_for[answer] = asker
-  if found is some(place) { @opened_as[answer] = place.path }
+  claim every file in old @startup { @startup.has(file) }
+
+  if request.answer != request.asker { @requests.push(request) }
+  if not is_startup or request.is_guess { return }
+
+  // A name with $ORIGIN in it means something else to each file that asks for it.
+  if not request.name.has('$') { @answered[request.name] = request.answer }
+  if @startup.has(request.answer) { return }
+
+  @startup.push(request.answer)
+  @loaded_for[request.answer] = request.asker
+  if found is some(place) { @opened_as[request.answer] = place.path }
 }
 
 fn Replay.names_asked_by(self, asker: Size) -> List<(Text, Manner)> {
+  claim asker < @files.size
+  claim every asked in result {
+    asks_for(@files[asker], @program == asker, @environment.preloads, asked.0, asked.1)
+  }
+
   library = @files[asker].library()
   var names = List<(Text, Manner)>()
   if @program == asker {
@@ -136,6 +220,13 @@ fn Replay.choose(self, name: Str, found: Size?, is_startup: Bool) -> (List<Size>
   // Two files are never both said to be the one that answered.
   claim result.1 or result.0.size == 1
 
+  // An answer is only sure if startup or a whole path settles it, or if no other file is a
+  // candidate.
+  claim result.1
+    or @startup.has(result.0[0])
+    or ((is_startup or name.starts_with("/")) and found == result.0[0])
+    or every other in @candidates(name) { other == result.0[0] }
+
   namesakes = @files_where(file => has_soname(file, name))
   var answers = copy namesakes, is_guess = false
   if @known_from_startup(name) is some(loaded) {
@@ -160,6 +251,14 @@ fn Replay.choose(self, name: Str, found: Size?, is_startup: Bool) -> (List<Size>
 
 // Returns the files that the loader may know by this name.
 fn Replay.candidates(self, name: Str) -> List<Size> {
+  claim every index, file in @files {
+    if has_soname(file, name) or is_called(file, name) { result.has(index) }
+  }
+
+  claim if @reachable.get(name) is some(found) {
+    every file in found { result.has(file) }
+  }
+
   var files = @files_where(file => has_soname(file, name) or is_called(file, name))
   for file in @reachable.get(name) else [] { files.push_unique(file) }
   files
@@ -168,6 +267,8 @@ fn Replay.candidates(self, name: Str) -> List<Size> {
 fn Replay.files_where(self, test: fn(LoadedFile) -> Bool) -> List<Size> {
   var indexes = List<Size>()
   for index, file in @files {
+    invariant every earlier in 0..index { indexes.has(earlier) or not test(@files[earlier]) }
+
     if test(file) { indexes.push(index) }
   }
 

@@ -89,8 +89,8 @@ pub fn Environment.system_paths(self, name: Str) -> List<Text> {
 // Returns the folders that a search may have tried before the system's, whichever file it was for.
 pub fn Environment.all_folders(self, files: [Opened], program: Size?) -> Set<Text> {
   var folders = Set<Text>()
-  if program is some(index) { folders.extend(split_path(@library_path, files[index])) }
-  for owner in files {
+  for index, owner in files {
+    if program == index { folders.extend(split_path(@library_path, owner)) }
     folders.extend(split_path(runpath(owner) else owner.file.library()?.rpath, owner))
   }
 
