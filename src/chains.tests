@@ -47,3 +47,41 @@ test "a chain from the program is as short as any" (edges: List<(File, File, Boo
     expect distance == if is_sure_from_program { some(Int(chain.size)) } else { none }
   }
 }
+
+// The fewest requests that lead from one file to another.
+fn distance_between(from: Int, to: Int, requests: [Request]) -> Int? {
+  var near = Set.of([from])
+  for distance in 0..file_count {
+    if near.has(to) { return distance }
+    near.extend(requests.filter(each => near.has(each.asker)).map(each => Int(each.answer)))
+  }
+
+  none
+}
+
+test "chains begin where a plain search says" (edges: List<(File, File, Bool)>, program: File?) {
+  requests = edges.map(((asker, answer, is_guess)) => request(asker, answer, is_guess))
+  sure = requests.filter(each => not each.is_guess)
+  files = List.filled_by(file_count, file => file)
+
+  // A plug-in begins a chain if it's the first of the files that lead to it, and leads to them all.
+  origins = files.filter(
+    file => program == file or files.all(other => {
+      distance_between(other, file, requests) is none
+        or (program != other
+          and other >= file
+          and distance_between(file, other, requests) is not none)
+    })
+  )
+
+  chains = Chains(file_count, program.map(file => Size(file)), requests)
+  for file in files {
+    chain = chains.leading_to(file)
+    first = chain.first()?.asker else file
+    expect chain.is_empty() == origins.has(file) and origins.has(first)
+
+    shortest = origins.filter_map(origin => distance_between(origin, file, sure)).min()
+    expect chain.any(step => step.is_guess) == (shortest is none)
+    if shortest is some(size) and program != first { expect chain.size == size }
+  }
+}
