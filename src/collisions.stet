@@ -5,7 +5,16 @@ import ./snapshot { LoadedFile }
 // One file's export of a name. A file may have several, with different tags.
 pub data Definition { file: Size, tag: Text?, is_weak: Bool = false }
 
-spec fn are_tagged_apart(a: Definition, b: Definition) -> Bool {
+// The file really has this export. One that's left out has none.
+pub spec fn defines(files: [LoadedFile], name: Text, definition: Definition) -> Bool {
+  definition.file < files.size
+    and files[definition.file].contents is :library(library)
+    and any export in library.exports {
+      export.name == name and export.tag == definition.tag and export.is_weak == definition.is_weak
+    }
+}
+
+pub spec fn are_tagged_apart(a: Definition, b: Definition) -> Bool {
   a.tag is some(first) and b.tag is some(second) and first != second
 }
 
@@ -23,6 +32,22 @@ pub type SharedName {
   claim every a in @kept_apart {
     every b in @colliding + @kept_apart { a.file == b.file or are_tagged_apart(a, b) }
   }
+
+pub spec fn SharedName.has(self, definition: Definition) -> Bool {
+  @colliding.has(definition) or @kept_apart.has(definition)
+}
+
+pub spec fn is_in_two_files(definitions: [Definition]) -> Bool {
+  any a in definitions {
+    any b in definitions { a.file != b.file }
+  }
+}
+
+// Two different files define the name, and none of its definitions is made up.
+pub spec fn SharedName.is_real(self, files: [LoadedFile]) -> Bool {
+  is_in_two_files(@colliding + @kept_apart)
+    and every each in @colliding + @kept_apart { defines(files, @name, each) }
+}
 
 pub fn SharedName.new(name: Str, is_looked_up: Bool, definitions: [Definition]) -> SharedName {
   // No definition is lost or made up.
@@ -47,6 +72,14 @@ pub fn SharedName.definitions(self) -> List<Definition> { @colliding + @kept_apa
 
 // Returns the files that have these definitions, in order and each once.
 pub fn files_of(definitions: [Definition]) -> List<Size> {
+  claim every i in 1..result.size { result[i - 1] < result[i] }
+  claim every definition in definitions { result.has(definition.file) }
+  claim every file in result {
+    any definition in definitions { definition.file == file }
+  }
+
+  claim (result.size > 1) == is_in_two_files(definitions)
+
   var files = definitions.map(definition => definition.file)
   files.sort()
   files.dedup()
@@ -55,18 +88,44 @@ pub fn files_of(definitions: [Definition]) -> List<Size> {
 
 // Returns every name that more than one file exports, in alphabetical order.
 pub fn shared_names(files: [LoadedFile]) -> List<SharedName> {
-  var by_name = Map<Text, List<Definition>>(), looked_up = Set<Text>()
-  for index, file in files {
-    library = file.library() else continue
-    looked_up.extend(library.lookups)
-    for export in library.exports {
-      definition = Definition { file: index, tag: export.tag, is_weak: export.is_weak }
-      by_name.get_or_insert(export.name, []).push(definition)
+  claim every shared in result { shared.is_real(files) }
+
+  // No definition is lost, and no name that two files export.
+  claim every shared in result {
+    every each: Definition {
+      if defines(files, shared.name, each) { shared.has(each) }
     }
   }
 
+  claim every name: Text {
+    every a: Definition {
+      every b: Definition {
+        if a.file != b.file and defines(files, name, a) and defines(files, name, b) {
+          any shared in result { shared.name == name }
+        }
+      }
+    }
+  }
+
+  var looked_up = Set<Text>()
+  for file in files {
+    if file.library() is some(library) { looked_up.extend(library.lookups) }
+  }
+
   var names = List<SharedName>()
+  by_name = definitions_by_name(files)
   for name, definitions in by_name {
+    invariant every shared in names { shared.is_real(files) }
+    invariant every shared in names {
+      by_name.get(shared.name) is some(all) and every each in all { shared.has(each) }
+    }
+
+    invariant every done, all in by_name {
+      if not _rest.has(done) and is_in_two_files(all) {
+        any shared in names { shared.name == done }
+      }
+    }
+
     if files_of(definitions).size > 1 {
       names.push(SharedName(name, looked_up.has(name), definitions))
     }
@@ -74,4 +133,42 @@ pub fn shared_names(files: [LoadedFile]) -> List<SharedName> {
 
   names.sort_by(each => each.name[..])
   names
+}
+
+spec fn lists(by_name: Map<Text, List<Definition>>, name: Text, definition: Definition) -> Bool {
+  by_name.get(name) is some(definitions) and definitions.has(definition)
+}
+
+fn definitions_by_name(files: [LoadedFile]) -> Map<Text, List<Definition>> {
+  claim every name: Text {
+    every each: Definition { lists(result, name, each) == defines(files, name, each) }
+  }
+
+  var by_name = Map<Text, List<Definition>>()
+  for index, file in files {
+    invariant every name: Text {
+      every each: Definition {
+        lists(by_name, name, each) == (each.file < index and defines(files, name, each))
+      }
+    }
+
+    library = file.library() else continue
+    spec before = by_name
+    for at, export in library.exports {
+      invariant every name: Text {
+        every each: Definition {
+          lists(by_name, name, each)
+            == (lists(before, name, each)
+              or (each.file == index and any seen in library.exports[..at] {
+                seen.name == name and seen.tag == each.tag and seen.is_weak == each.is_weak
+              }))
+        }
+      }
+
+      definition = Definition { file: index, tag: export.tag, is_weak: export.is_weak }
+      by_name.get_or_insert(export.name, []).push(definition)
+    }
+  }
+
+  by_name
 }
