@@ -1,5 +1,7 @@
 // Gathers shared names into groups of files, and ranks the groups by how likely they are to clash.
-import ./collisions { SharedName, files_of }
+part proofs/clashes
+
+import ./collisions { Definition, SharedName, are_tagged_apart, defines, files_of, is_in_two_files }
 import ./families
 import ./snapshot { LoadedFile }
 
@@ -21,54 +23,170 @@ pub type Group {
 }
   // A group is called safe exactly when none of its names collides.
   claim (@risk is :kept_apart) == every name in @names { name.colliding.is_empty() }
+  // It lists each file that defines one of its names, just once, and no other file.
+  claim every i in 1..@files.size { @files[i - 1] < @files[i] }
+  claim every name in @names {
+    every each in name.colliding + name.kept_apart { @files.has(each.file) }
+  }
+  claim every file in @files {
+    any name in @names {
+      any each in name.colliding + name.kept_apart { each.file == file }
+    }
+  }
+  // Rivals that collide are always a likely clash.
+  claim @kinship is :strangers or @risk is :kept_apart | :high | :medium
+
+// A group shows the two definitions together, and as a collision unless their tags differ.
+spec fn is_reported(groups: [Group], name: Text, a: Definition, b: Definition) -> Bool {
+  any group in groups {
+    any shared in group.names {
+      shared.name == name
+        and shared.has(a)
+        and shared.has(b)
+        and (are_tagged_apart(a, b) or (shared.colliding.has(a) and shared.colliding.has(b)))
+    }
+  }
+}
 
 pub fn find(files: [LoadedFile]) -> List<Group> {
   // A group is never listed below one with a lower risk.
   claim every i in 1..result.size { result[i - 1].risk.rank <= result[i].risk.rank }
 
-  var groups = gather(files)
+  // Whenever two files export one name, that's reported.
+  claim every name: Text {
+    every a: Definition {
+      every b: Definition {
+        if a.file != b.file and defines(files, name, a) and defines(files, name, b) {
+          is_reported(result, name, a, b)
+        }
+      }
+    }
+  }
+
+  // Nothing else is. So a file is never its own rival, and one that's left out is in no group.
+  claim every group in result {
+    not group.names.is_empty() and every name in group.names { name.is_real(files) }
+  }
+
+  names = collisions.shared_names(files)
+  var groups = gather(names, families.label(files, names))
   groups.sort_by(
     group => (
       group.risk.rank,
       -group.names.count(name => name.collides() and name.is_looked_up),
       -group.names.count(name => name.collides()),
+      group.kinship is :strangers,
     )
   )
 
+  prove every whole in names {
+    any group in groups { has_all_of(group.names, whole) }
+  }
+
+  prove every whole in names {
+    every a: Definition {
+      every b: Definition {
+        if a.file != b.file and whole.has(a) and whole.has(b) {
+          is_reported(groups, whole.name, a, b)
+        }
+      }
+    }
+  }
+
+  prove every group in groups { are_parts_of(group.names, names) }
   groups
 }
 
 // A family's group has the names that its members share. A name that's exported by several families
 // also goes in a group for all of its owners.
-fn gather(files: [LoadedFile]) -> List<Group> {
-  names = collisions.shared_names(files)
-  family_of = families.label(files, names)
-  var by_family = Map<Size, List<SharedName>>(), by_owners = Map<List<Size>, List<SharedName>>()
-  for name in names {
-    definitions = name.definitions()
-    parts = definitions.group_by(definition => family_of[definition.file])
-    if parts.size > 1 {
-      by_owners.get_or_insert(files_of(definitions), []).push(name)
+fn gather(names: [SharedName], family_of: [Size]) -> List<Group> {
+  proved require every name in names { is_in_two_files(name.colliding + name.kept_apart) }
+  claim every name in names {
+    any group in result { has_all_of(group.names, name) }
+  }
+
+  claim every group in result { are_parts_of(group.names, names) }
+
+  var by_home = Map<Home, List<SharedName>>()
+  for at, name in names {
+    invariant every done in names[..at] {
+      any _, shared in by_home { has_all_of(shared, done) }
     }
 
-    for family, own in parts {
-      if files_of(own).size > 1 {
-        by_family.get_or_insert(family, []).push(SharedName(name.name, name.is_looked_up, own))
+    invariant every _, shared in by_home { are_parts_of(shared, names) }
+
+    pieces = split(name, family_of)
+    for index, (home, piece) in pieces {
+      invariant every done in names[..at] {
+        any _, shared in by_home { has_all_of(shared, done) }
       }
+
+      invariant every _, shared in by_home { are_parts_of(shared, names) }
+      invariant every done in pieces[..index] {
+        by_home.get(done.0) is some(shared) and shared.has(done.1)
+      }
+
+      by_home.get_or_insert(home, []).push(piece)
     }
   }
 
-  by_family.map((_, shared) => new_group(:rivals, shared, family_of))
-    + by_owners.map((_, shared) => new_group(:strangers, shared, family_of))
+  by_home.map((home, shared) => new_group(home.kinship(), shared, family_of))
+}
+
+// Which group a name goes in.
+type Home = family(Size) | owners(List<Size>)
+
+fn Home.kinship(self) -> Kinship {
+  if self is :family(_) { :rivals } else { :strangers }
+}
+
+fn split(name: SharedName, family_of: [Size]) -> List<(Home, SharedName)> {
+  proved require is_in_two_files(name.colliding + name.kept_apart)
+  claim any piece in result { piece.1 == name }
+  claim every piece in result {
+    includes(name, piece.1) and is_in_two_files(piece.1.colliding + piece.1.kept_apart)
+  }
+
+  definitions = name.definitions()
+  parts = definitions.group_by(definition => family_of[definition.file])
+  if parts.size == 1 { return [(:family(family_of[definitions[0].file]), name)] }
+
+  var pieces: List<(Home, SharedName)> = [(:owners(files_of(definitions)), name)]
+  for family, own in parts {
+    if files_of(own).size > 1 {
+      pieces.push((:family(family), SharedName(name.name, name.is_looked_up, own)))
+    }
+  }
+
+  pieces
 }
 
 fn new_group(kinship: Kinship, names: [SharedName], family_of: [Size]) -> Group {
+  claim result.names == names
+
   risk = match kinship {
     :rivals => rivals_risk(names)
     :strangers => strangers_risk(names, family_of)
   }
 
-  Group { kinship, risk, files: files_of(names.flat_map(name => name.definitions())), names }
+  Group { kinship, risk, files: files_of(all_definitions(names)), names }
+}
+
+fn all_definitions(names: [SharedName]) -> List<Definition> {
+  claim every each: Definition {
+    result.has(each) == any name in names { name.has(each) }
+  }
+
+  var definitions = List<Definition>()
+  for at, name in names {
+    invariant every each: Definition {
+      definitions.has(each) == any done in names[..at] { done.has(each) }
+    }
+
+    definitions += name.definitions()
+  }
+
+  definitions
 }
 
 fn rivals_risk(names: [SharedName]) -> Risk {

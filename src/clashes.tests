@@ -59,3 +59,26 @@ test "grouping loses no shared name" (drawn: [(Small, List<(Small, Small)>); 4])
 
   for group in groups { expect group.files.size > 1 }
 }
+
+test "within a rank, more collisions come first, and rivals win a tie" {
+  files = [
+    exporting("/c.so", "a"),
+    exporting("/d.so", "a", lookups: "a"),
+    exporting("/liby.so.1", "y"),
+    exporting("/liby.so.2", "y"),
+    exporting("/libz.so.1", "z1 z2"),
+    exporting("/libz.so.2", "z1 z2"),
+    exporting("/e.so", "b@V1"),
+    exporting("/f.so", "b@V2"),
+    exporting("/libx.so.1", "x@V1"),
+    exporting("/libx.so.2", "x@V2"),
+  ]
+
+  expect summary(files) == [
+    "medium strangers [0, 1] a",
+    "medium rivals [4, 5] z1 z2",
+    "medium rivals [2, 3] y",
+    "kept_apart rivals [8, 9] x",
+    "kept_apart strangers [6, 7] b",
+  ]
+}
