@@ -2,9 +2,10 @@
 import cli
 import io
 import system
-import ./clashes
+import ./clashes { Group }
 import ./process
 import ./report
+import ./snapshot { Snapshot }
 
 // Looking does no harm: no file is changed, and no process is started or signaled.
 claim never uses files except [files.read]
@@ -22,7 +23,31 @@ Options is cli.Cli { pid as "PID", all as "-a --all" }
 
 fn report_error(message: Str) -> u8 { io.report(2, "twocopies: {system.unquoted_line(message)}") }
 
+fn exit_code(snapshot: Snapshot, groups: [Group]) -> u8 {
+  claim (result == 1) == any group in groups { group.risk is :high | :medium }
+  claim if result != 1 {
+    result == if any file in snapshot.files { file.contents is :left_out(_) } { 3 } else { 0 }
+  }
+
+  if groups.any(group => group.risk.is_likely) { return 1 }
+  if snapshot.is_complete() { 0 } else { 3 }
+}
+
 fn main() -> u8 {
+  // Unless there's an error, the report and the exit code both come from all of the snapshot's
+  // groups.
+  claim result == 2 or any process.take_snapshot(_) returned taken {
+    any clashes.find(files) returned found {
+      identical(files, taken.files)
+        and result == exit_code(taken, found)
+        and any report.render(shown, listed, _) returned text {
+          identical(shown, taken)
+            and identical(listed, found)
+            and io.write_stdout(text.bytes) called
+        }
+    }
+  }
+
   options = cli.read<Options>("twocopies") catch e { return cli.report(e) }
   snapshot = process.take_snapshot(options.pid) catch e {
     return match e {
@@ -37,6 +62,5 @@ fn main() -> u8 {
     if e.reason is not :closed { return report_error("the report is incomplete: {e}") }
   }
 
-  if groups.any(group => group.risk.is_likely) { return 1 }
-  if snapshot.is_complete() { 0 } else { 3 }
+  exit_code(snapshot, groups)
 }
