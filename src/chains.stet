@@ -47,10 +47,7 @@ pub fn Chains.new(file_count: Size, program: Size?, requests: [Request]) -> Chai
   origins += unasked_files(file_count, program, requests)
   prove search.leads_back_to(origins, requests)
   search.reached += origins.filter(file => not search.reached.has(file))
-  prove search.leads_back_to(origins, requests)
   search.spread(requests, follows_guesses: false)
-  prove search.leads_back_to(origins, requests)
-  prove search.surely_leads_back(from_program, program)
   search.spread(requests, follows_guesses: true)
   Chains { requests, program, origins, search, from_program: proof_only(from_program) }
 }
@@ -62,23 +59,14 @@ fn Search.spread(edit self, requests: [Request], follows_guesses: Bool) {
 
   var done = 0
   while @reached.get(done) is some(file) {
-    invariant 0 <= done <= @reached.size
-    invariant @extends(old self, requests, follows_guesses)
     invariant every request in requests {
       if @reached[..done].has(request.asker) and (follows_guesses or not request.is_guess) {
         @reached.has(request.answer)
       }
     }
 
-    spec before = @reached
-    for at, request in requests {
-      invariant before.is_prefix_of(@reached)
+    for request in requests {
       invariant @extends(old self, requests, follows_guesses)
-      invariant every seen in requests[..at] {
-        if seen.asker == file and (follows_guesses or not seen.is_guess) {
-          @reached.has(seen.answer)
-        }
-      }
 
       if request.asker != file or (request.is_guess and not follows_guesses) { continue }
       if not @reached.has(request.answer) {

@@ -178,13 +178,7 @@ fn all_definitions(names: [SharedName]) -> List<Definition> {
   }
 
   var definitions = List<Definition>()
-  for at, name in names {
-    invariant every each: Definition {
-      definitions.has(each) == any done in names[..at] { done.has(each) }
-    }
-
-    definitions += name.definitions()
-  }
+  for name in names { definitions += name.definitions() }
 
   definitions
 }

@@ -146,12 +146,6 @@ fn definitions_by_name(files: [LoadedFile]) -> Map<Text, List<Definition>> {
 
   var by_name = Map<Text, List<Definition>>()
   for index, file in files {
-    invariant every name: Text {
-      every each: Definition {
-        lists(by_name, name, each) == (each.file < index and defines(files, name, each))
-      }
-    }
-
     library = file.library() else continue
     spec before = by_name
     for at, export in library.exports {

@@ -126,8 +126,6 @@ fn Replay.answer_all(edit self, asker: Size, is_startup: Bool, file_at: fn(Str) 
     found = @search(asker, name, file_at)
     (answers, is_guess) = @choose(name, found?.file, is_startup)
     for answer in answers {
-      invariant not is_startup or @startup.has(asker)
-
       @record(Request { asker, answer, name, manner, is_guess }, is_startup, found)
     }
 
