@@ -60,7 +60,13 @@ fn read_process(pid: Pid) -> Snapshot {
   files = confirm(mapped_files, examined, still_mapped)
   program = files.find_where(file => program_id == file.id)
   environment = target.read_environment()
-  resolved = requests.resolve(files, program, environment, path => target.file_at(path, files))
+  resolved = requests.resolve(
+    files,
+    program,
+    environment,
+    path => target.file_at(path, files),
+    folder => target.list_folder(folder),
+  )
   Snapshot { pid, files, program, requests: resolved }
 }
 
@@ -158,6 +164,13 @@ fn Target.own_path(self, path: Str) -> Path {
 fn Target.file_at(self, path: Str, files: [LoadedFile]) -> Size? {
   id = try (file_id(@own_path(path)) catch _ { none })
   files.find_where(file => file.id == id)
+}
+
+// A folder that we may not list can still be searched, so that gives none.
+fn Target.list_folder(self, path: Str) -> List<Text>? {
+  io.list_names(@own_path(path)) catch e {
+    return if e.reason is :missing | :not_folder { some([]) } else { none }
+  }
 }
 
 fn Target.read_environment(self) -> Environment {

@@ -140,3 +140,18 @@ test "a file that changes at any point while it's being read is left out" {
   var meddler = Meddler { meddling: each(Meddling.all), file, reads_left: each(0..8) }
   with Disk = edit meddler { expect library_contents() == [:left_out(:changed_meanwhile)] }
 }
+
+test "a plug-in's answer is a guess if the name leads elsewhere on another file's search path" {
+  fake_process.start([
+    ("/bin/app", Library { runpath: "/missing:/links" }),
+    (codec_path, codec),
+    ("/opt/libz.so", Library {}),
+    ("/opt/plug.so", Library { needed: ["libz.so"], runpath: "$ORIGIN" }),
+  ])
+  expect take_snapshot(42).requests.map(each => (each.answer, each.is_guess)) == [(2, false)]
+
+  io.make_folders("/links")
+  fake_process.link(codec_path, "/links/libz.so")
+  file_details.chmod("/links", each(0o700, 0o100))  // The second can be searched, but not listed.
+  expect take_snapshot(42).requests.map(each => (each.answer, each.is_guess)) == [(2, true)]
+}

@@ -54,12 +54,14 @@ spec fn is_startup_order(order: [Size], program: Size?, requests: [Request]) -> 
   }
 }
 
-// `file_at` returns the loaded file that a path of the process's leads to, if any.
+// `file_at` returns the loaded file that a path of the process's leads to, if any. `list_folder`
+// returns the names in one of its folders, or none if they can't be listed.
 pub fn resolve(
   files: [LoadedFile],
   program: Size?,
   environment: Environment,
   file_at: fn(Str) -> Size?,
+  list_folder: fn(Str) -> List<Text>?,
 ) -> List<Request> {
   // No request is made up.
   claim every request in result { is_real(request, files, program, environment.preloads) }
@@ -89,7 +91,7 @@ pub fn resolve(
     if not replay.startup[..done].has(asker) { rest.push(asker) }
   }
 
-  replay.search_everywhere(rest, file_at)
+  replay.search_everywhere(rest, file_at, list_folder)
   for asker in rest { _ = replay.answer_all(asker, is_startup: false, file_at) }
 
   replay.requests
@@ -104,7 +106,7 @@ type Replay {
   loaded_for: Map<Size, Size> = Map(),  // which file first asked for each of those
   opened_as: Map<Size, Text> = Map(),   // the path that each was found at, if it still can be
   answered: Map<Text, Size> = Map(),    // the names that they were asked for by
-  // for the later names, the files on anyone's search path
+  // For each name that startup didn't settle, the files that it leads to on any search path.
   reachable: Map<Text, List<Size>> = Map(),
 }
   claim every request in @requests { is_real(request, @files, @program, @environment.preloads) }
@@ -191,16 +193,31 @@ fn Replay.search(self, asker: Size, name: Str, file_at: fn(Str) -> Size?) -> Fou
   none
 }
 
-fn Replay.search_everywhere(edit self, askers: [Size], file_at: fn(Str) -> Size?) {
+fn Replay.search_everywhere(
+  edit self,
+  askers: [Size],
+  file_at: fn(Str) -> Size?,
+  list_folder: fn(Str) -> List<Text>?,
+) {
   var opened = List<Opened>(), names = Set<Text>()
   for index in 0..@files.size { opened.push(@opened(index)) }
   for asker in askers { names.extend(@files[asker].library()?.needed else []) }
 
+  names.retain(name => not name.has('/') and @known_from_startup(name) is none)
+  if names.is_empty() { return }
+
   folders = @environment.all_folders(opened, @program)
   for name in names {
-    if name.has('/') or @known_from_startup(name) is not none { continue }
-    paths = folders.map(folder => "{folder}/{name}") + @environment.system_paths(name)
-    @reachable[name] = paths.filter_map(path => file_at(path))
+    @reachable[name] = @environment.system_paths(name).filter_map(path => file_at(path))
+  }
+
+  // With hundreds of plug-ins, trying every name in every folder would take seconds.
+  for folder in folders {
+    for name in list_folder(folder) else names.keys() {
+      if names.has(name) and file_at("{folder}/{name}") is some(file) {
+        @reachable[name].push(file)
+      }
+    }
   }
 }
 

@@ -5,11 +5,22 @@ const libz = Library { soname: "libz.so.1" }
 const app = Library { needed: ["libz.so.1"], runpath: "$ORIGIN" }
 
 // The first file is the program. Gives `0>1` if file 0 asks for file 1, and `0?1` if it may.
-fn trace_of(files: [LoadedFile], preloads: [Text] = [], link: (Str, Size)? = none) -> Text {
-  requests = resolve(files, 0, Environment { preloads }, path => {
-    if link is some((name, target)) and name == path { return target }
-    files.find_where(file => file.path == path)
-  })
+fn trace_of(
+  files: [LoadedFile],
+  preloads: [Text] = [],
+  link: (Str, Size)? = none,
+  can_list: Bool = true,
+) -> Text {
+  requests = resolve(
+    files,
+    0,
+    Environment { preloads },
+    path => {
+      if link is some((name, target)) and name == path { return target }
+      files.find_where(file => file.path == path)
+    },
+    _ => if can_list { some(["libz.so.1", "notes.txt"]) } else { none },
+  )
 
   requests.map(each => "{each.asker}{if each.is_guess { "?" } else { ">" }}{each.answer}").join(" ")
 }
@@ -99,7 +110,11 @@ test "a plug-in's answer is a guess if another file may have had the name first"
   ]
   expect trace_of(files) == "2>1"
   expect trace_of(files + [loaded("/x/libz.so.1", unnamed)]) == "2?1"
-  expect trace_of(files + [loaded("/x/other.so", unnamed)], link: ("/app/libz.so.1", 3)) == "2?1"
+  expect trace_of(
+    files + [loaded("/x/other.so", unnamed)],
+    link: ("/app/libz.so.1", 3),
+    can_list: each(true, false),
+  ) == "2?1"
 }
 
 test "a plug-in that needs a whole path gets that file" {
