@@ -62,6 +62,16 @@ test "a file that can't be opened isn't called deleted" {
   expect library_contents() == [:left_out(:unreadable(:denied))]
 }
 
+test "a file is left out if reading it fails by both of its paths" {
+  start()
+  Disk.read_at.answer_next(:failed(:busy))
+  expect take_snapshot(42).is_complete()
+
+  for _ in 0..2 { Disk.read_at.answer_next(:failed(:busy)) }
+  expect take_snapshot(42).files.map(file => file.contents)
+    == [:left_out(:unreadable(:busy)), :library(codec)]
+}
+
 test "a file that's unloaded during the snapshot is left out" {
   start()
   Fs.read.answer_next(:ok(io.read("/proc/42/smaps")))

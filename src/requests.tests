@@ -130,3 +130,12 @@ test "a file that's left out may have asked for a name first" {
 
   expect trace_of(files) == "0>3 0>4 4?1"
 }
+
+test "only the program asks for its interpreter" {
+  runnable = Library { interpreter: "/ld.so" }
+  expect trace_of([
+    loaded("/app/main", runnable),
+    loaded("/libc.so", runnable),
+    loaded("/ld.so", Library {}),
+  ]) == "0>2"
+}
