@@ -22,6 +22,7 @@ pub fn start(files: [(Str, Library)]) {
   for (path, library) in files { write(path, sample_elf.build(library)) }
   write("/proc/42/smaps", files.map(((path, _)) => mapping_of(path)).join(""))
   write("/proc/42/stat", "42 (a) b) S{" 0".repeat(18)} 900000000000 0\n")
+  write("/proc/42/status", "Name:\tTgid: 7\nTgid:\t42\n")
   write("/proc/42/mountinfo", "")
   write("/proc/42/environ", "")
   io.make_folders("/proc/42/task/42")

@@ -95,6 +95,18 @@ test "a file that had no relocated pages to lose is kept" {
   expect library_contents() == [:library(codec)]
 }
 
+test "a file that was overwritten before a thread began is left out, given that thread's id" {
+  start()
+  io.make_folders("/proc/43/task")
+  for name in ["stat", "status", "mountinfo", "environ"] {
+    write("/proc/43/{name}", io.read("/proc/42/{name}"))
+  }
+
+  write("/proc/43/smaps", mapping_of(codec_path).replace("4 kB", "0 kB"))
+  write("/proc/42/stat", "42 (app) S{" 0".repeat(20)}\n")
+  expect take_snapshot(43).files.map(file => file.contents) == [:left_out(:doubted(:overwritten))]
+}
+
 test "a process that exits during the snapshot gets no report" {
   start()
   Fs.read.answer_next(:ok(io.read("/proc/42/smaps")))
