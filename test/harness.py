@@ -3,6 +3,7 @@ import os
 import shutil
 import subprocess
 import sys
+import time
 
 HOST_SOURCE = os.path.join(os.path.dirname(os.path.abspath(__file__)), "host.c")
 
@@ -13,6 +14,11 @@ def require_tools(*tools):
             with open(os.environ["SKIP_FILE"], "w") as reason:
                 reason.write(f"{tool} isn't installed")
             sys.exit(0)
+
+
+def let_clock_tick():
+    """The kernel gives a process's start, and a file's times, only to a clock tick."""
+    time.sleep(0.1)
 
 
 def library(path, source, *flags, soname=True, tag=None):
@@ -69,14 +75,25 @@ class Host:
         with open(f"/proc/{self.process.pid}/maps") as lines:
             return {os.path.relpath(line.split()[-1]) for line in lines} & set(paths)
 
-    def examine(self, *options):
-        command = [os.environ["PROGRAM"], *options, str(self.process.pid)]
+    def start_thread(self):
+        """Returns the id of a thread that's clearly younger than any change so far."""
+        folder = f"/proc/{self.process.pid}/task"
+        earlier = set(os.listdir(folder))
+        let_clock_tick()
+        self.send(b"t", "")
+        return (set(os.listdir(folder)) - earlier).pop()
+
+    def examine(self, *options, thread=None):
+        command = [os.environ["PROGRAM"], *options, thread or str(self.process.pid)]
         return subprocess.run(command, capture_output=True, text=True, timeout=120)
 
     def report(self, exit_code, *options):
-        """Returns the tool's report, with paths relative to the working folder."""
+        """Returns the tool's report, with paths relative to the working folder. It has to be the
+        same whichever thread the process is named by."""
         run = self.examine(*options)
         assert (run.returncode, run.stderr) == (exit_code, ""), run
+        by_thread = self.examine(*options, thread=self.start_thread())
+        assert (by_thread.returncode, by_thread.stdout) == (exit_code, run.stdout), by_thread
         return run.stdout.replace(os.getcwd() + "/", "")
 
 

@@ -9,9 +9,17 @@
 #include <sys/mman.h>
 #include <unistd.h>
 
+static void *idle(void *unused) {
+  for (;;) pause();
+}
+
 static const char *load(char command, const char *path) {
   if (command == 'o') return dlopen(path, RTLD_NOW) ? "ok" : dlerror();
   if (command == 'n') return dlmopen(LM_ID_NEWLM, path, RTLD_NOW) ? "ok" : dlerror();
+
+  // 't' starts a thread.
+  pthread_t thread;
+  if (command == 't') return pthread_create(&thread, NULL, idle, NULL) ? "no thread" : "ok";
 
   // 'q' asks which loaded file the loader gives for a name, and loads nothing.
   if (command == 'q') {

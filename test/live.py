@@ -6,7 +6,7 @@ import subprocess
 import time
 from pathlib import Path
 
-from harness import Host, expect_lines, library, require_tools
+from harness import Host, expect_lines, let_clock_tick, library, require_tools
 
 CODEC = "int codec_open(void) { return 1; } int codec_read(void) { return codec_open(); }"
 UNRELATED = CODEC.replace("codec", "other")
@@ -23,11 +23,6 @@ def viewer(*flags, tags=(None, None)):
     host = Host(BUNDLED, "-Wl,-rpath,$ORIGIN/app")
     host.dlopen("sys/driver.so")
     return host
-
-
-def let_clock_tick():
-    """The kernel gives a process's start, and a file's times, only to a clock tick."""
-    time.sleep(0.1)
 
 
 def expect_left_out(host, name, reason):
