@@ -15,7 +15,7 @@ claim never uses programs
 // collide. Exits with 0 if no clash is likely, 1 if one is, 2 on an error, and 3 if none was found
 // but some files had to be left out.
 data Options {
-  pid: process.Pid,  // the process to examine
+  pid: process.Pid,  // the process to examine, or any of its threads
   all: Bool,         // show every name and every chain, and don't cut long lists short
 }
 

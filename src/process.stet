@@ -25,17 +25,18 @@ pub table Problem | message: Str {
 // `thread` is the one whose folder in /proc we read.
 type Target { thread: Int, start: Start, mounts: Map<Int, Mount> }
 
-pub fn take_snapshot(pid: Pid) -> Snapshot {
+// `id` is that of the process, or of any of its threads.
+pub fn take_snapshot(id: Pid) -> Snapshot {
   claim never uses elf.read_library except [Target.judge_and_read]
 
-  read_process(pid) catch io.Error(e) {
+  read_process(id) catch io.Error(e) {
     if e.reason is :missing { fail Problem.no_such_process }
     if e.reason is :denied { fail Problem.denied }
     fail e
   }
 }
 
-fn read_process(pid: Pid) -> Snapshot {
+fn read_process(id: Pid) -> Snapshot {
   // The files are checked against a map that was read after all of them had been.
   claim if succeeds {
     after Target.examine(_, _) returned _ { read_map called }
@@ -46,7 +47,8 @@ fn read_process(pid: Pid) -> Snapshot {
     last confirm returned confirmed and identical(confirmed, result.files)
   }
 
-  (thread, mapped_files) = find_map(pid)
+  (thread, mapped_files) = find_map(id)
+  pid = process_of(thread)
   mounts =
     evidence.parse_mounts(io.read("/proc/{thread}/mountinfo")) else fail Problem.unknown_format
   target = Target { thread, start: read_start(pid), mounts }
@@ -125,6 +127,16 @@ fn find_map(pid: Pid) -> (Int, List<MappedFile>) {
   }
 
   fail Problem.no_memory
+}
+
+// A thread has a start time of its own, which may be long after the files were loaded.
+fn process_of(thread: Int) -> Pid {
+  parse_process_id(io.read("/proc/{thread}/status")) else fail Problem.unknown_format
+}
+
+fn parse_process_id(status: [u8]) -> Pid? {
+  (_, rest) = status.cut_bytes("\nTgid:")
+  Pid.of(try (try (try rest).words().first()).to_int())
 }
 
 fn read_map(thread: Int) -> List<MappedFile> {
