@@ -24,6 +24,11 @@ test "a guess is only used where nothing is sure" {
   expect askers(requests, 2) == [3]
 }
 
+test "between two guesses, the one from the program is used" {
+  requests = [request(0, 1, is_guess: true), request(1, 2), request(3, 2, is_guess: true)]
+  expect askers(requests, 2) == [0, 1]
+}
+
 test "plug-ins that need each other still explain what they need" {
   expect askers([request(2, 3), request(3, 2), request(3, 1)], 1) == [2, 3]
 }
