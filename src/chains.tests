@@ -85,8 +85,16 @@ test "chains begin where a plain search says" (edges: List<(File, File, Bool)>, 
     first = chain.first()?.asker else file
     expect chain.is_empty() == origins.has(file) and origins.has(first)
 
-    shortest = origins.filter_map(origin => distance_between(origin, file, sure)).min()
-    expect chain.any(step => step.is_guess) == (shortest is none)
-    if shortest is some(size) and program != first { expect chain.size == size }
+    // Of all the ways to the file, it has no guess, then begins at the program, then is the
+    // shortest.
+    var ways = List<(Bool, Bool, Int)>()
+    for origin in origins {
+      for has_guess in [false, true] {
+        size = distance_between(origin, file, if has_guess { requests } else { sure }) else continue
+        ways.push((has_guess, program != origin, size))
+      }
+    }
+
+    expect ways.min() == (chain.any(step => step.is_guess), program != first, Int(chain.size))
   }
 }
