@@ -4,79 +4,120 @@ part proofs/chains
 import graph
 import ./requests { Request }
 
-// The steps are requests that join up, and lead from one file to another.
-spec fn is_chain(steps: [Request], from: Size, to: Size, requests: [Request]) -> Bool {
-  (steps.first()?.asker else to) == from
-    and (steps.last()?.answer else from) == to
+// The steps are requests that join up, and end at the file.
+spec fn ends_at(steps: [Request], file: Size, requests: [Request]) -> Bool {
+  (steps.last()?.answer else file) == file
     and (every step in steps { requests.has(step) })
     and every i in 1..steps.size { steps[i - 1].answer == steps[i].asker }
 }
 
-spec fn has_no_guess(steps: [Request]) -> Bool {
-  every step in steps { not step.is_guess }
+spec fn is_chain(steps: [Request], starts: [Size], file: Size, requests: [Request]) -> Bool {
+  starts.has(steps.first()?.asker else file) and ends_at(steps, file, requests)
 }
 
-// `last_steps` has the request that brought each file in, or none for a file that begins a chain.
-data Search { last_steps: List<Request?>, reached: List<Size> = [] }
-
-pub type Chains {
-  pub readonly requests: List<Request>,
-  pub readonly program: Size?,
-  pub readonly origins: List<Size>,  // the files that a chain may begin at
-  search: Search,
-  from_program: ProofOnly<List<Size>>,  // the files that the program surely brought in
+// The files that requests lead to from any of `starts`.
+type Search {
+  starts: List<Size>,
+  requests: List<Request>,
+  reached: List<Size>,
+  last_steps: List<Request?>,  // the request that brought each file in
 }
-  claim @search.leads_back_to(@origins, @requests)
-  claim every origin in @origins { @search.reached.has(origin) }
-  claim is_closed(@search.reached, @requests, follows_guesses: true)
-  claim @search.surely_leads_back(@from_program, @program)
-  claim if @program is some(first) { @from_program.has(first) and @origins.has(first) }
-  claim is_closed(@from_program, @requests, follows_guesses: false)
+  claim leads_back_to(@last_steps, @reached, @starts, @requests)
+  claim every start in @starts { @reached.has(start) }
+  claim is_closed(@reached, @requests)
 
-// A chain with no guess in it is preferred, then one that begins at the program, then a short one.
-pub fn Chains.new(file_count: Size, program: Size?, requests: [Request]) -> Chains {
-  claim result.requests == requests and result.program == program
+// It goes breadth first, so each chain is as short as any.
+fn Search.new(file_count: Size, starts: [Size], requests: [Request]) -> Search {
+  claim result.starts == starts and result.requests == requests
 
-  var search = Search { last_steps: List.filled(file_count, none) }, origins = List<Size>()
-  if program is some(first) { origins.push(first) }
-  search.reached = origins
-  search.spread(requests, follows_guesses: false)
-  spec from_program = search.reached
-  prove search.surely_leads_back(from_program, program)
-
-  origins += unasked_files(file_count, program, requests)
-  prove search.leads_back_to(origins, requests)
-  search.reached += origins.filter(file => not search.reached.has(file))
-  search.spread(requests, follows_guesses: false)
-  search.spread(requests, follows_guesses: true)
-  Chains { requests, program, origins, search, from_program: proof_only(from_program) }
-}
-
-// Goes breadth first from the files that have been reached.
-fn Search.spread(edit self, requests: [Request], follows_guesses: Bool) {
-  claim @extends(old self, requests, follows_guesses)
-  claim is_closed(@reached, requests, follows_guesses)
-
-  var done = 0
-  while @reached.get(done) is some(file) {
+  var reached = copy starts, last_steps: List<Request?> = List.filled(file_count, none), done = 0
+  while reached.get(done) is some(file) {
+    invariant leads_back_to(last_steps, reached, starts, requests)
     invariant every request in requests {
-      if @reached[..done].has(request.asker) and (follows_guesses or not request.is_guess) {
-        @reached.has(request.answer)
-      }
+      if reached[..done].has(request.asker) { reached.has(request.answer) }
     }
 
     for request in requests {
-      invariant @extends(old self, requests, follows_guesses)
+      invariant leads_back_to(last_steps, reached, starts, requests)
 
-      if request.asker != file or (request.is_guess and not follows_guesses) { continue }
-      if not @reached.has(request.answer) {
-        @reached.push(request.answer)
-        @last_steps[request.answer] = request
+      if request.asker == file and not reached.has(request.answer) {
+        reached.push(request.answer)
+        last_steps[request.answer] = request
       }
     }
 
     done += 1
   }
+
+  Search { starts, requests, reached, last_steps }
+}
+
+fn Search.chain_to(self, file: Size) -> List<Request>? {
+  claim if result is some(chain) { is_chain(chain, @starts, file, @requests) }
+  claim every way: List<Request> {
+    if is_chain(way, @starts, file, @requests) { result is not none }
+  }
+
+  prove every way: List<Request> {
+    if is_chain(way, @starts, file, @requests) { @reached.has(file) }
+  } by {
+    chain_stays_inside(@reached, @requests, way, file)
+  }
+
+  if not @reached.has(file) { return none }
+
+  var chain = List<Request>(), first = file
+  while @last_steps[first] is some(step) {
+    invariant first == (chain.first()?.asker else file) and @reached.has(first)
+    invariant ends_at(chain, file, @requests)
+
+    chain.insert(0, step)
+    first = step.asker
+  }
+
+  chain
+}
+
+pub type Chains {
+  pub readonly requests: List<Request>,
+  pub readonly program: Size?,
+  pub readonly origins: List<Size>,  // the files that a chain may begin at
+  searches: List<Search>,            // in order of preference
+}
+  claim every search in @searches {
+    (every request in search.requests { @requests.has(request) })
+      and every start in search.starts { @origins.has(start) }
+  }
+  claim any search in @searches { search.starts == @origins and search.requests == @requests }
+  claim if @program is some(program) {
+    @searches.first() is some(best)
+      and best.starts == [program]
+      and best.requests == sure_ones(@requests)
+  }
+
+fn sure_ones(requests: [Request]) -> List<Request> {
+  claim every request: Request {
+    result.has(request) == (requests.has(request) and not request.is_guess)
+  }
+
+  requests.filter(request => not request.is_guess)
+}
+
+// A chain with no guess in it is preferred, then one that begins at the program, then a short one.
+pub fn Chains.new(file_count: Size, program: Size?, requests: [Request]) -> Chains {
+  claim result.requests == requests and result.program == program
+
+  just_program: List<Size> = if program is some(first) { [first] } else { [] }
+  origins = just_program + unasked_files(file_count, program, requests)
+  sure = sure_ones(requests)
+  searches: List<Search> = [
+    Search(file_count, just_program, sure),
+    Search(file_count, origins, sure),
+    Search(file_count, just_program, requests),
+    Search(file_count, origins, requests),
+  ]
+
+  Chains { requests, program, origins, searches }
 }
 
 // Returns the files that nothing asks for. Where files only ask for each other, one stands for all.
@@ -102,49 +143,23 @@ fn unasked_files(file_count: Size, program: Size?, requests: [Request]) -> List<
 
 pub fn Chains.leading_to(self, file: Size) -> List<Request> {
   // Every step is a request, each begins where the one before ended, and the last ends at the file.
-  claim every step in result { @requests.has(step) }
-  claim every i in 1..result.size { result[i - 1].answer == result[i].asker }
-  claim if result.last() is some(step) { step.answer == file }
+  claim ends_at(result, file, @requests)
 
   // If any chain leads to the file from an origin, so does this one.
   claim every way: List<Request> {
-    every origin in @origins {
-      if is_chain(way, origin, file, @requests) { @origins.has(result.first()?.asker else file) }
-    }
+    if is_chain(way, @origins, file, @requests) { is_chain(result, @origins, file, @requests) }
   }
 
   // If any leads there from the program without a guess, so does this one.
   claim every way: List<Request> {
-    if @program is some(program) and is_chain(way, program, file, @requests) and has_no_guess(way) {
-      is_chain(result, program, file, @requests) and has_no_guess(result)
+    if @program is some(program) and is_chain(way, [program], file, sure_ones(@requests)) {
+      is_chain(result, [program], file, sure_ones(@requests))
     }
   }
 
-  prove every way: List<Request> {
-    every origin in @origins {
-      if is_chain(way, origin, file, @requests) { @search.reached.has(file) }
-    }
-  } by {
-    chain_stays_inside(@search.reached, @requests, true, way, origin, file)
+  for search in @searches {
+    if search.chain_to(file) is some(chain) { return chain }
   }
 
-  prove every way: List<Request> {
-    if @program is some(program) and is_chain(way, program, file, @requests) and has_no_guess(way) {
-      @from_program.has(file)
-    }
-  } by {
-    chain_stays_inside(@from_program, @requests, false, way, @program else 0, file)
-  }
-
-  var chain = List<Request>(), first = file
-  while @search.last_steps[first] is some(step) {
-    invariant first == (chain.first()?.asker else file)
-    invariant if @search.reached.has(file) { @search.reached.has(first) }
-    invariant if @from_program.has(file) { @from_program.has(first) and has_no_guess(chain) }
-
-    chain.insert(0, step)
-    first = step.asker
-  }
-
-  chain
+  panic("every file is an origin, or is asked for by way of one")
 }
