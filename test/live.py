@@ -207,6 +207,17 @@ def test_a_preload_and_a_link_to_a_file_with_no_soname():
         expect_lines(report, "from host (the program)", f"preloads {SYSTEM} => this file")
 
 
+def test_a_new_release_is_not_said_to_have_come_with_the_program():
+    for release in "old", "new":
+        library(f"{release}/libcodec.so.1", CODEC)
+    os.symlink("old", "current")
+    with Host("old/libcodec.so.1", "-Wl,-rpath,$ORIGIN/current") as host:
+        os.remove("current")
+        os.symlink("new", "current")
+        host.dlopen("new/libcodec.so.1")
+        expect_lines(host.report(1), "needs libcodec.so.1 => this file (a guess)")
+
+
 def test_a_process_whose_main_thread_has_exited():
     with Host("-DEXIT_MAIN_THREAD") as host:
         while "zombie" not in Path(f"/proc/{host.process.pid}/status").read_text():
