@@ -72,6 +72,14 @@ pub fn resolve(
       and every request in result { is_honest(request, files, startup) }
   }
 
+  // The disk and the process may have changed since the loading, so a request is only sure if no
+  // other file has that name as its soname.
+  claim every request in result {
+    request.is_guess or every other, file in files {
+      other == request.answer or file.library()?.soname != request.name
+    }
+  }
+
   var replay = Replay { files, environment, program }
 
   // At startup the loader works breadth first from the program.

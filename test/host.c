@@ -6,6 +6,7 @@
 #include <link.h>
 #include <pthread.h>
 #include <stdio.h>
+#include <string.h>
 #include <sys/mman.h>
 #include <unistd.h>
 
@@ -16,6 +17,13 @@ static void *idle(void *unused) {
 static const char *load(char command, const char *path) {
   if (command == 'o') return dlopen(path, RTLD_NOW) ? "ok" : dlerror();
   if (command == 'n') return dlmopen(LM_ID_NEWLM, path, RTLD_NOW) ? "ok" : dlerror();
+  if (command == 'c') return chdir(path) ? "no folder" : "ok";
+
+  // 'e' writes over the environment, as a process does to make room for a title.
+  if (command == 'e') {
+    for (char **entry = environ; *entry; entry++) memset(*entry, 0, strlen(*entry));
+    return "ok";
+  }
 
   // 't' starts a thread.
   pthread_t thread;

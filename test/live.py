@@ -218,6 +218,16 @@ def test_a_new_release_is_not_said_to_have_come_with_the_program():
         expect_lines(host.report(1), "needs libcodec.so.1 => this file (a guess)")
 
 
+def test_a_copy_in_another_namespace_may_be_the_answer():
+    library(BUNDLED, CODEC)
+    library("sys/libcodec.so.1", CODEC)
+    library("sys/libgpu.so", "", BUNDLED)
+    library("sys/driver.so", "", "sys/libgpu.so", "-Wl,--disable-new-dtags,-rpath,$ORIGIN")
+    with Host(BUNDLED, "-Wl,-rpath,$ORIGIN/app") as host:
+        host.dlmopen("sys/driver.so")
+        expect_lines(host.report(1), "also asked for by sys/libgpu.so (a guess)")
+
+
 def test_a_process_whose_main_thread_has_exited():
     with Host("-DEXIT_MAIN_THREAD") as host:
         while "zombie" not in Path(f"/proc/{host.process.pid}/status").read_text():

@@ -83,21 +83,45 @@ def parse(report):
     )
 
 
-def compare(layout, host, at_startup, report):
+def examine(layout, host, answers):
+    """Returns the chains, after checking every unmarked step against the loader's answers."""
+    run = host.examine("--all")
+    report = run.stdout.replace(os.getcwd() + "/", "").replace(".moved/", "/")
+    assert (run.returncode, run.stderr) == (int(". MEDIUM: " in report), ""), run
     chains, others = parse(report)
+    for chain in chains.values():
+        for asker, verb, name, answer, is_guess in chain:
+            assert (verb, name) in layout.asked[asker], f"{asker} doesn't ask for {name}\n{report}"
+            assert is_guess or answers[name] == answer, f"{asker} didn't get {answer}\n{report}"
+    for asker, answer, is_guess in others:
+        got = [answers[name] for _, name in layout.asked[asker]]
+        assert is_guess or answer in got, f"{asker} didn't get {answer}\n{report}"
+    return chains
+
+
+def compare(layout, host, at_startup):
     loaded = host.mapped(PATHS)
+    names = [name for file in ["host", *sorted(loaded)] for _, name in layout.asked[file]]
+    answers = {name: host.answer_to(name) for name in names}
+    chains = examine(layout, host, answers)
     assert set(chains) == (loaded if len(loaded) > 1 else set()), "a file is lost or made up"
     for file, chain in chains.items():
-        for asker, verb, name, answer, is_guess in chain:
-            assert (verb, name) in layout.asked[asker], f"{asker} doesn't ask for {name}"
-            assert is_guess or host.answer_to(name) == answer, f"{asker} didn't get {answer}"
+        for *_, is_guess in chain:
             counts["guessed" if is_guess else "startup" if file in at_startup else "later"] += 1
         if file in at_startup:
             is_sure = not any(is_guess for *_, is_guess in chain)
             assert chain and chain[0][0] == "host" and is_sure, f"{file} came from the program"
-    for asker, answer, is_guess in others:
-        answers = [host.answer_to(name) for _, name in layout.asked[asker]]
-        assert is_guess or answer in answers, f"{asker} didn't get {answer}"
+
+    # What the loader went by may have changed since.
+    folder = layout.draw.choice(FOLDERS)
+    changes = [
+        lambda: host.send(b"c", "/"),
+        lambda: host.send(b"e", ""),
+        lambda: os.rename(folder, f"{folder}.moved"),
+    ]
+    for change in layout.draw.sample(changes, len(changes)):
+        change()
+        examine(layout, host, answers)
 
 
 require_tools("cc")
@@ -116,13 +140,10 @@ for seed in seeds:
         at_startup = host.mapped(PATHS)
         for plugin in layout.plugins:
             host.dlopen(plugin)
-        run = host.examine("--all")
-        report = run.stdout.replace(os.getcwd() + "/", "")
         try:
-            assert (run.returncode, run.stderr) == (int(". MEDIUM: " in report), ""), run
-            compare(layout, host, at_startup, report)
+            compare(layout, host, at_startup)
         except AssertionError as failure:
-            sys.exit(f"seed {seed}: {failure}\n{layout.env} {layout.plugins}\n{report}")
+            sys.exit(f"seed {seed}: {layout.env} {layout.plugins}\n{failure}")
 
 # Calling everything a guess, or giving no chains, mustn't pass.
 assert counts["startup"] > len(seeds) and counts["later"] > len(seeds) / 10, counts
