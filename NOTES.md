@@ -44,7 +44,7 @@
   also are if they share at least 5 strong exports that make up half of the smaller file's, and
   either a tenth of the larger's or 50 names. A rival's rival is in the same group.
 - Within a rank, more looked-up collisions come first, and then more collisions.
-- Startup is replayed in the loader's order, until a file that's left out or has an unsure answer.
-  After that, a name that startup didn't settle is a guess if another loaded file has it as a soname
-  or a file name, or is found by it on any loaded file's search path.
+- Startup is replayed in the loader's order, to find the likeliest answer to each name. Any answer is
+  a guess if another loaded file has that name as a soname or a file name, or is found by it on any
+  loaded file's search path.
 - A chain with no guess is preferred, then one from the program, then the shortest.

@@ -1,5 +1,5 @@
 // Works out which loaded file answered each of the names that the files ask for. The kernel keeps
-// no record of that, so this replays the loader's rules, and admits it where they leave a choice.
+// no record of that, so this replays the loader's rules, and admits it where there was a choice.
 import ./search { Environment, Opened }
 import ./snapshot { LoadedFile }
 
@@ -34,23 +34,10 @@ spec fn is_real(request: Request, files: [LoadedFile], program: Size?, preloads:
     )
 }
 
-// If another file has the name as its soname, the request is marked as a guess, unless it's for a
-// whole path or its answer was loaded at startup.
-spec fn is_honest(request: Request, files: [LoadedFile], startup: [Size]) -> Bool {
-  request.is_guess
-    or startup.has(request.answer)
-    or request.name.starts_with("/")
-    or every other, file in files {
-      other == request.answer or file.library()?.soname != request.name
-    }
-}
-
-// The first file is the program, and each other one is the sure answer to a file before it.
-spec fn is_startup_order(order: [Size], program: Size?, requests: [Request]) -> Bool {
-  every position, file in order {
-    program == file or any request in requests {
-      request.answer == file and not request.is_guess and order[..position].has(request.asker)
-    }
+// If another file has the name as its soname, the request is marked as a guess.
+spec fn is_honest(request: Request, files: [LoadedFile]) -> Bool {
+  request.is_guess or every other, file in files {
+    other == request.answer or file.library()?.soname != request.name
   }
 }
 
@@ -66,19 +53,8 @@ pub fn resolve(
   // No request is made up.
   claim every request in result { is_real(request, files, program, environment.preloads) }
 
-  // A choice between namesakes is marked as a guess, unless the answer came with the program.
-  claim any startup: List<Size> {
-    is_startup_order(startup, program, result)
-      and every request in result { is_honest(request, files, startup) }
-  }
-
-  // The disk and the process may have changed since the loading, so a request is only sure if no
-  // other file has that name as its soname.
-  claim every request in result {
-    request.is_guess or every other, file in files {
-      other == request.answer or file.library()?.soname != request.name
-    }
-  }
+  // A choice between namesakes is always marked as a guess.
+  claim every request in result { is_honest(request, files) }
 
   var replay = Replay { files, environment, program }
 
@@ -86,23 +62,17 @@ pub fn resolve(
   if program is some(first) { replay.startup.push(first) }
   var done = 0
   while replay.startup.get(done) is some(asker) {
-    is_sure = replay.answer_all(asker, is_startup: true, file_at)
+    replay.answer_all(asker, is_startup: true, file_at)
     done += 1
-
-    // From here on, a file that we can't follow may have asked for a name first.
-    if not is_sure or files[asker].library() is none { break }
   }
 
   // The rest made their requests in an order that we can't know.
-  var rest = List<Size>()
+  replay.search_everywhere(file_at, list_folder)
   for asker in 0..files.size {
-    if not replay.startup[..done].has(asker) { rest.push(asker) }
+    if not replay.startup.has(asker) { replay.answer_all(asker, is_startup: false, file_at) }
   }
 
-  replay.search_everywhere(rest, file_at, list_folder)
-  for asker in rest { _ = replay.answer_all(asker, is_startup: false, file_at) }
-
-  replay.requests
+  replay.admit_choices()
 }
 
 type Replay {
@@ -110,61 +80,60 @@ type Replay {
   environment: read Environment,
   program: Size?,
   requests: List<Request> = [],
-  startup: List<Size> = [],             // the files that were surely loaded at startup, in order
+  startup: List<Size> = [],             // the files that seem to have come at startup, in order
   loaded_for: Map<Size, Size> = Map(),  // which file first asked for each of those
   opened_as: Map<Size, Text> = Map(),   // the path that each was found at, if it still can be
   answered: Map<Text, Size> = Map(),    // the names that they were asked for by
-  // For each name that startup didn't settle, the files that it leads to on any search path.
+  // For each name, the files that it leads to on any search path.
   reachable: Map<Text, List<Size>> = Map(),
 }
   claim every request in @requests { is_real(request, @files, @program, @environment.preloads) }
-  claim every request in @requests { is_honest(request, @files, @startup) }
-  claim is_startup_order(@startup, @program, @requests)
-  claim every _, file in @answered { @startup.has(file) }
 
-// Returns whether every name had a sure answer.
-fn Replay.answer_all(edit self, asker: Size, is_startup: Bool, file_at: fn(Str) -> Size?) -> Bool {
-  proved require not is_startup or @startup.has(asker)
-
+fn Replay.answer_all(edit self, asker: Size, is_startup: Bool, file_at: fn(Str) -> Size?) {
   claim identical(@files, old @files) and identical(@environment, old @environment)
   claim @program == old @program
 
-  var is_sure = true
   for (name, manner) in @names_asked_by(asker) {
-    invariant not is_startup or @startup.has(asker)
-
     found = @search(asker, name, file_at)
     (answers, is_guess) = @choose(name, found?.file, is_startup)
     for answer in answers {
-      @record(Request { asker, answer, name, manner, is_guess }, is_startup, found)
+      if answer != asker {
+        @requests.push(Request { asker, answer, name, manner, is_guess })
+      }
     }
 
-    if is_guess { is_sure = false }
+    if is_startup and answers[..] is [answer] { @load_at_startup(answer, asker, name, found) }
   }
-
-  is_sure
 }
 
-fn Replay.record(edit self, request: Request, is_startup: Bool, found: Found?) {
-  proved require is_real(request, @files, @program, @environment.preloads)
-  proved require if is_startup {
-    @startup.has(request.asker)
-  } else {
-    is_honest(request, @files, @startup)
+fn Replay.load_at_startup(edit self, file: Size, asker: Size, name: Str, found: Found?) {
+  // A name with $ORIGIN in it means something else to each file that asks for it.
+  if found?.file == file and not name.has('$') { @answered[name] = file }
+  if @startup.has(file) { return }
+
+  @startup.push(file)
+  @loaded_for[file] = asker
+  if found is some(place) { @opened_as[file] = place.path }
+}
+
+// The replay goes by today's links, folders and environment, which needn't be what the loader saw.
+// So it can prefer one candidate, but can't rule out another.
+fn Replay.admit_choices(self) -> List<Request> {
+  claim every request in result { is_honest(request, @files) }
+
+  var candidates = Map<Text, List<Size>>()
+  for request in @requests {
+    invariant every name, found in candidates {
+      every index, file in @files { found.has(index) or not has_soname(file, name) }
+    }
+
+    if not candidates.has(request.name) { candidates[request.name] = @candidates(request.name) }
   }
 
-  claim every file in old @startup { @startup.has(file) }
-
-  if request.answer != request.asker { @requests.push(request) }
-  if not is_startup or request.is_guess { return }
-
-  // A name with $ORIGIN in it means something else to each file that asks for it.
-  if not request.name.has('$') { @answered[request.name] = request.answer }
-  if @startup.has(request.answer) { return }
-
-  @startup.push(request.answer)
-  @loaded_for[request.answer] = request.asker
-  if found is some(place) { @opened_as[request.answer] = place.path }
+  @requests.map(request => {
+    has_choice = candidates[request.name].any(other => other != request.answer)
+    Request { ..request, is_guess: request.is_guess or has_choice }
+  })
 }
 
 fn Replay.names_asked_by(self, asker: Size) -> List<(Text, Manner)> {
@@ -203,17 +172,16 @@ fn Replay.search(self, asker: Size, name: Str, file_at: fn(Str) -> Size?) -> Fou
 
 fn Replay.search_everywhere(
   edit self,
-  askers: [Size],
   file_at: fn(Str) -> Size?,
   list_folder: fn(Str) -> List<Text>?,
 ) {
-  var opened = List<Opened>(), names = Set<Text>()
-  for index in 0..@files.size { opened.push(@opened(index)) }
-  for asker in askers { names.extend(@files[asker].library()?.needed else []) }
+  var opened = List<Opened>(), names = Set.of(@environment.preloads)
+  for index, file in @files {
+    opened.push(@opened(index))
+    names.extend(file.library()?.needed else [])
+  }
 
-  names.retain(name => not name.has('/') and @known_from_startup(name) is none)
-  if names.is_empty() { return }
-
+  names.retain(name => not name.has('/'))
   folders = @environment.all_folders(opened, @program)
   for name in names {
     @reachable[name] = @environment.system_paths(name).filter_map(path => file_at(path))
@@ -238,38 +206,28 @@ fn Replay.known_from_startup(self, name: Str) -> Size? {
   @answered.get(name) else @startup.first_where(file => has_soname(@files[file], name))
 }
 
-// Returns the files that may have answered to a name, and whether that's a guess.
+// Returns the files that are likeliest to have answered to a name, and whether that's a guess even
+// if nothing has changed since.
 fn Replay.choose(self, name: Str, found: Size?, is_startup: Bool) -> (List<Size>, Bool) {
   // Two files are never both said to be the one that answered.
   claim result.1 or result.0.size == 1
 
-  // An answer is only sure if startup or a whole path settles it, or if no other file is a
-  // candidate.
-  claim result.1
-    or @startup.has(result.0[0])
-    or ((is_startup or name.starts_with("/")) and found == result.0[0])
-    or every other in @candidates(name) { other == result.0[0] }
-
-  namesakes = @files_where(file => has_soname(file, name))
-  var answers = copy namesakes, is_guess = false
+  var answers = List<Size>()
   if @known_from_startup(name) is some(loaded) {
     // The loader doesn't search for a name that it has already, unless dlmopen was used.
     answers = [loaded]
     if found is some(file) and not is_startup { answers.push_unique(file) }
-  } else if (is_startup or name.starts_with("/")) and found is some(file) {
+  } else if found is some(file) {
     answers = [file]
   } else {
-    // Another file may have had the name first, or have been found on a path that we don't know of.
-    if found is some(file) { answers = [file] }
-    candidates = @candidates(name)
-    if answers.is_empty() { return (candidates, true) }
-    is_guess = candidates.any(other => not answers.has(other))
+    answers = @files_where(file => has_soname(file, name))
+    if answers.is_empty() { return (@candidates(name), true) }
   }
 
   // The soname of a file that's left out is unknown, but libfoo.so.1.2 was probably libfoo.so.1.
   left_out = @files_where(file => file.library() is none and is_called(file, name))
   for file in left_out { answers.push_unique(file) }
-  (answers, is_guess or answers.size > 1)
+  (answers, answers.size > 1)
 }
 
 // Returns the files that the loader may know by this name.

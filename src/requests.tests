@@ -34,21 +34,21 @@ test "a soname that only one file has needs no search" {
 }
 
 test "the search path chooses between two files with one soname" {
-  expect trace_of(two_copies(app)) == "0>2"
+  expect trace_of(two_copies(app)) == "0?2"
   expect trace_of(two_copies(Library { ..app, runpath: none })) == "0?1 0?2"
 }
 
 test "a preloaded file answers to its soname, whatever the search path says" {
-  expect trace_of(two_copies(app), preloads: ["/opt/libz.so.1"]) == "0>1 0>1"
+  expect trace_of(two_copies(app), preloads: ["/opt/libz.so.1"]) == "0?1 0?1"
 }
 
 test "a library that's loaded at startup gets the program's copy, and not its own" {
   program = Library { ..app, needed: ["/opt/plug.so", "libz.so.1"] }
-  expect trace_of(two_copies(program) + [loaded("/opt/plug.so", app)]) == "0>3 0>2 3>2"
+  expect trace_of(two_copies(program) + [loaded("/opt/plug.so", app)]) == "0>3 0?2 3?2"
 }
 
 test "a later plug-in may have either copy" {
-  expect trace_of(two_copies(app) + [loaded("/opt/plug.so", app)]) == "0>2 3?2 3?1"
+  expect trace_of(two_copies(app) + [loaded("/opt/plug.so", app)]) == "0?2 3?2 3?1"
 }
 
 test "a plug-in's search path is the best guess, if the program has neither copy" {
@@ -61,7 +61,7 @@ test "an RPATH is inherited from the library that a file was loaded for" {
     loaded("/b.so", Library { needed: ["libz.so.1"] }),
   ]
 
-  expect trace_of(files) == "0>3 3>4 4>1"
+  expect trace_of(files) == "0>3 3>4 4?1"
 }
 
 test "a file with no soname is found through its link, or else guessed by its name" {
@@ -87,18 +87,18 @@ test "a name keeps its first answer, even if that file has no soname" {
     loaded("/opt/plug.so", app),
   ]
 
-  expect trace_of(files) == "0>2 0>3 3>2"
+  expect trace_of(files) == "0?2 0>3 3?2"
 }
 
 test "a name with $ORIGIN in it has an answer for each folder" {
   own_copy = Library { needed: ["$ORIGIN/libz.so.1"] }
   program = Library { needed: ["$ORIGIN/libz.so.1", "/opt/plug.so"] }
-  expect trace_of(two_copies(program) + [loaded("/opt/plug.so", own_copy)]) == "0>2 0>3 3>1"
+  expect trace_of(two_copies(program) + [loaded("/opt/plug.so", own_copy)]) == "0?2 0>3 3?1"
 }
 
 test "a library that's found through a link looks beside the link" {
   files = two_copies(Library { needed: ["/app/link.so"] }) + [loaded("/opt/plug.so", app)]
-  expect trace_of(files, link: ("/app/link.so", 3)) == "0>3 3>2"
+  expect trace_of(files, link: ("/app/link.so", 3)) == "0>3 3?2"
 }
 
 test "a plug-in's answer is a guess if another file may have had the name first" {
@@ -119,7 +119,7 @@ test "a plug-in's answer is a guess if another file may have had the name first"
 
 test "a plug-in that needs a whole path gets that file" {
   plugin = loaded("/opt/plug.so", Library { needed: ["/opt/libz.so.1"] })
-  expect trace_of(two_copies(Library {}) + [plugin]) == "3>1"
+  expect trace_of(two_copies(Library {}) + [plugin]) == "3?1"
 }
 
 test "a file that's left out may have asked for a name first" {

@@ -190,7 +190,7 @@ def test_odd_names_and_equal_sonames():
         host.dlopen(odd)
         expect_lines(
             host.report(1),
-            "needs libcodec.so.1 => this file",
+            "needs libcodec.so.1 => this file (a guess)",
             "[2] odd \ufffd\\012name (deleted)",
             "soname libcodec.so.1, 2 exports",
             "probably opened with dlopen",

@@ -27,6 +27,7 @@ class Layout:
     def __init__(self, seed):
         self.draw = draw = random.Random(seed)
         self.asked = {}  # the (verb, name) pairs that each file asks for
+        self.sonames = {}
         self.env = {"LD_LIBRARY_PATH": draw.choice(FOLDERS)} if draw.random() < 0.5 else {}
         for folder in FOLDERS:
             os.mkdir(folder)
@@ -36,6 +37,7 @@ class Layout:
             if path in files:
                 own = os.path.basename(path)
                 soname = draw.choice([own, own, own, None, None, draw.choice(NAMES)])
+                self.sonames[path] = soname
                 link(path, *self.requirements(path), *([f"-Wl,-soname,{soname}"] if soname else []))
             else:
                 os.symlink(f"../{draw.choice(files)}", path)
@@ -45,6 +47,13 @@ class Layout:
             self.env["LD_PRELOAD"] = draw.choice(PATHS + NAMES)
             self.asked["host"].append(("preloads", self.env["LD_PRELOAD"]))
         self.plugins = draw.sample(PATHS, draw.randint(2, 5))
+
+    def goes_by(self, file, name):
+        return name == self.sonames[file] or os.path.basename(name) == os.path.basename(file)
+
+    def could_answer(self, file, name):
+        links = [f"{folder}/{os.path.basename(name)}" for folder in FOLDERS]
+        return self.goes_by(file, name) or any(os.path.samefile(file, link) for link in links)
 
     def requirements(self, file):
         """Draws what a file needs and where it looks, and returns the linker's flags for that."""
@@ -83,19 +92,23 @@ def parse(report):
     )
 
 
-def examine(layout, host, answers):
+def examine(layout, host, answers, unknowable=()):
     """Returns the chains, after checking every unmarked step against the loader's answers."""
     run = host.examine("--all")
     report = run.stdout.replace(os.getcwd() + "/", "").replace(".moved/", "/")
     assert (run.returncode, run.stderr) == (int(". MEDIUM: " in report), ""), run
     chains, others = parse(report)
+
+    def is_right(name, answer):
+        return answers[name] == answer or name in unknowable
+
     for chain in chains.values():
         for asker, verb, name, answer, is_guess in chain:
             assert (verb, name) in layout.asked[asker], f"{asker} doesn't ask for {name}\n{report}"
-            assert is_guess or answers[name] == answer, f"{asker} didn't get {answer}\n{report}"
+            assert is_guess or is_right(name, answer), f"{asker} didn't get {answer}\n{report}"
     for asker, answer, is_guess in others:
-        got = [answers[name] for _, name in layout.asked[asker]]
-        assert is_guess or answer in got, f"{asker} didn't get {answer}\n{report}"
+        got_it = any(is_right(name, answer) for _, name in layout.asked[asker])
+        assert is_guess or got_it, f"{asker} didn't get {answer}\n{report}"
     return chains
 
 
@@ -106,13 +119,19 @@ def compare(layout, host, at_startup):
     chains = examine(layout, host, answers)
     assert set(chains) == (loaded if len(loaded) > 1 else set()), "a file is lost or made up"
     for file, chain in chains.items():
-        for *_, is_guess in chain:
-            counts["guessed" if is_guess else "startup" if file in at_startup else "later"] += 1
+        for asker, _, name, answer, is_guess in chain:
+            counts["startup" if file in at_startup else "guessed" if is_guess else "later"] += 1
+            if file in at_startup:
+                assert answers[name] == answer, f"even a guess should give {asker} its {name}"
+                has_choice = any(layout.could_answer(other, name) for other in loaded - {answer})
+                assert has_choice or not is_guess, f"only {answer} could be {name}"
         if file in at_startup:
             is_sure = not any(is_guess for *_, is_guess in chain)
-            assert chain and chain[0][0] == "host" and is_sure, f"{file} came from the program"
+            assert chain and (chain[0][0] == "host" or is_sure), f"{file} came from the program"
 
-    # What the loader went by may have changed since.
+    # What the loader went by may have changed since. That can hide a link, and then nothing shows
+    # that a file answered to a name that isn't its own.
+    aliases = {name for name, file in answers.items() if not layout.goes_by(file, name)}
     folder = layout.draw.choice(FOLDERS)
     changes = [
         lambda: host.send(b"c", "/"),
@@ -121,7 +140,7 @@ def compare(layout, host, at_startup):
     ]
     for change in layout.draw.sample(changes, len(changes)):
         change()
-        examine(layout, host, answers)
+        examine(layout, host, answers, unknowable=aliases)
 
 
 require_tools("cc")
