@@ -13,6 +13,11 @@ test "versions of one name are rivals if they share anything" {
   expect not are_rivals(one, exporting("/libz-ng.so.1", "a b"))
 }
 
+test "plug-ins with similar names aren't rivals" {
+  (one, other) = each(("/UTF-16.so", "/UTF-32.so"), ("/org.sound.so", "/org.socket.so"))
+  expect not are_rivals(exporting(one, "init"), exporting(other, "init"))
+}
+
 test "a renamed copy is known by its strong exports" {
   expect are_rivals(exporting("/one.so", "a b c d e"), exporting("/two.so", "a b c d e f"))
   expect not are_rivals(exporting("/one.so", "a b c d e"), exporting("/two.so", "a b c d e?"))
