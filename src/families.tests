@@ -7,7 +7,10 @@ fn are_rivals(a: LoadedFile, b: LoadedFile) -> Bool { labels([a, b]) == [0, 0] }
 
 test "versions of one name are rivals if they share anything" {
   one = exporting("/libz.so.1", "a@V1 b")
-  expect are_rivals(one, exporting(each("/x/libz.so.1", "/libz.so.2", "/libz-1.3.so"), "a@V2"))
+  expect are_rivals(
+    one,
+    exporting(each("/x/libz.so.1", "/libz.so.2", "/libz-1.3.so", "/libz-2.so"), "a@V2"),
+  )
   expect are_rivals(one, loaded("/bundled.bin", Library { ..library("b"), soname: "libz.so.2" }))
   expect not are_rivals(one, exporting("/libz.so.2", "c"))
   expect not are_rivals(one, exporting("/libz-ng.so.1", "a b"))
@@ -16,6 +19,22 @@ test "versions of one name are rivals if they share anything" {
 test "plug-ins with similar names aren't rivals" {
   (one, other) = each(("/UTF-16.so", "/UTF-32.so"), ("/org.sound.so", "/org.socket.so"))
   expect not are_rivals(exporting(one, "init"), exporting(other, "init"))
+}
+
+const titles: List<Text> = [
+  "libz", "libz-ng", "libz.solver", "libz.sort", "KOI", "KOI-7", "KOI-8", "org.sound", "org.socket",
+]
+
+const endings: List<Text> = [".so", ".so.1", ".so.1.2", ".so-1.2", "-1.2.so", "-1.2.so.0"]
+
+test "small files are rivals exactly when they have one title, however the version is written" {
+  (one, other) = (each(titles), each(titles))
+  for first in endings {
+    for second in endings {
+      expect are_rivals(exporting("/a/{one}{first}", "f"), exporting("/b/{other}{second}", "f"))
+        == (one == other)
+    }
+  }
 }
 
 test "a renamed copy is known by its strong exports" {
