@@ -43,6 +43,8 @@
 - Two files are rivals if they share an export and have the same name apart from its version. They
   also are if they share at least 5 strong exports that make up half of the smaller file's, and
   either a tenth of the larger's or 50 names. A rival's rival is in the same group.
+- A name's version is what follows `.so`, and a number after a hyphen before that. Unless the name
+  begins with `lib`, that number needs a dot, so UTF-16.so isn't a version of UTF-32.so.
 - Within a rank, more looked-up collisions come first, and then more collisions.
 - Startup is replayed in the loader's order, to find the likeliest answer to each name. Any answer is
   a guess if another loaded file has that name as a soname or a file name, or is found by it on any

@@ -60,10 +60,20 @@ fn overlap_like_rivals(shared: Int, a_size: Size, b_size: Size) -> Bool {
 
 const version_chars = ascii_set("0123456789.")
 
-// A library's name without its version, so libfoo.so.2 and libfoo-1.4.so both give libfoo.
-pub fn stem(file: LoadedFile) -> Text {
-  name = file.library()?.soname else file.name()
-  (base, _) = name.cut_text(".so")
+pub fn stem(file: LoadedFile) -> Text { without_version(file.library()?.soname else file.name()) }
+
+// libfoo.so.2, libfoo-2.so and libfoo-1.4.so all give libfoo. A plug-in's number, as in UTF-16.so,
+// is only taken for a version if it has a dot.
+fn without_version(name: Str) -> Text {
+  base = before_extension(name)
   (before, some(suffix)) = base.cut_last('-') else return base
-  if suffix.bytes.all(byte => version_chars.has(byte)) { before } else { base }
+  is_number = suffix.bytes.all(byte => version_chars.has(byte))
+  if is_number and (base.starts_with("lib") or suffix.has('.')) { before } else { base }
+}
+
+// A ".so" that begins a longer word, as in org.sound.so, isn't the extension.
+fn before_extension(name: Str) -> Text {
+  parts = name.split_text(".so").list()
+  last = parts[1..].find_where(part => part.get(0)?.is_letter() != true) else return name
+  parts[..last + 1].join(".so")
 }
