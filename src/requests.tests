@@ -79,6 +79,12 @@ test "after an upgrade, the new file doesn't take the credit for the old one" {
   expect trace_of([loaded("/app/main", app), replaced, loaded("/app/libz.so.1", libz)]) == "0?2 0?1"
 }
 
+test "a driver that's left out may have answered, though its file has another version number" {
+  old_driver = LoadedFile { ..loaded("/app/libz.so.535.54", libz), contents: :left_out(:deleted) }
+  expect trace_of([loaded("/app/main", app), old_driver, loaded("/opt/libz.so.1", libz)]) == "0?2"
+  expect trace_of([loaded("/app/main", app), old_driver]) == "0?1"
+}
+
 test "a name keeps its first answer, even if that file has no soname" {
   files = [
     loaded("/app/main", Library { ..app, needed: ["libz.so.1", "/opt/plug.so"] }),
