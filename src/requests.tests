@@ -85,6 +85,23 @@ test "a driver that's left out may have answered, though its file has another ve
   expect trace_of([loaded("/app/main", app), old_driver]) == "0?1"
 }
 
+const file_names: List<Text> = [
+  "libz.so", "libz.so.1", "libz.so.1.3", "libz.so.535.54", "libz-1.3.so", "libz-1.3.so.0",
+]
+
+test "leaving one copy out never makes the other a sure answer" {
+  var files: List<LoadedFile> = [
+    loaded("/app/main", each(app, Library {})),
+    loaded("/app/{each(file_names)}", libz),
+    loaded("/opt/{each(file_names)}", libz),
+    loaded("/opt/plug.so", app),
+  ]
+
+  files[each(1, 2)].contents = :left_out(:deleted)
+  steps = trace_of(files)
+  expect steps.has('?') and not steps.has('>')
+}
+
 test "a name keeps its first answer, even if that file has no soname" {
   files = [
     loaded("/app/main", Library { ..app, needed: ["libz.so.1", "/opt/plug.so"] }),
