@@ -37,7 +37,8 @@
 - A file that changes or is unloaded while the tool reads it is left out, and isn't read again.
 - A file counts as damaged if its symbols' names add up to over 32 times the size of its symbol and
   string tables.
-- A left-out file's name may still be used, for a guess in a chain or a hint of a rival.
+- A left-out file's name may still be used, for a guess in a chain or a hint of a rival. A request for
+  any version of that name is a guess.
 - Exports are the visible definitions in the dynamic symbol table, without the linker's own names
   (`_init`, `_end`), version markers, or a program's copies of its libraries' variables (`stdout`).
 - Two files are rivals if they share an export and have the same name apart from its version. They

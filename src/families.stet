@@ -64,7 +64,7 @@ pub fn stem(file: LoadedFile) -> Text { without_version(file.library()?.soname e
 
 // libfoo.so.2, libfoo-2.so and libfoo-1.4.so all give libfoo. A plug-in's number, as in UTF-16.so,
 // is only taken for a version if it has a dot.
-fn without_version(name: Str) -> Text {
+pub fn without_version(name: Str) -> Text {
   base = before_extension(name)
   (before, some(suffix)) = base.cut_last('-') else return base
   is_number = suffix.bytes.all(byte => version_chars.has(byte))

@@ -1,5 +1,6 @@
 // Works out which loaded file answered each of the names that the files ask for. The kernel keeps
 // no record of that, so this replays the loader's rules, and admits it where there was a choice.
+import ./families
 import ./search { Environment, Opened }
 import ./snapshot { LoadedFile }
 
@@ -240,7 +241,9 @@ fn Replay.candidates(self, name: Str) -> List<Size> {
     every file in found { result.has(file) }
   }
 
-  var files = @files_where(file => has_soname(file, name) or is_called(file, name))
+  var files = @files_where(
+    file => has_soname(file, name) or is_called(file, name) or may_hide_soname(file, name)
+  )
   for file in @reachable.get(name) else [] { files.push_unique(file) }
   files
 }
@@ -259,6 +262,12 @@ fn Replay.files_where(self, test: fn(LoadedFile) -> Bool) -> List<Size> {
 fn has_soname(file: LoadedFile, name: Str) -> Bool { file.library()?.soname == name }
 
 fn is_called(file: LoadedFile, name: Str) -> Bool {
-  last_part = name.cut_last('/').1 else name
-  file.name() == last_part or file.name().starts_with("{last_part}.")
+  file.name() == last_part(name) or file.name().starts_with("{last_part(name)}.")
 }
+
+// A file that's left out may have had any version in its soname: libcuda.so.535 is libcuda.so.1.
+fn may_hide_soname(file: LoadedFile, name: Str) -> Bool {
+  file.library() is none and families.stem(file) == families.without_version(last_part(name))
+}
+
+fn last_part(path: Str) -> Str { path.cut_last('/').1 else path }
