@@ -26,6 +26,12 @@ test "a RUNPATH comes after LD_LIBRARY_PATH, and turns every RPATH off" {
     == ["/env/z", "./z", "/plug/own/z", "/cached/z"] + defaults
 }
 
+test "a semicolon separates the folders of LD_LIBRARY_PATH, but not those of a RUNPATH" {
+  file = loaded("/app/main", Library { runpath: "/c;d" })
+  expect Environment { library_path: "/a;/b" }.paths_for("z", [Opened { file, path: file.path }])
+    == ["/a/z", "/b/z", "/c;d/z"] + defaults
+}
+
 test "a path isn't searched for" { expect paths("$ORIGIN/z", Library {}) == ["/plug/z"] }
 
 test "the search stops at a folder that can't be worked out" {
