@@ -47,6 +47,9 @@ class Layout:
             self.env["LD_PRELOAD"] = draw.choice(PATHS + NAMES)
             self.asked["host"].append(("preloads", self.env["LD_PRELOAD"]))
         self.plugins = draw.sample(PATHS, draw.randint(2, 5))
+        if "LD_LIBRARY_PATH" in self.env:
+            for folder in draw.sample(FOLDERS + ["", "missing", "${ORIGIN}/a"], draw.randint(0, 2)):
+                self.env["LD_LIBRARY_PATH"] = folder + draw.choice(":;") + self.env["LD_LIBRARY_PATH"]
 
     def goes_by(self, file, name):
         return name == self.sonames[file] or os.path.basename(name) == os.path.basename(file)
