@@ -71,7 +71,7 @@ pub fn Environment.paths_for(self, name: Str, loaders: [Opened]) -> List<Text> {
     }
   }
 
-  folders += split_path(@library_path, loaders[loaders.size - 1])
+  folders += @library_folders(loaders[loaders.size - 1])
   folders += split_path(runpath(asker), asker)
 
   // Only the loader knows what $LIB and $PLATFORM are, so we can't tell if it looked any further.
@@ -90,11 +90,16 @@ pub fn Environment.system_paths(self, name: Str) -> List<Text> {
 pub fn Environment.all_folders(self, files: [Opened], program: Size?) -> Set<Text> {
   var folders = Set<Text>()
   for index, owner in files {
-    if program == index { folders.extend(split_path(@library_path, owner)) }
+    if program == index { folders.extend(@library_folders(owner)) }
     folders.extend(split_path(runpath(owner) else owner.file.library()?.rpath, owner))
   }
 
   folders
+}
+
+// Unlike a file's own search path, this one may have semicolons between its folders.
+fn Environment.library_folders(self, program: Opened) -> List<Text> {
+  split_path(@library_path.map(list => list.replace(";", ":")), program)
 }
 
 fn runpath(owner: Opened) -> Text? { owner.file.library()?.runpath }
