@@ -182,6 +182,13 @@ def test_a_library_that_is_linked_into_the_program():
         expect_lines(host.report(1), "1. MEDIUM: rival versions of one library", "[1] host")
 
 
+def test_a_program_that_uses_a_tagged_label_with_no_size():
+    library(BUNDLED, 'asm(".data; .globl mark; .type mark, %object; mark: .byte 0");', tag="V1")
+    Path("use.c").write_text("extern char mark[]; char *use(void) { return mark; }")
+    with Host("use.c", BUNDLED, "-no-pie", "-fno-pic", "-Wl,-rpath,$ORIGIN/app") as host:
+        assert "LEFT OUT" not in host.report(0)
+
+
 def test_odd_names_and_equal_sonames():
     library(BUNDLED, CODEC)
     odd = os.fsdecode(b"odd \xff\nname (deleted)")
