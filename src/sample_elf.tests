@@ -1,7 +1,14 @@
 // Writes small ELF files for tests. It shares no code or constant with the reader.
 import ./elf { Library }
 
-pub data Layout { is_64_bit: Bool = true, has_gnu_hash: Bool = true }
+pub data Layout {
+  is_64_bit: Bool = true,
+  has_gnu_hash: Bool = true,
+  tag_source: TagSource = :itself,
+}
+
+// Which files define the tags that the exports have.
+pub type TagSource = itself | one_library | a_library_each
 
 const base_address = 0x40_0000
 const headers_size = 256
@@ -120,6 +127,29 @@ fn Writer.versions(edit self, undefined: Int, exports: [elf.Export]) {
   @start_table(0x6fff_fff0)
   @halves(List.filled(undefined, 0))
   @halves(exports.map(export => 2 + (tags.find_where(tag => export.tag == tag) else -1)))
+  match @layout.tag_source {
+    :itself => @defined_tags(tags)
+    :one_library => @needed_tags([tags])
+    :a_library_each => @needed_tags(tags.map(tag => [tag]))
+  }
+}
+
+fn Writer.needed_tags(edit self, by_library: [List<Text>]) {
+  @start_table(0x6fff_fffe)
+  var number = 2
+  for position, tags in by_library {
+    @halves([1, tags.size])
+    @words([0, 16, if position == by_library.size - 1 { 0 } else { 16 + 16 * tags.size }])
+    for index, tag in tags {
+      offset = @string(tag)
+      @halves([0, 0, 0, number])
+      @words([offset, if index == tags.size - 1 { 0 } else { 16 }])
+      number += 1
+    }
+  }
+}
+
+fn Writer.defined_tags(edit self, tags: [Text]) {
   @start_table(0x6fff_fffc)
   for index, tag in ["the file's own name"] + tags {
     offset = @string(tag)
