@@ -43,6 +43,7 @@ pub table Entry | code: u64 {
   gnu_hash      | 0x6fff_fef5
   versym        | 0x6fff_fff0
   verdef        | 0x6fff_fffc
+  verneed       | 0x6fff_fffe
 }
 
 const pt_load = 1

@@ -150,16 +150,34 @@ type Versions { numbers: List<u8>?, tags: Map<u16, Text> }
 const version_mask = 0x7fff
 
 fn read_versions(image: Image, strings: Strings, symbol_count: Size) -> Versions {
-  var tags = Map<u16, Text>(), next = image.value(:verdef)
-  while next is some(address) {
-    definition = image.bytes(address, 20)
+  var tags = Map<u16, Text>()
+  for (address, definition) in linked_rows(image, image.value(:verdef), size: 20) {
     name = u32_at(image.bytes(address + u32_at(definition, 12), 4), 0)
     tags[u16_at(definition, 4) & version_mask] = strings.at(name)
-    step = u32_at(definition, 16)
-    next = if step == 0 { none } else { to_size(address + step) }
+  }
+
+  // A program may define a name under the tag of a library that it needs.
+  for (address, library) in linked_rows(image, image.value(:verneed), size: 16) {
+    for (_, need) in linked_rows(image, to_size(address + u32_at(library, 8)), size: 16) {
+      tags[u16_at(need, 6) & version_mask] = strings.at(u32_at(need, 8))
+    }
   }
 
   Versions { numbers: image.value(:versym).map(at => image.bytes(at, symbol_count * 2)), tags }
+}
+
+// Returns each row with its address. A row ends with the distance to the next, or 0 if it's the
+// last.
+fn linked_rows(image: Image, first: Size?, size: u8) -> List<(Size, List<u8>)> {
+  var rows = List<(Size, List<u8>)>(), next = first
+  while next is some(address) {
+    row = image.bytes(address, size)
+    step = u32_at(row, row.size - 4)
+    rows.push((address, row))
+    next = if step == 0 { none } else { to_size(address + step) }
+  }
+
+  rows
 }
 
 fn Versions.tag_of(self, symbol_index: Size) -> Text? {
