@@ -57,7 +57,7 @@ fn Report.paragraph(edit self, first_line: Str) {
 fn Report.add_summary(edit self, groups: [Group]) {
   files = @snapshot.files
   program = @snapshot.program.map(index => ": {files[index].path}") else ""
-  compared = files.count(file => file.contents is :library(_))
+  compared = files.count(file => file.contents is :library(_)).with_commas()
   likely = groups.count(group => group.risk.is_likely).with_noun("likely clash", "likely clashes")
   @line("Process {@snapshot.pid}{program}")
   @line(

@@ -16,6 +16,6 @@ with Host() as host:
         host.dlopen(path)
     report = host.report(1, "--all")
 
-assert "found 1 likely clash." in report
+assert "Compared 1,0" in report and "found 1 likely clash." in report
 assert report.count("a_long_name") == 200_000
 expect_lines(report, "[1000] plugin999.so")
