@@ -8,9 +8,14 @@
   started be trusted? We trust it if it has been read since its last change, as loading does, since
   programs often unpack their bundled libraries. But a rewrite in place that's followed by another
   read, or by `touch`, looks the same. So the report lists every such file as UNSURE. Leaving them
-  all out would close that gap in rule 3, and would miss every clash with an unpacked library.
+  all out would close that gap in rule 3, and would miss every clash with an unpacked library. Such a
+  rewrite can also hide a real clash, with exit code 0. Should an UNSURE file make that 3?
 - A file's times can't tell `chmod`, `ln` or `mv` from a rewrite that puts the date back. Is it right
   to leave a loaded file out after any of them? We do, since the spec says "never".
+- May the tool read the process's memory? We take it that it may not, since that needs the right to
+  attach. The loader's own list is there, and would settle most guesses between two copies with one name.
+- Are plug-ins that share five or more entry points rivals? They look just like renamed copies of a small
+  library, so we say yes, and two PAM modules give exit code 1. A higher limit would miss such copies.
 
 ## Rules that always hold
 1. A file is never its own rival, however many times it's mapped and under however many names.
@@ -24,7 +29,8 @@
 
 ## Other rules
 - A file counts as loaded if it has a private mapping that's executable or has been written to. One
-  that's only mapped for reading, or isn't a little-endian ELF program or library, is ignored.
+  that's only mapped for reading, or isn't a little-endian ELF program or library, is ignored. But a
+  deleted or changed file isn't looked into, so it's listed as left out even if it only held data.
 - A file is known by the device and inode in the map. So two btrfs subvolumes' files with the same
   inode number count as one.
 - Where `stat` gives another device than the map, the file is only trusted if its mount has the map's
@@ -46,6 +52,7 @@
   either a tenth of the larger's or 50 names. A rival's rival is in the same group.
 - A name's version is what follows `.so`, and a number after a hyphen before that. Unless the name
   begins with `lib`, that number needs a dot, so UTF-16.so isn't a version of UTF-32.so.
+- A name counts as looked up whichever version tag the lookup asks for.
 - Within a rank, more looked-up collisions come first, and then more collisions.
 - Startup is replayed in the loader's order, to find the likeliest answer to each name. Any answer is
   a guess if another loaded file has that name as a soname or a file name, or is found by it on any
