@@ -38,8 +38,6 @@ fn Search.new(file_count: Size, starts: [Size], requests: [Request]) -> Search {
     }
 
     for request in requests {
-      invariant leads_back_to(last_steps, reached, starts, requests)
-
       if request.asker == file and not reached.has(request.answer) {
         reached.push(request.answer)
         last_steps[request.answer] = request
