@@ -1,21 +1,7 @@
 # Notes
 
 ## Open questions
-- When a mapped file has been deleted or replaced, root could still read the old one through
-  /proc/PID/map_files. Does "its symbols are never used" forbid that too? We take it that it does:
-  neither file's symbols are used, and the report lists the file as left out.
-- Linux doesn't record when a file was mapped. Should a library that was created after the process
-  started be trusted? We trust it if it has been read since its last change, as loading does, since
-  programs often unpack their bundled libraries. But a rewrite in place that's followed by another
-  read, or by `touch`, looks the same. So the report lists every such file as UNSURE. Leaving them
-  all out would close that gap in rule 3, and would miss every clash with an unpacked library. Such a
-  rewrite can also hide a real clash, with exit code 0. Should an UNSURE file make that 3?
-- A file's times can't tell `chmod`, `ln` or `mv` from a rewrite that puts the date back. Is it right
-  to leave a loaded file out after any of them? We do, since the spec says "never".
-- May the tool read the process's memory? We take it that it may not, since that needs the right to
-  attach. The loader's own list is there, and would settle most guesses between two copies with one name.
-- Are plug-ins that share five or more entry points rivals? They look just like renamed copies of a small
-  library, so we say yes, and two PAM modules give exit code 1. A higher limit would miss such copies.
+None.
 
 ## Rules that always hold
 1. A file is never its own rival, however many times it's mapped and under however many names.
@@ -26,6 +12,8 @@
 5. A likelier clash is never listed below a less likely one.
 6. Looking does no harm: nothing is written, the process isn't stopped, and a damaged library
    doesn't cost me the rest of the report.
+7. The report never needs to read the process's memory. The tool may do that only where the system
+   allows it without stopping or tracing the process.
 
 ## Other rules
 - A file counts as loaded if it has a private mapping that's executable or has been written to. One
