@@ -110,6 +110,15 @@ test "mistakes exit with 2" with scenarios {
   })
 }
 
+test "an error names what was wrong, and prints no report" with scenarios {
+  (arguments, named) =
+    each(("", "PID"), ("0", "PID"), ("99999999", "99999999"), ("--all 99999999", "99999999"))
+  with_rivals(() => {
+    run = run_command(arguments)
+    expect run.exit_code == 2 and run.stdout == "" and run.stderr.contains(named)
+  })
+}
+
 table Word | text: Str {
   f        | "f"
   f_1      | "f@V1"
