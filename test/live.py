@@ -151,12 +151,40 @@ def unpack_and_load(host, source):
     host.dlopen(SYSTEM)
 
 
+def expect_unsure(host):
+    """Checks that no clash is found, and that the unpacked library keeps the exit code from 0."""
+    if not can_trust_new_files():
+        return expect_left_out(host, SYSTEM, CHANGED)
+    report = host.report(3)
+    assert "found 0 likely clashes" in report and "LEFT OUT" not in report, report
+    assert SYSTEM in report.split("\nUNSURE: ")[1]
+
+
+def test_a_rewrite_that_hides_a_clash_is_no_all_clear():
+    library(BUNDLED, CODEC)
+    library("other.so", UNRELATED)
+    with Host() as host:
+        unpack_and_load(host, CODEC)
+        patch(SYSTEM, "other.so")
+        Path(SYSTEM).read_bytes()
+        expect_unsure(host)
+
+
+def test_an_unpacked_library_with_no_rival_is_no_all_clear():
+    library(BUNDLED, CODEC)
+    with Host() as host:
+        unpack_and_load(host, UNRELATED)
+        expect_unsure(host)
+
+
 def test_a_library_that_is_unpacked_while_the_process_runs_is_evidence():
     library(BUNDLED, CODEC)
     with Host() as host:
         unpack_and_load(host, CODEC)
         if can_trust_new_files():
             report = host.report(1)
+            expect_lines(report, "1. HIGH: rival versions of one library", f"[1] {BUNDLED}")
+            expect_lines(report, f"[2] {SYSTEM} (unsure)")
             expect_lines(report, "codec_open in [1] [2], looked up")
             assert SYSTEM in report.split("\nUNSURE: ")[1]
         else:
