@@ -25,8 +25,15 @@ fn report_error(message: Str) -> u8 { io.report(2, "twocopies: {system.unquoted_
 
 fn exit_code(snapshot: Snapshot, groups: [Group]) -> u8 {
   claim (result == 1) == any group in groups { group.risk is :high | :medium }
+
+  // The all-clear is only given if every file's symbols are known to be the ones that were loaded.
   claim if result != 1 {
-    result == if any file in snapshot.files { file.contents is :left_out(_) } { 3 } else { 0 }
+    result
+      == if every file in snapshot.files { file.contents is :library(_) and not file.is_unsure } {
+        0
+      } else {
+        3
+      }
   }
 
   if groups.any(group => group.risk.is_likely) { return 1 }

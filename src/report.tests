@@ -15,6 +15,25 @@ test "a file that may have been rewritten is listed, even if it's in no group" {
     """
 }
 
+test "every kind of group marks its unsure files, and no others" (
+  unsure: [Bool; 3],
+  shows_all: Bool,
+) {
+  paths = each(["/z.so.1", "/z.so.2", "/z.so.3"], ["/z.so.1", "/z.so.2", "/other.so"])
+  words = each(["f", "f", "f"], ["f@V1", "f@V2", "f@V3"])
+  lookups = each("", "f")
+  files = List.filled_by(3, at => LoadedFile {
+    ..exporting(paths[at], words[at], lookups),
+    is_unsure: unsure[at],
+  })
+
+  snapshot = Snapshot { pid: 42, files, program: 0, requests: [] }
+  text = render(snapshot, clashes.find(files), shows_all)
+  listed = text.lines().filter(line => line.starts_with("  [")).map(line => "{line[6..]}")
+  expect Set.of(listed)
+    == Set.of(files.map(file => if file.is_unsure { "{file.path} (unsure)" } else { file.path }))
+}
+
 test "a guess is marked among a copy's other askers too" {
   files = [
     exporting("/app", "f"),
