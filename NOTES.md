@@ -14,6 +14,7 @@ None.
    doesn't cost me the rest of the report.
 7. The report never needs to read the process's memory. The tool may do that only where the system
    allows it without stopping or tracing the process.
+8. Exit code 0 means that no clash is likely, no file was left out, and none is unsure.
 
 ## Other rules
 - A file counts as loaded if it has a private mapping that's executable or has been written to. One

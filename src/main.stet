@@ -12,8 +12,8 @@ claim never uses files except [files.read]
 claim never uses programs
 
 // Finds rival versions of a library loaded in a process, and the names over which they could
-// collide. Exits with 0 if no clash is likely, 1 if one is, 2 on an error, and 3 if none was found
-// but some files had to be left out.
+// collide. Exits with 1 if a clash is likely, and 2 on an error. Otherwise it exits with 3 if any
+// file was left out or is unsure (too new to rule out a rewrite), and with 0 if none is.
 data Options {
   pid: process.Pid,  // the process to examine, or any of its threads
   all: Bool,         // show every name and every chain, and don't cut long lists short
@@ -37,7 +37,7 @@ fn exit_code(snapshot: Snapshot, groups: [Group]) -> u8 {
   }
 
   if groups.any(group => group.risk.is_likely) { return 1 }
-  if snapshot.is_complete() { 0 } else { 3 }
+  if snapshot.is_complete() and not snapshot.files.any(file => file.is_unsure) { 0 } else { 3 }
 }
 
 fn main() -> u8 {

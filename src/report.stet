@@ -72,7 +72,8 @@ fn Report.add_group(edit self, number: Int, group: Group) {
   is_detailed = @shows_all or group.kinship is :rivals or group.risk.is_likely
   for position, index in group.files {
     if is_detailed or position == 0 { @line("") }
-    @line("  [{position + 1}] {@snapshot.files[index].path}")
+    file = @snapshot.files[index]
+    @line("  [{position + 1}] {file.path}{if file.is_unsure { " (unsure)" } else { "" }}")
     if is_detailed { @add_details(index) }
   }
 

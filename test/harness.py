@@ -1,9 +1,11 @@
 """Builds real libraries, loads them in a real process, and runs the built tool on it."""
+import functools
 import os
 import shutil
 import subprocess
 import sys
 import time
+from pathlib import Path
 
 HOST_SOURCE = os.path.join(os.path.dirname(os.path.abspath(__file__)), "host.c")
 
@@ -19,6 +21,16 @@ def require_tools(*tools):
 def let_clock_tick():
     """The kernel gives a process's start, and a file's times, only to a clock tick."""
     time.sleep(0.1)
+
+
+@functools.cache
+def can_trust_new_files():
+    """Whether this folder's file system records reads, and isn't an overlay."""
+    Path("probe").write_text("x")
+    os.utime("probe", (0, 0))
+    Path("probe").read_text()
+    kind = subprocess.check_output(["stat", "-f", "-c", "%T", "."])
+    return os.stat("probe").st_atime > 0 and kind != b"overlayfs\n"
 
 
 def library(path, source, *flags, soname=True, tag=None):
@@ -39,6 +51,8 @@ class Host:
     def __init__(self, *flags, env=None):
         command = ["cc", "-Wl,--no-as-needed", "-o", "host", HOST_SOURCE, *flags, "-ldl", "-pthread"]
         subprocess.run(command, check=True)
+        if not can_trust_new_files():
+            let_clock_tick()  # The files that were just built would be unsure.
         self.process = subprocess.Popen(
             ["./host"], stdin=subprocess.PIPE, stdout=subprocess.PIPE, bufsize=0, env=env
         )

@@ -6,7 +6,7 @@ import subprocess
 import time
 from pathlib import Path
 
-from harness import Host, expect_lines, let_clock_tick, library, require_tools
+from harness import Host, can_trust_new_files, expect_lines, let_clock_tick, library, require_tools
 
 CODEC = "int codec_open(void) { return 1; } int codec_read(void) { return codec_open(); }"
 UNRELATED = CODEC.replace("codec", "other")
@@ -109,15 +109,6 @@ def patch(path, source):
     """Writes over a file without truncating it, so the process keeps its relocated pages."""
     with open(path, "r+b") as file:
         file.write(Path(source).read_bytes())
-
-
-def can_trust_new_files():
-    """Whether this folder's file system records reads, and isn't an overlay."""
-    Path("probe").write_text("x")
-    os.utime("probe", (0, 0))
-    Path("probe").read_text()
-    kind = subprocess.check_output(["stat", "-f", "-c", "%T", "."])
-    return os.stat("probe").st_atime > 0 and kind != b"overlayfs\n"
 
 
 def test_a_file_that_is_patched_is_not_evidence():
