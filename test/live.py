@@ -161,6 +161,16 @@ def test_a_rewrite_that_hides_a_clash_is_no_all_clear():
         expect_unsure(host)
 
 
+def test_an_unpacked_library_that_loses_its_header_is_not_taken_for_data():
+    library(BUNDLED, CODEC)
+    Path("junk").write_text("junk")
+    with Host() as host:
+        unpack_and_load(host, CODEC)
+        patch(SYSTEM, "junk")
+        Path(SYSTEM).read_bytes()
+        expect_left_out(host, SYSTEM, CHANGED)
+
+
 def test_an_unpacked_library_with_no_rival_is_no_all_clear():
     library(BUNDLED, CODEC)
     with Host() as host:
