@@ -1,6 +1,7 @@
 #!/usr/bin/env python3
 """Tries each of the spec's rules on a live process, with the real kernel, linker and loader."""
 import os
+import random
 import shutil
 import subprocess
 import time
@@ -169,6 +170,27 @@ def test_an_unpacked_library_that_loses_its_header_is_not_taken_for_data():
         patch(SYSTEM, "junk")
         Path(SYSTEM).read_bytes()
         expect_left_out(host, SYSTEM, CHANGED)
+
+
+def test_no_rewrite_of_an_unpacked_rival_gives_an_all_clear():
+    library(BUNDLED, CODEC)
+    with Host() as host:
+        unpack_and_load(host, CODEC)
+        original = Path(SYSTEM).read_bytes()
+        for at in [*range(64), *random.Random(0).sample(range(64, 2048), 64)]:
+            Path("damaged").write_bytes(original[:at] + bytes([original[at] ^ 3]) + original[at + 1:])
+            patch(SYSTEM, "damaged")
+            Path(SYSTEM).read_bytes()
+            run = host.examine()
+            assert run.returncode in (1, 3) and f"\n  {os.path.abspath(SYSTEM)}\n" in run.stdout, (at, run)
+
+
+def test_new_data_is_not_taken_for_a_rewritten_library():
+    with Host() as host:
+        let_clock_tick()
+        Path("data").write_text("data " * 1000)
+        host.map("data", as_if_loaded=True)
+        host.report(0 if can_trust_new_files() else 3)
 
 
 def test_an_unpacked_library_with_no_rival_is_no_all_clear():
