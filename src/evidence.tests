@@ -4,7 +4,14 @@ const after = FileTime.from_seconds(90)
 const start = Start { earliest: FileTime.from_seconds(49), latest: FileTime.from_seconds(51) }
 
 const id = FileId { device: 0x801, inode: 7 }
-const mapped = MappedFile { id, name: "/libz.so", other_names: [], has_written_pages: true }
+
+const mapped = MappedFile {
+  id,
+  name: "/libz.so",
+  other_names: [],
+  has_code: true,
+  has_written_pages: true,
+}
 
 const untouched = OnDisk {
   id,

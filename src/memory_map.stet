@@ -15,7 +15,13 @@ pub data Mapping {
 }
 
 // A file, with all of its mappings taken together.
-pub data MappedFile { id: FileId, name: Text, other_names: List<Text>, has_written_pages: Bool }
+pub data MappedFile {
+  id: FileId,
+  name: Text,
+  other_names: List<Text>,
+  has_code: Bool,
+  has_written_pages: Bool,
+}
 
 pub data MalformedMap { line_number: Int }
 
@@ -109,14 +115,15 @@ pub fn loaded_files(mappings: [Mapping]) -> List<MappedFile> {
 }
 
 fn whole_file(first: Mapping, mappings: [Mapping]) -> MappedFile {
-  var other_names = List<Text>(), has_written_pages = false
+  var other_names = List<Text>(), has_code = false, has_written_pages = false
   for mapping in mappings {
     if mapping.id != first.id { continue }
     if mapping.name != first.name { other_names.push_unique(mapping.name) }
+    if mapping.is_executable { has_code = true }
     if mapping.has_written_pages { has_written_pages = true }
   }
 
-  MappedFile { id: first.id, name: first.name, other_names, has_written_pages }
+  MappedFile { id: first.id, name: first.name, other_names, has_code, has_written_pages }
 }
 
 // Returns every path that the file's names could stand for. The kernel writes a line break as \012

@@ -21,12 +21,14 @@ test "a file is known by its device and inode, and only loaded files count" {
       id: FileId { device: 0xfe00, inode: 7 },
       name: "/opt/my app/libz.so.1",
       other_names: ["/opt/link.so (deleted)"],
+      has_code: true,
       has_written_pages: true,
     },
     MappedFile {
       id: FileId { device: 0x1103a2, inode: 7 },
       name: "/mnt/libz.so.1",
       other_names: [],
+      has_code: true,
       has_written_pages: false,
     },
   ]

@@ -282,9 +282,14 @@ fn Target.judge_and_read(self, file: io.File, mapped: MappedFile) -> Reading {
     return Reading { id: disk.id, contents: :left_out(:changed_meanwhile) }
   }
 
-  contents = parsed else fail NotElf {}
-  is_unsure = contents is :library(_) and evidence.is_unsure(disk, @start)
-  Reading { id: disk.id, contents, is_unsure }
+  is_unsure = evidence.is_unsure(disk, @start)
+  contents = parsed else {
+    // A library whose header has been written over mustn't pass for data.
+    if not (is_unsure and mapped.has_code) { fail NotElf {} }
+    Contents.left_out(:doubted(:modified))
+  }
+
+  Reading { id: disk.id, is_unsure: is_unsure and contents is :library(_), contents }
 }
 
 // Returns none for a file that's no program or library.
