@@ -1,6 +1,7 @@
 """Builds real libraries, loads them in a real process, and runs the built tool on it."""
 import functools
 import os
+import re
 import shutil
 import subprocess
 import sys
@@ -8,6 +9,7 @@ import time
 from pathlib import Path
 
 HOST_SOURCE = os.path.join(os.path.dirname(os.path.abspath(__file__)), "host.c")
+LOADER = re.search(rb"/[\w/.-]*/ld[\w.-]*\.so[\d.]*", Path("/bin/sh").read_bytes())[0].decode()
 
 
 def require_tools(*tools):
@@ -46,15 +48,15 @@ def library(path, source, *flags, soname=True, tag=None):
 
 
 class Host:
-    """A running host.c, linked with the given flags."""
+    """A running host.c, linked with the given flags, and started by the command line `argv`."""
 
-    def __init__(self, *flags, env=None):
+    def __init__(self, *flags, env=None, argv=("./host",)):
         command = ["cc", "-Wl,--no-as-needed", "-o", "host", HOST_SOURCE, *flags, "-ldl", "-pthread"]
         subprocess.run(command, check=True)
         if not can_trust_new_files():
             let_clock_tick()  # The files that were just built would be unsure.
         self.process = subprocess.Popen(
-            ["./host"], stdin=subprocess.PIPE, stdout=subprocess.PIPE, bufsize=0, env=env
+            argv, stdin=subprocess.PIPE, stdout=subprocess.PIPE, bufsize=0, env=env
         )
         assert self.process.stdout.readline() == b"ok\n"
 

@@ -7,7 +7,7 @@ import subprocess
 import time
 from pathlib import Path
 
-from harness import Host, can_trust_new_files, expect_lines, let_clock_tick, library, require_tools
+from harness import LOADER, Host, can_trust_new_files, expect_lines, let_clock_tick, library, require_tools
 
 CODEC = "int codec_open(void) { return 1; } int codec_read(void) { return codec_open(); }"
 UNRELATED = CODEC.replace("codec", "other")
@@ -284,6 +284,48 @@ def test_a_copy_in_another_namespace_may_be_the_answer():
     with Host(BUNDLED, "-Wl,-rpath,$ORIGIN/app") as host:
         host.dlmopen("sys/driver.so")
         expect_lines(host.report(1), "also asked for by sys/libgpu.so (a guess)")
+
+
+def test_a_program_that_is_started_through_the_loader():
+    library(BUNDLED, CODEC)
+    library(SYSTEM, CODEC)
+    driver = "int codec_open(void); int draw(void) { return codec_open(); }"
+    library("sys/driver.so", driver, SYSTEM, "-Wl,-rpath,$ORIGIN")
+    for flag in "-pie", "-no-pie":
+        with Host(BUNDLED, "-fPIE", flag, argv=[LOADER, "--library-path", "app", "./host"]) as host:
+            host.dlopen("sys/driver.so")
+            report = host.report(1)
+        expect_lines(report, f"Process {host.process.pid}: host")
+        expect_lines(
+            report,
+            "1. HIGH: rival versions of one library",
+            f"[1] {BUNDLED}",
+            "soname libcodec.so.1, 2 exports",
+            "from host (the program)",
+            "needs libcodec.so.1 => this file",
+            f"[2] {SYSTEM}",
+            "soname libcodec.so.2, 2 exports",
+            "from sys/driver.so (probably opened with dlopen)",
+            "needs libcodec.so.2 => this file",
+        )
+
+
+def test_only_the_loaders_own_library_path_counts():
+    for folder in "ab":
+        library(f"{folder}/libcodec.so.1", CODEC)
+    argv = [LOADER, "--library-path", "b", "./host", "--library-path", "a"]
+    with Host("a/libcodec.so.1", env={"LD_LIBRARY_PATH": "a"}, argv=argv) as host:
+        host.dlopen("a/libcodec.so.1")
+        expect_lines(
+            host.report(1),
+            "[1] a/libcodec.so.1",
+            "soname libcodec.so.1, 2 exports",
+            "probably opened with dlopen",
+            "[2] b/libcodec.so.1",
+            "soname libcodec.so.1, 2 exports",
+            "from host (the program)",
+            "needs libcodec.so.1 => this file (a guess)",
+        )
 
 
 def test_a_process_whose_main_thread_has_exited():
