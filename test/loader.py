@@ -1,5 +1,6 @@
 #!/usr/bin/env python3
 """Compares the report's chains with what the real loader did, on drawn layouts of libraries.
+Each is then started another way, mostly through the loader, and has to get the same report.
 Any arguments are the first seed to try, and the seed to stop before."""
 import os
 import random
@@ -8,7 +9,7 @@ import subprocess
 import sys
 from collections import Counter
 
-from harness import Host, require_tools
+from harness import LOADER, Host, require_tools
 
 FOLDERS = ["a", "b", "c"]
 NAMES = ["libp.so", "libq.so", "libr.so", "libs.so"]
@@ -50,6 +51,21 @@ class Layout:
         if "LD_LIBRARY_PATH" in self.env:
             for folder in draw.sample(FOLDERS + ["", "missing", "${ORIGIN}/a"], draw.randint(0, 2)):
                 self.env["LD_LIBRARY_PATH"] = folder + draw.choice(":;") + self.env["LD_LIBRARY_PATH"]
+
+    def another_start(self):
+        """Draws a command line and an environment that have the loader do just the same."""
+        draw, env = self.draw, dict(self.env)
+        decoy = ["--library-path", draw.choice(FOLDERS)]
+        if draw.random() < 0.2:
+            return ["./host", *decoy], env
+
+        others = [["--inhibit-cache"], ["--inhibit-rpath", "x"], ["--inhibit-rpath", "--library-path"]]
+        options = draw.sample(others, draw.randint(0, 2))
+        if draw.random() < 0.7:
+            own = ["--library-path", env.get("LD_LIBRARY_PATH", "")]
+            options.insert(draw.randint(0, len(options)), draw.choice([[], decoy]) + own)
+            env["LD_LIBRARY_PATH"] = draw.choice(FOLDERS)
+        return [LOADER, *sum(options, []), "./host", *decoy], env
 
     def goes_by(self, file, name):
         return name == self.sonames[file] or os.path.basename(name) == os.path.basename(file)
@@ -144,6 +160,27 @@ def compare(layout, host, at_startup):
     for change in layout.draw.sample(changes, len(changes)):
         change()
         examine(layout, host, answers, unknowable=aliases)
+    os.rename(f"{folder}.moved", folder)
+
+
+def load_plugins_and_report(layout, host):
+    for plugin in layout.plugins:
+        host.dlopen(plugin)
+    run = host.examine("--all")
+    return f"exit code {run.returncode}\n" + run.stdout.replace(f"Process {host.process.pid}:", "")
+
+
+def check(layout):
+    with Host(*layout.flags, env=layout.env) as host:
+        at_startup = host.mapped(PATHS)
+        ordinary = load_plugins_and_report(layout, host)
+        compare(layout, host, at_startup)
+
+    argv, env = layout.another_start()
+    flags = ["-fPIE", layout.draw.choice(["-pie", "-no-pie"]), *layout.flags]
+    with Host(*flags, env=env, argv=argv) as host:
+        report = load_plugins_and_report(layout, host)
+    assert report == ordinary, f"{argv} with {env} gives\n{report}\nin place of\n{ordinary}"
 
 
 require_tools("cc")
@@ -158,14 +195,10 @@ for seed in seeds:
     os.mkdir(f"{TOP}/{seed}")
     os.chdir(f"{TOP}/{seed}")
     layout = Layout(seed)
-    with Host(*layout.flags, env=layout.env) as host:
-        at_startup = host.mapped(PATHS)
-        for plugin in layout.plugins:
-            host.dlopen(plugin)
-        try:
-            compare(layout, host, at_startup)
-        except AssertionError as failure:
-            sys.exit(f"seed {seed}: {layout.env} {layout.plugins}\n{failure}")
+    try:
+        check(layout)
+    except AssertionError as failure:
+        sys.exit(f"seed {seed}: {layout.env} {layout.plugins}\n{failure}")
 
 # Calling everything a guess, or giving no chains, mustn't pass.
 assert counts["startup"] > len(seeds) and counts["later"] > len(seeds) / 10, counts
