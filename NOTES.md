@@ -44,6 +44,12 @@ None.
   begins with `lib`, that number needs a dot, so UTF-16.so isn't a version of UTF-32.so.
 - A name counts as looked up whichever version tag the lookup asks for.
 - Within a rank, more looked-up collisions come first, and then more collisions.
+- A file is a program if it has a fixed address, is marked as a position-independent program, or, for
+  older linkers, has DT_DEBUG and no soname.
+- The file that the kernel ran is the loader if it's a library with no interpreter. If it's left out, it's
+  taken for the loader unless another loaded file has the name of the program's interpreter.
+- Of the loader's options, only the last `--library-path` is used, even if it's empty. The program's
+  $ORIGIN is the folder that the loader was given, if that path still leads to the program.
 - Startup is replayed in the loader's order, to find the likeliest answer to each name. Any answer is
   a guess if another loaded file has that name as a soname or a file name, or is found by it on any
   loaded file's search path.

@@ -15,6 +15,7 @@ pub data Export {
 }
 
 pub data Library {
+  is_program: Bool = false,  // false for a library that can also be run, as libc can
   soname: Text? = none,
   interpreter: Text? = none,
   needed: List<Text> = [],
@@ -31,6 +32,7 @@ pub fn read_library(file: io.File) -> Library {
   strings = Strings { bytes: image.table(:strtab, :strsz) }
   (exports, lookups) = read_symbols(image, strings)
   Library {
+    is_program: image.is_program(),
     soname: strings.of_entry(image, :soname),
     interpreter: image.interpreter().map(path => system.decode_file_name(path)),
     needed: image.values(:needed).map(offset => strings.at(offset)),

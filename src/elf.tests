@@ -27,6 +27,11 @@ test "a library reads back in every layout" (layout: Layout) {
   expect read_bytes(sample_elf.build(Library {}, layout)) == Library {}
 }
 
+test "a program is told from a library that can be run" (layout: Layout, is_program: Bool) {
+  file = Library { is_program, interpreter: "/lib/ld.so" }
+  expect read_bytes(sample_elf.build(file, layout)) == file
+}
+
 test "a library that exports nothing still looks names up" (layout: Layout) {
   library = Library { lookups: ["malloc", "free"] }
   expect read_bytes(sample_elf.build(library, layout)) == library

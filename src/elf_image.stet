@@ -38,10 +38,12 @@ pub table Entry | code: u64 {
   rel           | 17
   relsz         | 18
   pltrel        | 20
+  debug         | 21
   jmprel        | 23
   runpath       | 29
   gnu_hash      | 0x6fff_fef5
   versym        | 0x6fff_fff0
+  flags_1       | 0x6fff_fffb
   verdef        | 0x6fff_fffc
   verneed       | 0x6fff_fffe
 }
@@ -51,11 +53,13 @@ const pt_dynamic = 2
 const pt_interp = 3
 const et_exec = 2
 const et_dyn = 3
+const df_1_pie = 0x0800_0000
 
 data Segment { kind: u32, offset: Size, address: Size, size: Size }
 
 pub type Image {
   file: read io.File,
+  kind: u16,
   segments: List<Segment>,
   dynamic: List<(u64, u64)>,
   pub readonly class: Class,
@@ -91,7 +95,7 @@ pub fn open(file: io.File) -> Image {
 
   segments = read_segments(file, class, header)
   dynamic = read_dynamic(file, class, segments)
-  Image { file, segments, dynamic, class, machine: u16_at(header, 18) }
+  Image { file, kind, segments, dynamic, class, machine: u16_at(header, 18) }
 }
 
 fn read_segments(file: io.File, class: Class, header: [u8]) -> List<Segment> {
@@ -173,3 +177,14 @@ pub fn Image.interpreter(self) -> List<u8>? {
   path = read_range(@file, segment.offset, segment.size)
   copy path[..path.find_or_end(0)]
 }
+
+// An interpreter is no sign of a program, since a library that can be run has one too.
+pub fn Image.is_program(self) -> Bool {
+  is_marked =
+    @dynamic.any(((code, flags)) => code == Entry.flags_1.code and (flags & df_1_pie) != 0)
+
+  // Older linkers don't mark a position-independent program, but give only programs a DT_DEBUG.
+  @kind == et_exec or is_marked or (@has(:debug) and not @has(:soname))
+}
+
+fn Image.has(self, entry: Entry) -> Bool { @dynamic.any(((code, _)) => code == entry.code) }

@@ -8,6 +8,7 @@ import unix { FileInfo, Process }
 import ./elf
 import ./elf_image { Damage, NotElf }
 import ./evidence { Mount, OnDisk, Start }
+import ./launch { LoaderArguments }
 import ./memory_map { FileId, MappedFile }
 import ./requests
 import ./search { Environment }
@@ -52,7 +53,7 @@ fn read_process(id: Pid) -> Snapshot {
   mounts =
     evidence.parse_mounts(io.read("/proc/{thread}/mountinfo")) else fail Problem.unknown_format
   target = Target { thread, start: read_start(pid), mounts }
-  program_id = file_id(system.any_path("/proc/{thread}/exe"))
+  executable_id = file_id(system.any_path("/proc/{thread}/exe"))
   examined = mapped_files.map(mapped => target.examine(mapped))
 
   // The process kept running, so a file may have been unloaded and its inode given to another.
@@ -60,8 +61,9 @@ fn read_process(id: Pid) -> Snapshot {
   if still_mapped.is_empty() { fail Problem.no_memory }
 
   files = confirm(mapped_files, examined, still_mapped)
-  program = files.find_where(file => program_id == file.id)
-  environment = target.read_environment()
+  executable = files.find_where(file => executable_id == file.id)
+  program = executable.map(index => launch.program_behind_loader(files, index) else index)
+  environment = target.read_environment(is_through_loader: program != executable)
   resolved = requests.resolve(
     files,
     program,
@@ -185,12 +187,20 @@ fn Target.list_folder(self, path: Str) -> List<Text>? {
   }
 }
 
-fn Target.read_environment(self) -> Environment {
-  Environment.parse(
+fn Target.read_environment(self, is_through_loader: Bool) -> Environment {
+  var environment = Environment.parse(
     io.read("/proc/{@thread}/environ"),
     @read_loader_settings("/etc/ld.so.preload"),
     @read_loader_settings("/etc/ld.so.cache"),
   )
+
+  if is_through_loader {
+    arguments = LoaderArguments.parse(io.read("/proc/{@thread}/cmdline"))
+    if arguments.library_path is some(folders) { environment.library_path = folders }
+    environment.program_path = arguments.program_path
+  }
+
+  environment
 }
 
 // The loader does without these files if it can't read them.

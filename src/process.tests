@@ -177,3 +177,17 @@ test "a plug-in's answer is a guess if the name leads elsewhere on another file'
   file_details.chmod("/links", each(0o700, 0o100))  // The second can be searched, but not listed.
   expect take_snapshot(42).requests.map(each => (each.answer, each.is_guess)) == [(2, true)]
 }
+
+test "a program that the loader was given by a link looks beside the link" {
+  fake_process.start([
+    ("/lib/ld.so", Library {}),
+    ("/a/libz.so", Library {}),
+    ("/b/libz.so", Library {}),
+    ("/b/viewer", Library { is_program: true, needed: ["libz.so"], runpath: "$ORIGIN" }),
+  ])
+  write("/proc/42/cmdline", "ld.so\0/a/viewer\0")
+  expect take_snapshot(42).requests.map(each => (each.asker, each.answer)) == [(2, 1)]
+
+  fake_process.link("/b/viewer", "/a/viewer")
+  expect take_snapshot(42).requests.map(each => (each.asker, each.answer)) == [(2, 0)]
+}

@@ -60,7 +60,13 @@ pub fn resolve(
   var replay = Replay { files, environment, program }
 
   // At startup the loader works breadth first from the program.
-  if program is some(first) { replay.startup.push(first) }
+  if program is some(first) {
+    replay.startup.push(first)
+    if environment.program_path is some(path) and file_at(path) == first {
+      replay.opened_as[first] = path
+    }
+  }
+
   var done = 0
   while replay.startup.get(done) is some(asker) {
     replay.answer_all(asker, is_startup: true, file_at)

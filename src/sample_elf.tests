@@ -5,7 +5,11 @@ pub data Layout {
   is_64_bit: Bool = true,
   has_gnu_hash: Bool = true,
   tag_source: TagSource = :itself,
+  program_sign: ProgramSign = :pie_flag,
 }
+
+// What shows that a file is a program, if it is one.
+pub type ProgramSign = fixed_address | pie_flag | debug_entry
 
 // Which files define the tags that the exports have.
 pub type TagSource = itself | one_library | a_library_each
@@ -63,6 +67,10 @@ pub fn build(library: Library, layout: Layout = Layout {}) -> List<u8> {
   if library.rpath is some(path) { writer.name_entry(15, path) }
   if library.runpath is some(path) { writer.name_entry(29, path) }
 
+  sign = if library.is_program { some(layout.program_sign) } else { none }
+  writer.dynamic.push((0x6fff_fffb, if sign == :pie_flag { 0x800_0001 } else { 1 }))
+  if sign == :debug_entry { writer.dynamic.push((21, 0)) }
+
   writer.symbol_tables(library)
   writer.start_table(5)
   writer.dynamic.push((10, writer.strings.size))
@@ -73,7 +81,7 @@ pub fn build(library: Library, layout: Layout = Layout {}) -> List<u8> {
   writer.addresses([0, 0])
   segments.push(Segment { kind: 2, offset: start, size: writer.offset() - start })
   segments.push(Segment { kind: 1, offset: 0, size: writer.offset() })
-  headers(segments, layout) + writer.body
+  headers(if sign == :fixed_address { 2 } else { 3 }, segments, layout) + writer.body
 }
 
 fn Writer.symbol_tables(edit self, library: Library) {
@@ -175,12 +183,12 @@ fn Writer.relocations(edit self, symbols: [Size]) {
 
 data Segment { kind: Int, offset: Int, size: Int }
 
-fn headers(segments: [Segment], layout: Layout) -> List<u8> {
+fn headers(kind: Int, segments: [Segment], layout: Layout) -> List<u8> {
   var writer = Writer { layout }
   (class, machine, size, row_size) = if layout.is_64_bit { (2, 62, 64, 56) } else { (1, 3, 52, 32) }
   writer.body = [0x7f, 'E', 'L', 'F', u8(class), 1, 1]
   writer.body.grow_to(16, 0)
-  writer.halves([3, machine, 1, 0])
+  writer.halves([kind, machine, 1, 0])
   writer.addresses([0, size, 0])
   writer.halves([0, 0, size, row_size, segments.size, 0, 0, 0])
   for segment in segments {

@@ -6,6 +6,7 @@ import ./snapshot { LoadedFile }
 
 pub data Environment {
   library_path: Text? = none,
+  program_path: Text? = none,  // as it was given to the loader, if that was run as a command
   preloads: List<Text> = [],
   cache: Map<Text, List<Text>> = Map(),  // the system's libraries, by name
 }

@@ -328,6 +328,25 @@ def test_only_the_loaders_own_library_path_counts():
         )
 
 
+def test_a_bundled_loader_may_have_any_name_or_be_deleted():
+    shutil.copy(LOADER, "starter")
+    with Host(argv=["./starter", "./host"]) as host:
+        expect_lines(host.report(0), f"Process {host.process.pid}: host")
+        os.remove("starter")
+        expect_lines(host.report(3), f"Process {host.process.pid}: host")
+
+
+def test_a_second_program_is_never_taken_for_the_first():
+    with Host(argv=[LOADER, "./host"]) as host:
+        host.map("/bin/true", as_if_loaded=True)
+        expect_lines(host.report(0), f"Process {host.process.pid}: {os.path.realpath(LOADER)}")
+    with Host() as host:
+        host.map("/bin/true", as_if_loaded=True)
+        expect_lines(host.report(0), f"Process {host.process.pid}: host")
+        os.remove("host")
+        expect_lines(host.report(3), f"Process {host.process.pid}: host (deleted)")
+
+
 def test_a_process_whose_main_thread_has_exited():
     with Host("-DEXIT_MAIN_THREAD") as host:
         while "zombie" not in Path(f"/proc/{host.process.pid}/status").read_text():
