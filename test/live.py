@@ -2,6 +2,7 @@
 """Tries each of the spec's rules on a live process, with the real kernel, linker and loader."""
 import os
 import random
+import re
 import shutil
 import subprocess
 import time
@@ -64,6 +65,27 @@ def test_version_tags():
         expect_lines(host.report(1), "Could collide (2):", "codec_open in [1]@V1 [2]@V1, looked up")
     with viewer(tags=(None, "V2")) as host:
         expect_lines(host.report(1), "Could collide (2):", "codec_open in [1] [2]@V2, looked up")
+
+
+def test_a_lookup_only_counts_if_both_rivals_could_answer_it():
+    function = "int f(void) { return 1; }"
+    for tags, asked, rank, line in [
+        (("V1", "V1"), "V2", "MEDIUM", "f in [1]@V1 [2]@V1"),
+        (("V1", "V1"), "V1", "HIGH", "f in [1]@V1 [2]@V1, looked up"),
+        (("V1", "V1"), None, "HIGH", "f in [1]@V1 [2]@V1, looked up"),
+        ((None, "V2"), "V2", "HIGH", "f in [1] [2]@V2, looked up"),
+    ]:
+        library(BUNDLED, function, tag=tags[0])
+        library(SYSTEM, function, tag=tags[1])
+        library("libother.so", function, tag="V2")
+        linked_with = {"V1": [BUNDLED], "V2": ["libother.so"], None: []}[asked]
+        library("driver.so", "int f(void); int draw(void) { return f(); }", *linked_with)
+        with Host(BUNDLED, SYSTEM, "libother.so", env={"LD_LIBRARY_PATH": "app:sys:."}) as host:
+            host.dlopen("driver.so")
+            groups = re.split(r"\n\d+\. ", host.report(1))
+        [rivals] = [group for group in groups if "rival versions" in group]
+        expect_lines(rivals, f"{rank}: rival versions of one library")
+        expect_lines(rivals, "Could collide (1):", line)
 
 
 def test_one_file_under_several_names_counts_once():
