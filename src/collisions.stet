@@ -109,7 +109,7 @@ pub fn shared_names(files: [LoadedFile]) -> List<SharedName> {
 
   var looked_up = Set<Text>()
   for file in files {
-    if file.library() is some(library) { looked_up.extend(library.lookups) }
+    if file.library() is some(library) { looked_up.extend(library.lookups.map(each => each.name)) }
   }
 
   var names = List<SharedName>()

@@ -14,6 +14,9 @@ pub data Export {
   is_weak: Bool = false,  // weak or unique, as C++'s inline functions and their statics are
 }
 
+// A name that a file has the loader find, with the explicit version that it asks for.
+pub data Lookup { name: Text, tag: Text? = none }
+
 pub data Library {
   is_program: Bool = false,  // false for a library that can also be run, as libc can
   soname: Text? = none,
@@ -24,7 +27,7 @@ pub data Library {
   exports: List<Export> = [],
   // The names that the loader looks up for this file. That includes the file's uses of its own
   // exports, unless they were bound when it was linked.
-  lookups: List<Text> = [],
+  lookups: List<Lookup> = [],
 }
 
 pub fn read_library(file: io.File) -> Library {

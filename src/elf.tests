@@ -19,7 +19,12 @@ const sample = Library {
     Export { name: "codec_read", tag: "CODEC_1" },
     Export { name: "codec_read", tag: "CODEC_2", is_weak: true },
   ],
-  lookups: ["malloc", "codec_open"],
+  lookups: [
+    Lookup { name: "malloc" },
+    Lookup { name: "codec_read", tag: "CODEC_3" },
+    Lookup { name: "codec_open" },
+    Lookup { name: "codec_read", tag: "CODEC_2" },
+  ],
 }
 
 test "a library reads back in every layout" (layout: Layout) {
@@ -33,8 +38,20 @@ test "a program is told from a library that can be run" (layout: Layout, is_prog
 }
 
 test "a library that exports nothing still looks names up" (layout: Layout) {
-  library = Library { lookups: ["malloc", "free"] }
+  library = Library {
+    lookups: [Lookup { name: "malloc" }, Lookup { name: "free", tag: "GLIBC_2" }],
+  }
+
   expect read_bytes(sample_elf.build(library, layout)) == library
+}
+
+test "a lookup whose tag has been stripped from the file asks for none" {
+  bytes = sample_elf.build(
+    Library { lookups: [Lookup { name: "f", tag: "V1" }] },
+    Layout { tag_source: :one_library },
+  )
+  (verneed, unknown) = (u32(0x6fff_fffe).le_bytes(), u32(0x6fff_0000).le_bytes())
+  expect read_bytes(bytes.replace(verneed, unknown)).lookups == [Lookup { name: "f" }]
 }
 
 test "the linker's own names aren't exports" {

@@ -47,7 +47,7 @@ fn Symbol.is_exported(self) -> Bool {
 }
 
 // Returns the file's exports, and the names that it has the loader look up.
-fn read_symbols(image: Image, strings: Strings) -> (List<Export>, List<Text>) {
+fn read_symbols(image: Image, strings: Strings) -> (List<Export>, List<Lookup>) {
   address = image.value(:symtab) else return ([], [])
   relocations = read_relocations(image)
 
@@ -60,14 +60,19 @@ fn read_symbols(image: Image, strings: Strings) -> (List<Export>, List<Text>) {
   // the end, and copying them all would use up the memory.
   var bytes_left = (strings.bytes.size + rows.size) * 32
 
-  var exports = List<Export>(), lookups = List<Text>()
+  var exports = List<Export>(), lookups = List<Lookup>()
   for index, row in rows.chunks(image.class.symbol_size).list() {
     symbol = parse_symbol(row, image.class)
     if symbol.binding == stb_local { continue }
 
     name = strings.at(symbol.name)
     spend(edit bytes_left, name)
-    if relocations.symbols.has(index) and symbol.visibility == stv_default { lookups.push(name) }
+    if relocations.symbols.has(index) and symbol.visibility == stv_default {
+      // If the version isn't defined, the loader looks the name up without one.
+      asked = versions.tag_of(index) catch :bad_version { none }
+      spend(edit bytes_left, asked else "")
+      lookups.push(Lookup { name, tag: asked })
+    }
 
     // A program's copy of a library's variable, such as stdout, is that library's own.
     if not symbol.is_exported() or relocations.copies.has(symbol.address) { continue }

@@ -1,5 +1,5 @@
 // Writes small ELF files for tests. It shares no code or constant with the reader.
-import ./elf { Library }
+import ./elf { Library, Lookup }
 
 pub data Layout {
   is_64_bit: Bool = true,
@@ -85,11 +85,12 @@ pub fn build(library: Library, layout: Layout = Layout {}) -> List<u8> {
 }
 
 fn Writer.symbol_tables(edit self, library: Library) {
-  exported = library.exports.map(export => export.name)
-  undefined: List<Text> = [""] + library.lookups.filter(name => not exported.has(name))
+  exported = library.exports.map(export => Lookup { name: export.name, tag: export.tag })
+  undefined: List<Lookup> =
+    [Lookup { name: "" }] + library.lookups.filter(each => not exported.has(each))
   @start_table(6)
-  for name in undefined {
-    @symbol(name, binding: if name == "" { 0 } else { 1 }, section: 0)
+  for each in undefined {
+    @symbol(each.name, binding: if each.name == "" { 0 } else { 1 }, section: 0)
   }
 
   for export in library.exports {
@@ -97,9 +98,9 @@ fn Writer.symbol_tables(edit self, library: Library) {
   }
 
   @hash_table(undefined.size, exported.size)
-  @versions(undefined.size, library.exports)
-  names = undefined + exported
-  @relocations(library.lookups.filter_map(name => names.find(name)))
+  symbols = undefined + exported
+  @versions(symbols)
+  @relocations(library.lookups.filter_map(each => symbols.find(each)))
 }
 
 fn Writer.symbol(edit self, name: Str, binding: Int, section: Int) {
@@ -128,13 +129,12 @@ fn Writer.hash_table(edit self, undefined: Int, exported: Int) {
   }
 }
 
-fn Writer.versions(edit self, undefined: Int, exports: [elf.Export]) {
-  tags = Set.of(exports.filter_map(export => export.tag)).keys()
+fn Writer.versions(edit self, symbols: [Lookup]) {
+  tags = Set.of(symbols.filter_map(symbol => symbol.tag)).keys()
   if tags.is_empty() { return }
 
   @start_table(0x6fff_fff0)
-  @halves(List.filled(undefined, 0))
-  @halves(exports.map(export => 2 + (tags.find_where(tag => export.tag == tag) else -1)))
+  @halves(symbols.map(symbol => 2 + (tags.find_where(tag => symbol.tag == tag) else -1)))
   match @layout.tag_source {
     :itself => @defined_tags(tags)
     :one_library => @needed_tags([tags])

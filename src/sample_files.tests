@@ -1,5 +1,5 @@
 // Short ways to describe loaded files in tests.
-import ./elf { Export, Library }
+import ./elf { Export, Library, Lookup }
 import ./memory_map { FileId }
 import ./snapshot { LoadedFile }
 
@@ -12,7 +12,10 @@ pub fn exports(words: Str) -> List<Export> {
 }
 
 pub fn library(exported: Str, lookups: Str = "") -> Library {
-  Library { exports: exports(exported), lookups: lookups.words().map(word => "{word}") }
+  Library {
+    exports: exports(exported),
+    lookups: exports(lookups).map(each => Lookup { name: each.name, tag: each.tag }),
+  }
 }
 
 pub fn loaded(path: Str, contents: Library) -> LoadedFile {
