@@ -1,7 +1,10 @@
 // Gathers shared names into groups of files, and ranks the groups by how likely they are to clash.
 part proofs/clashes
 
-import ./collisions { Definition, SharedName, are_tagged_apart, defines, files_of, is_in_two_files }
+import ./collisions {
+  Definition, SharedName, are_tagged_apart, defines, files_of, has_two_answers, is_asked_for,
+  is_in_two_files,
+}
 import ./families
 import ./snapshot { LoadedFile }
 
@@ -66,6 +69,16 @@ pub fn find(files: [LoadedFile]) -> List<Group> {
   // Nothing else is. So a file is never its own rival, and one that's left out is in no group.
   claim every group in result {
     not group.names.is_empty() and every name in group.names { name.is_real(files) }
+  }
+
+  // A name is called looked up exactly when a lookup could land in two of the group's files.
+  claim every group in result {
+    every shared in group.names {
+      shared.is_looked_up == any tag: Text? {
+        is_asked_for(files, shared.name, tag)
+          and has_two_answers(shared.colliding + shared.kept_apart, tag)
+      }
+    }
   }
 
   names = collisions.shared_names(files)

@@ -82,3 +82,29 @@ test "within a rank, more collisions come first, and rivals win a tie" {
     "kept_apart strangers [6, 7] b",
   ]
 }
+
+fn words_for_f(tags: Set<Small>) -> Text {
+  tags.map(tag => if tag == 0 { "f" } else { "f@V{tag}" }).join(" ")
+}
+
+// Tag 0 stands for none.
+data Tagged { stem: Small, exported: Set<Small>, asked: Small? }
+
+test "a name is looked up where two of a group's files could answer one lookup" (
+  drawn: [Tagged; 4],
+) {
+  files = drawn.map(file => {
+    lookups = file.asked.map(tag => words_for_f(Set.of([tag]))) else ""
+    exporting("/lib{file.stem}.so", words_for_f(file.exported), lookups)
+  })
+
+  for group in find(files) {
+    offers = group.files.map(index => drawn[index].exported)
+    is_contested = drawn
+      .filter_map(file => file.asked)
+      .any(tag => offers.count(tags => tag == 0 or tags.has(0) or tags.has(tag)) >= 2)
+    expect group.names.map(name => name.is_looked_up) == [is_contested]
+    expect (group.risk is :high)
+      == (group.kinship is :rivals and is_contested and group.names[0].collides())
+  }
+}

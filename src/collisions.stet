@@ -18,6 +18,24 @@ pub spec fn are_tagged_apart(a: Definition, b: Definition) -> Bool {
   a.tag is some(first) and b.tag is some(second) and first != second
 }
 
+// Some file has the loader look the name up with this tag, or with none.
+pub spec fn is_asked_for(files: [LoadedFile], name: Text, tag: Text?) -> Bool {
+  any file in files {
+    file.contents is :library(library)
+      and any lookup in library.lookups { lookup.name == name and lookup.tag == tag }
+  }
+}
+
+// A lookup with this tag could land in either of two files.
+pub spec fn has_two_answers(definitions: [Definition], tag: Text?) -> Bool {
+  any a in definitions {
+    any b in definitions {
+      a.file != b.file
+        and (tag is none or ((a.tag is none or a.tag == tag) and (b.tag is none or b.tag == tag)))
+    }
+  }
+}
+
 pub type SharedName {
   pub readonly name: Text,
   pub readonly is_looked_up: Bool,  // by any loaded file, so the loader has to choose a definition
