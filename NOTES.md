@@ -15,6 +15,8 @@ None.
 7. The report never needs to read the process's memory. The tool may do that only where the system
    allows it without stopping or tracing the process.
 8. Exit code 0 means that no clash is likely, no file was left out, and none is unsure.
+9. A name is only called looked up if some loaded file's lookup could be answered by two of the
+   group's files.
 
 ## Other rules
 - A file counts as loaded if it has a private mapping that's executable or has been written to. One
@@ -42,7 +44,6 @@ None.
   either a tenth of the larger's or 50 names. A rival's rival is in the same group.
 - A name's version is what follows `.so`, and a number after a hyphen before that. Unless the name
   begins with `lib`, that number needs a dot, so UTF-16.so isn't a version of UTF-32.so.
-- A name counts as looked up whichever version tag the lookup asks for.
 - Within a rank, more looked-up collisions come first, and then more collisions.
 - A file is a program if it has a fixed address, is marked as a position-independent program, or, for
   older linkers, has DT_DEBUG and no soname.

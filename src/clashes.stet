@@ -51,6 +51,13 @@ spec fn is_reported(groups: [Group], name: Text, a: Definition, b: Definition) -
   }
 }
 
+spec fn is_contested(shared: SharedName, files: [LoadedFile]) -> Bool {
+  any tag: Text? {
+    is_asked_for(files, shared.name, tag)
+      and has_two_answers(shared.colliding + shared.kept_apart, tag)
+  }
+}
+
 pub fn find(files: [LoadedFile]) -> List<Group> {
   // A group is never listed below one with a lower risk.
   claim every i in 1..result.size { result[i - 1].risk.rank <= result[i].risk.rank }
@@ -73,12 +80,7 @@ pub fn find(files: [LoadedFile]) -> List<Group> {
 
   // A name is called looked up exactly when a lookup could land in two of the group's files.
   claim every group in result {
-    every shared in group.names {
-      shared.is_looked_up == any tag: Text? {
-        is_asked_for(files, shared.name, tag)
-          and has_two_answers(shared.colliding + shared.kept_apart, tag)
-      }
-    }
+    every shared in group.names { shared.is_looked_up == is_contested(shared, files) }
   }
 
   names = collisions.shared_names(files)
@@ -96,17 +98,16 @@ pub fn find(files: [LoadedFile]) -> List<Group> {
     any group in groups { has_all_of(group.names, whole) }
   }
 
-  prove every whole in names {
-    every a: Definition {
-      every b: Definition {
-        if a.file != b.file and whole.has(a) and whole.has(b) {
-          is_reported(groups, whole.name, a, b)
-        }
-      }
-    }
+  prove every whole in names { is_fully_reported(groups, whole) } by {
+    pairs_are_reported(groups, whole)
   }
 
   prove every group in groups { are_parts_of(group.names, names) }
+  prove every group in groups {
+    every shared in group.names { shared.has_lookups_of(files) }
+  }
+
+  proof lookups_are_judged_rightly(groups, files)
   groups
 }
 
@@ -166,8 +167,11 @@ fn split(name: SharedName, family_of: [Size]) -> List<(Home, SharedName)> {
 
   var pieces: List<(Home, SharedName)> = [(:owners(files_of(definitions)), name)]
   for family, own in parts {
+    invariant every piece in pieces { includes(name, piece.1) }
+    invariant every piece in pieces { is_in_two_files(piece.1.colliding + piece.1.kept_apart) }
+
     if files_of(own).size > 1 {
-      pieces.push((:family(family), SharedName(name.name, name.is_looked_up, own)))
+      pieces.push((:family(family), SharedName(name.name, name.asked_tags, own)))
     }
   }
 

@@ -46,6 +46,15 @@ test "a clash between rivals doesn't count again against a stranger" {
   expect summary(files) == ["high rivals [0, 1] f", "low strangers [0, 1, 2] f"]
 }
 
+test "a lookup that a stranger and one rival could answer doesn't count between the rivals" {
+  files = [
+    exporting("/z.so.1", "f@V1 f@V2", "f@V2"),
+    exporting("/z.so.2", "f@V1"),
+    exporting("/app", "f"),
+  ]
+  expect summary(files) == ["medium strangers [0, 1, 2] f", "medium rivals [0, 1] f"]
+}
+
 type Small = Int where 0 <= it < 3
 
 test "grouping loses no shared name" (drawn: [(Small, List<(Small, Small)>); 4]) {

@@ -38,7 +38,8 @@ pub spec fn has_two_answers(definitions: [Definition], tag: Text?) -> Bool {
 
 pub type SharedName {
   pub readonly name: Text,
-  pub readonly is_looked_up: Bool,  // by any loaded file, so the loader has to choose a definition
+  pub readonly asked_tags: List<Text?>,  // what any loaded file's lookups of it ask for
+  pub readonly is_looked_up: Bool,       // so that the loader has to choose between these files
   pub readonly colliding: List<Definition>,
   pub readonly kept_apart: List<Definition>,
 }
@@ -50,6 +51,7 @@ pub type SharedName {
   claim every a in @kept_apart {
     every b in @colliding + @kept_apart { a.file == b.file or are_tagged_apart(a, b) }
   }
+  claim @is_looked_up == any tag in @asked_tags { has_two_answers(@colliding + @kept_apart, tag) }
 
 pub spec fn SharedName.has(self, definition: Definition) -> Bool {
   @colliding.has(definition) or @kept_apart.has(definition)
@@ -67,20 +69,33 @@ pub spec fn SharedName.is_real(self, files: [LoadedFile]) -> Bool {
     and every each in @colliding + @kept_apart { defines(files, @name, each) }
 }
 
-pub fn SharedName.new(name: Str, is_looked_up: Bool, definitions: [Definition]) -> SharedName {
+pub spec fn SharedName.has_lookups_of(self, files: [LoadedFile]) -> Bool {
+  every tag: Text? { @asked_tags.has(tag) == is_asked_for(files, @name, tag) }
+}
+
+pub fn SharedName.new(name: Str, asked_tags: [Text?], definitions: [Definition]) -> SharedName {
+  claim result.name == name and result.asked_tags == asked_tags
+
   // No definition is lost or made up.
   claim every each in definitions { result.colliding.has(each) or result.kept_apart.has(each) }
   claim every each in result.colliding + result.kept_apart { definitions.has(each) }
 
   SharedName {
     name,
-    is_looked_up,
+    asked_tags,
+    is_looked_up: asked_tags.any(
+      tag => files_of(definitions.filter(each => can_answer(each, tag))).size > 1
+    ),
     colliding: definitions.filter(a => definitions.any(b => can_collide(a, b))),
     kept_apart: definitions.filter(a => not definitions.any(b => can_collide(a, b))),
   }
 }
 
 // The loader lets an untagged definition satisfy a request for any tag.
+fn can_answer(definition: Definition, asked: Text?) -> Bool {
+  asked is none or definition.tag is none or definition.tag == asked
+}
+
 fn can_collide(a: Definition, b: Definition) -> Bool {
   a.file != b.file and (a.tag is none or b.tag is none or a.tag == b.tag)
 }
@@ -125,15 +140,15 @@ pub fn shared_names(files: [LoadedFile]) -> List<SharedName> {
     }
   }
 
-  var looked_up = Set<Text>()
-  for file in files {
-    if file.library() is some(library) { looked_up.extend(library.lookups.map(each => each.name)) }
-  }
+  // Nor is any lookup lost or made up.
+  claim every shared in result { shared.has_lookups_of(files) }
 
   var names = List<SharedName>()
   by_name = definitions_by_name(files)
+  asked = asked_tags_by_name(files)
   for name, definitions in by_name {
     invariant every shared in names { shared.is_real(files) }
+    invariant every shared in names { shared.has_lookups_of(files) }
     invariant every shared in names {
       by_name.get(shared.name) is some(all) and every each in all { shared.has(each) }
     }
@@ -145,7 +160,7 @@ pub fn shared_names(files: [LoadedFile]) -> List<SharedName> {
     }
 
     if files_of(definitions).size > 1 {
-      names.push(SharedName(name, looked_up.has(name), definitions))
+      names.push(SharedName(name, asked.get(name) else [], definitions))
     }
   }
 
@@ -179,6 +194,43 @@ fn definitions_by_name(files: [LoadedFile]) -> Map<Text, List<Definition>> {
 
       definition = Definition { file: index, tag: export.tag, is_weak: export.is_weak }
       by_name.get_or_insert(export.name, []).push(definition)
+    }
+  }
+
+  by_name
+}
+
+spec fn lists_tag(by_name: Map<Text, List<Text?>>, name: Text, tag: Text?) -> Bool {
+  by_name.get(name) is some(tags) and tags.has(tag)
+}
+
+fn asked_tags_by_name(files: [LoadedFile]) -> Map<Text, List<Text?>> {
+  claim every name: Text {
+    every tag: Text? {
+      lists_tag(result, name, tag) == is_asked_for(files, name, tag)
+    }
+  }
+
+  var by_name = Map<Text, List<Text?>>()
+  for index, file in files {
+    invariant every name: Text {
+      every tag: Text? {
+        lists_tag(by_name, name, tag) == is_asked_for(files[..index], name, tag)
+      }
+    }
+
+    library = file.library() else continue
+    spec before = by_name
+    for at, lookup in library.lookups {
+      invariant every name: Text {
+        every tag: Text? {
+          lists_tag(by_name, name, tag)
+            == (lists_tag(before, name, tag)
+              or any seen in library.lookups[..at] { seen.name == name and seen.tag == tag })
+        }
+      }
+
+      by_name.get_or_insert(lookup.name, []).push_unique(lookup.tag)
     }
   }
 

@@ -88,6 +88,14 @@ def test_a_lookup_only_counts_if_both_rivals_could_answer_it():
         expect_lines(rivals, "Could collide (1):", line)
 
 
+def test_a_file_looks_up_its_own_export_by_its_tag():
+    library(BUNDLED, CODEC, "-Wl,-Bsymbolic", tag="V1")
+    library(SYSTEM, CODEC, "-Wl,-Bsymbolic", tag="V1")
+    library("libother.so", CODEC, tag="V2")
+    with Host(BUNDLED, SYSTEM, "libother.so", env={"LD_LIBRARY_PATH": "app:sys:."}) as host:
+        expect_lines(host.report(1), "1. MEDIUM: rival versions of one library")
+
+
 def test_one_file_under_several_names_counts_once():
     library(BUNDLED, CODEC)
     os.link(BUNDLED, "libcodec.so.9")
