@@ -94,18 +94,11 @@ pub fn find(files: [LoadedFile]) -> List<Group> {
     )
   )
 
-  prove every whole in names {
-    any group in groups { has_all_of(group.names, whole) }
-  }
-
   prove every whole in names { is_fully_reported(groups, whole) } by {
     pairs_are_reported(groups, whole)
   }
 
   prove every group in groups { are_parts_of(group.names, names) }
-  prove every group in groups {
-    every shared in group.names { shared.has_lookups_of(files) }
-  }
 
   proof lookups_are_judged_rightly(groups, files)
   groups

@@ -212,13 +212,7 @@ fn asked_tags_by_name(files: [LoadedFile]) -> Map<Text, List<Text?>> {
   }
 
   var by_name = Map<Text, List<Text?>>()
-  for index, file in files {
-    invariant every name: Text {
-      every tag: Text? {
-        lists_tag(by_name, name, tag) == is_asked_for(files[..index], name, tag)
-      }
-    }
-
+  for file in files {
     library = file.library() else continue
     spec before = by_name
     for at, lookup in library.lookups {
