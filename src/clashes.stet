@@ -99,7 +99,6 @@ pub fn find(files: [LoadedFile]) -> List<Group> {
   }
 
   prove every group in groups { are_parts_of(group.names, names) }
-
   proof lookups_are_judged_rightly(groups, files)
   groups
 }

@@ -91,11 +91,12 @@ pub fn SharedName.new(name: Str, asked_tags: [Text?], definitions: [Definition])
   }
 }
 
-// The loader lets an untagged definition satisfy a request for any tag.
+// The loader lets an untagged definition satisfy a lookup with any tag.
 fn can_answer(definition: Definition, asked: Text?) -> Bool {
   asked is none or definition.tag is none or definition.tag == asked
 }
 
+// Whether any lookup could land in either, even if no file makes one.
 fn can_collide(a: Definition, b: Definition) -> Bool {
   a.file != b.file and (a.tag is none or b.tag is none or a.tag == b.tag)
 }
