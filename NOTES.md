@@ -1,7 +1,15 @@
 # Notes
 
 ## Open questions
-None.
+- Should a preload count as a need? Today it doesn't. So a program's call that lands in a preloaded
+  rival of the copy that it needs is crossed.
+- A tie gives no own copy, but the ticket's last case wants `(a guess)` where one needed name may be
+  either of two copies. Today that's a tie, so the line is never crossed, and it's marked as a guess.
+- Should a name that tags keep apart be left out of the paragraph altogether? Its logged bindings
+  are, as the ticket says. But a lookup of it with no tag could land in either file, so today it's
+  listed as `not in the log`, and keeps the group from being cleared, until it's logged.
+- A process in another PID namespace logs the id that it has there. Should that count? Today it
+  doesn't, since every run in a container may have the same one, so the tool has to run inside.
 
 ## Rules that always hold
 1. A file is never its own rival, however many times it's mapped and under however many names.
@@ -17,6 +25,8 @@ None.
 8. Exit code 0 means that no clash is likely, no file was left out, and none is unsure.
 9. A name is only called looked up if some loaded file's lookup could be answered by two of the
    group's files.
+10. A group is CROSSED only if this process's log shows a binding that missed its asker's own copy.
+11. No clash is cleared while any of its bindings is crossed, missing from the log, or a guess.
 
 ## Other rules
 - A file counts as loaded if it has a private mapping that's executable or has been written to. One
@@ -55,3 +65,9 @@ None.
   a guess if another loaded file has that name as a soname or a file name, or is found by it on any
   loaded file's search path.
 - A chain with no guess is preferred, then one from the program, then the shortest.
+- A line of the log in which two threads' or processes' writes are mixed isn't whole, and is skipped.
+- In the log, the program's name is the first word of its command line. After a start through the
+  loader it's the loader's `--argv0`, or else the word that named the program. That name means the
+  program even if it's also a path to another file.
+- An own copy is a guess if every shortest way to it has a step that's a guess. So is a tie, if that's
+  true of any file in it. A line is marked if any of its names is, but `not in the log` never is.
