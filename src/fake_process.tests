@@ -35,3 +35,10 @@ pub fn link(target: Str, at: Str) {
 }
 
 pub fn add_to_map(lines: Str) { io.append_lines("/proc/42/smaps", lines) }
+
+// Returns a line of the loader's log. `word` is a name, or a name and a tag such as `open@V1`.
+pub fn log_line(asker: Str, target: Str, word: Str, pid: Int = 42) -> Text {
+  (name, tag) = word.cut('@')
+  ending = tag.map(it => " [{it}]") else ""
+  "{"{pid}".pad_start(10)}:\tbinding file {asker} [0] to {target} [0]: normal symbol `{name}'{ending}\n"
+}

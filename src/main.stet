@@ -1,7 +1,8 @@
-// twocopies [--all] PID
+// twocopies [--all] [--bindings LOG] PID
 import cli
 import io
 import system
+import ./binding_log
 import ./clashes { Group }
 import ./process
 import ./report
@@ -15,11 +16,14 @@ claim never uses programs
 // collide. Exits with 1 if a clash is likely, and 2 on an error. Otherwise it exits with 3 if any
 // file was left out or is unsure (too new to rule out a rewrite), and with 0 if none is.
 data Options {
-  pid: process.Pid,  // the process to examine, or any of its threads
-  all: Bool,         // show every name and every chain, and don't cut long lists short
+  pid: process.Pid,     // the process to examine, or any of its threads
+  all: Bool,            // show every name and every chain, and don't cut long lists short
+  bindings: cli.File?,  // say which copy each call went to, by the process's LD_DEBUG=bindings log
 }
 
-Options is cli.Cli { pid as "PID", all as "-a --all" }
+Options is cli.Cli {
+  pid as "PID", all as "-a --all", bindings as "--bindings LOG"
+}
 
 fn report_error(message: Str) -> u8 { io.report(2, "twocopies: {system.unquoted_line(message)}") }
 
@@ -43,7 +47,7 @@ fn exit_code(snapshot: Snapshot, groups: [Group]) -> u8 {
 fn main() -> u8 {
   // Unless there's an error, the report and the exit code both come from all of the snapshot's
   // groups.
-  claim result == 2 or any process.take_snapshot(_) returned taken {
+  claim result == 2 or any process.take_snapshot(_, _) returned taken {
     any clashes.find(files) returned found {
       identical(files, taken.files)
         and result == exit_code(taken, found)
@@ -56,8 +60,12 @@ fn main() -> u8 {
   }
 
   options = cli.read<Options>("twocopies") catch e { return cli.report(e) }
-  snapshot = process.take_snapshot(options.pid) catch e {
+  snapshot = {
+    log = options.bindings.map(file => binding_log.open(file.path()))
+    process.take_snapshot(options.pid, log)
+  } catch e {
     return match e {
+      binding_log.Problem(problem) => report_error(problem.message())
       process.Problem(problem) => report_error("process {options.pid}: {problem.message}")
       io.Error(failure) => report_error(failure.unquoted())
     }

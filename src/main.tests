@@ -3,7 +3,7 @@ import file_details
 import system
 import server/scenarios { CommandResult, run_command }
 import ./elf { Library }
-import ./fake_process
+import ./fake_process { log_line }
 import ./sample_elf
 import ./sample_files { library }
 
@@ -114,6 +114,23 @@ test "an error names what was wrong, and prints no report" with scenarios {
   (arguments, named) =
     each(("", "PID"), ("0", "PID"), ("99999999", "99999999"), ("--all 99999999", "99999999"))
   with_rivals(() => {
+    run = run_command(arguments)
+    expect run.exit_code == 2 and run.stdout == "" and run.stderr.contains(named)
+  })
+}
+
+test "a mistake with --bindings names what was wrong, and prints no report" with scenarios {
+  (arguments, named) = each(
+    ("--bindings missing.log 99999999", "missing.log"),
+    ("--bindings /app 99999999", "/app"),
+    ("--bindings run.log 99999999", "99999999"),
+    ("--bindings run.log", "PID"),
+    ("99999999 --bindings", "--bindings"),
+    ("--bindings run.log 42", "run.log: no line is a binding that process 42 made"),
+  )
+
+  with_rivals(() => {
+    scenarios.write_file("run.log", log_line("./driver.so", "/app/libcodec.so.1", "f", 99999999))
     run = run_command(arguments)
     expect run.exit_code == 2 and run.stdout == "" and run.stderr.contains(named)
   })

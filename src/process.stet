@@ -5,6 +5,7 @@ import file_details
 import io
 import system { FileTime }
 import unix { FileInfo, Process }
+import ./binding_log { BindingLog, Bindings }
 import ./elf
 import ./elf_image { Damage, NotElf }
 import ./evidence { Mount, OnDisk, Start }
@@ -27,17 +28,17 @@ pub table Problem | message: Str {
 type Target { thread: Int, start: Start, mounts: Map<Int, Mount> }
 
 // `id` is that of the process, or of any of its threads.
-pub fn take_snapshot(id: Pid) -> Snapshot {
+pub fn take_snapshot(id: Pid, take log: BindingLog? = none) -> Snapshot {
   claim never uses elf.read_library except [Target.judge_and_read]
 
-  read_process(id) catch io.Error(e) {
+  read_process(id, log) catch io.Error(e) {
     if e.reason is :missing { fail Problem.no_such_process }
     if e.reason is :denied { fail Problem.denied }
     fail e
   }
 }
 
-fn read_process(id: Pid) -> Snapshot {
+fn read_process(id: Pid, take log: BindingLog?) -> Snapshot {
   // The files are checked against a map that was read after all of them had been.
   claim if succeeds {
     after Target.examine(_, _) returned _ { read_map called }
@@ -71,7 +72,21 @@ fn read_process(id: Pid) -> Snapshot {
     path => target.file_at(path, files),
     folder => target.list_folder(folder),
   )
-  Snapshot { pid, files, program, requests: resolved }
+
+  var bindings: Bindings? = none
+  if take log is some(given) { bindings = target.read_bindings(given, pid, files) }
+  Snapshot { pid, files, program, requests: resolved, bindings }
+}
+
+fn Target.read_bindings(self, take log: BindingLog, pid: Pid, files: [LoadedFile]) -> Bindings {
+  bindings = log.read(pid, path => {
+    index = try @file_at(path, files)
+    if files.get(index)?.library() is none { none } else { index }
+  })
+
+  // A long log takes a while, and no path leads anywhere once the process has exited.
+  if read_map(@thread).is_empty() { fail Problem.no_memory }
+  bindings
 }
 
 // Leaves out the files that the later map doesn't bear out. `examined` has an item for each earlier

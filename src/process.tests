@@ -2,7 +2,8 @@ import system { Disk, FakeDisk }
 import tasks
 import unix { FakeProcess }
 import ./elf { Export, Library }
-import ./fake_process { add_to_map, mapping_of, write }
+import ./binding_log { Binding }
+import ./fake_process { add_to_map, log_line, mapping_of, write }
 import ./sample_elf
 
 with Fs, Disk, FileInfo, FileControl = FakeDisk.new(), Process = FakeProcess.new()
@@ -190,4 +191,49 @@ test "a program that the loader was given by a link looks beside the link" {
 
   fake_process.link("/b/viewer", "/a/viewer")
   expect take_snapshot(42).requests.map(each => (each.asker, each.answer)) == [(2, 0)]
+}
+
+fn bindings_in(log: Str, id: Pid = 42) -> Bindings {
+  write("/logs/run", log)
+  take_snapshot(id, binding_log.open("/logs/run")).bindings else panic("a log was given")
+}
+
+test "only the process's own whole lines count, even given a thread's id" {
+  start()
+  fake_process.link("/proc/42", "/proc/43")
+  line = log_line("/bin/app", codec_path, "f@V1")
+  others = [43, 4, 142, 420].map(pid => log_line("/bin/app", codec_path, "g", pid)).join("")
+  unfinished = log_line("/bin/app", codec_path, "h").trim_suffix("\n")
+  binding = Binding { asker: :file(0), target: :file(1), tag: "V1" }
+  expect bindings_in("hello\n{others}{line}\n{unfinished}", each(42, 43))
+      .entry_list()
+      .map(entry => (entry.key, entry.value))
+    == [("f", [binding])]
+}
+
+// The file that the log's path is taken for.
+fn place_of(path: Str) -> binding_log.Place { bindings_in(log_line(path, path, "f"))["f"][0].asker }
+
+test "a path in the log is followed as the process would follow it" {
+  start()
+  fake_process.link("/bin", "/proc/42/cwd")
+  fake_process.link("../lib", "/bin/link")
+  expect place_of(each(codec_path, "./link/libcodec.so", "/bin/../lib//libcodec.so")) == :file(1)
+}
+
+test "a path that leads to no file that was read keeps its spelling" {
+  start()
+  write("/lib/idle.so", sample_elf.build(codec))
+  write("/lib/short.so", sample_elf.build(codec)[..300])
+  add_to_map(mapping_of("/lib/short.so"))
+  path = each("linux-vdso.so.1", "/lib/./idle.so", "/lib/./short.so", "/lib", "")
+  expect place_of(path) == :unread(path)
+}
+
+test "a process that exits while its log is read gets no report" {
+  start()
+  write("/logs/run", log_line("/bin/app", codec_path, "f"))
+  target = Target { thread: 42, start: read_start(42), mounts: Map() }
+  write("/proc/42/smaps", "")
+  expect target.read_bindings(binding_log.open("/logs/run"), 42, []) fails Problem.no_memory
 }

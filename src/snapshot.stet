@@ -1,5 +1,6 @@
 // What was learned about a process. All of the analysis works on this, and touches no file.
 import system { FsError }
+import ./binding_log { Bindings }
 import ./elf { Export, Library }
 import ./elf_image { Damage }
 import ./evidence { Doubt }
@@ -7,7 +8,13 @@ import ./memory_map { FileId }
 import ./requests { Request }
 
 // Other modules refer to a file by its index in `files`.
-pub data Snapshot { pid: Int, files: List<LoadedFile>, program: Size?, requests: List<Request> }
+pub data Snapshot {
+  pid: Int,
+  files: List<LoadedFile>,
+  program: Size?,
+  requests: List<Request>,
+  bindings: Bindings? = none,  // none unless a log was given
+}
 
 pub fn Snapshot.is_complete(self) -> Bool { @files.all(file => file.contents is :library(_)) }
 
