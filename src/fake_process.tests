@@ -25,6 +25,7 @@ pub fn start(files: [(Str, Library)]) {
   write("/proc/42/status", "Name:\tTgid: 7\nTgid:\t42\n")
   write("/proc/42/mountinfo", "")
   write("/proc/42/environ", "")
+  write("/proc/42/cmdline", "{files[0].0}\0")
   io.make_folders("/proc/42/task/42")
   link(files[0].0, "/proc/42/exe")
   link("/", "/proc/42/root")

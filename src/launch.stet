@@ -57,7 +57,11 @@ fn is_loader(files: [LoadedFile], executable: Size, program: LoadedFile) -> Bool
   true
 }
 
-pub data LoaderArguments { library_path: Text? = none, program_path: Text? = none }
+pub data LoaderArguments {
+  library_path: Text? = none,
+  program_path: Text? = none,
+  program_name: Text? = none,  // the first word of the command line that the program gets
+}
 
 const options_with_values: Set<Text> = Set.of([
   "--library-path", "--inhibit-rpath", "--audit", "--preload", "--argv0", "--glibc-hwcaps-prepend",
@@ -71,13 +75,21 @@ pub fn LoaderArguments.parse(command_line: [u8]) -> LoaderArguments {
     word = system.decode_file_name(bytes)
     if option.take() is some(name) {
       if name == "--library-path" { arguments.library_path = word }
+      if name == "--argv0" { arguments.program_name = word }
     } else if options_with_values.has(word) {
       option = word
     } else if not word.starts_with("--") {
       if word.has('/') { arguments.program_path = word }  // A bare name is searched for.
+      if arguments.program_name is none { arguments.program_name = word }
       break
     }
   }
 
   arguments
+}
+
+// Returns the name that the program was started by, which is what the loader's log calls it.
+pub fn program_name(command_line: [u8], is_through_loader: Bool) -> Text? {
+  if is_through_loader { return LoaderArguments.parse(command_line).program_name }
+  system.decode_file_name(command_line.cut(0).0)
 }

@@ -45,3 +45,14 @@ test "another option's value is neither the program nor an option" {
   expect parse("ld.so --{option} {each("/x", "--library-path")} --library-path b /app")
     == ("b", "/app")
 }
+
+fn name_in(words: Str, is_through_loader: Bool) -> Text? {
+  program_name("{words} ".replace(" ", "\0"), is_through_loader)
+}
+
+test name_in {
+  "viewer --argv0 other", false                  => "viewer"
+  "ld.so --library-path a ./app --argv0 b", true => "./app"
+  "ld.so --argv0 a --argv0 viewer ./app", true   => "viewer"
+  "ld.so app", true                              => "app"
+}

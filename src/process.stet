@@ -64,7 +64,8 @@ fn read_process(id: Pid, take log: BindingLog?) -> Snapshot {
   files = confirm(mapped_files, examined, still_mapped)
   executable = files.find_where(file => executable_id == file.id)
   program = executable.map(index => launch.program_behind_loader(files, index) else index)
-  environment = target.read_environment(is_through_loader: program != executable)
+  is_through_loader = program != executable
+  environment = target.read_environment(is_through_loader)
   resolved = requests.resolve(
     files,
     program,
@@ -74,19 +75,36 @@ fn read_process(id: Pid, take log: BindingLog?) -> Snapshot {
   )
 
   var bindings: Bindings? = none
-  if take log is some(given) { bindings = target.read_bindings(given, pid, files) }
+  if take log is some(given) {
+    bindings = target.read_bindings(given, pid, files, program, is_through_loader)
+  }
+
   Snapshot { pid, files, program, requests: resolved, bindings }
 }
 
-fn Target.read_bindings(self, take log: BindingLog, pid: Pid, files: [LoadedFile]) -> Bindings {
+fn Target.read_bindings(
+  self,
+  take log: BindingLog,
+  pid: Pid,
+  files: [LoadedFile],
+  program: Size?,
+  is_through_loader: Bool,
+) -> Bindings {
+  program_name = launch.program_name(io.read("/proc/{@thread}/cmdline"), is_through_loader)
   bindings = log.read(pid, path => {
-    index = try @file_at(path, files)
+    index = try if program_name == path { program } else { @file_at(@without_self(path), files) }
     if files.get(index)?.library() is none { none } else { index }
   })
 
   // A long log takes a while, and no path leads anywhere once the process has exited.
   if read_map(@thread).is_empty() { fail Problem.no_memory }
   bindings
+}
+
+// A process may open a library through its own folder in /proc, and those paths would lead to ours.
+fn Target.without_self(self, path: Str) -> Text {
+  if path.strip_prefix("/proc/self/") is some(rest) { return "/proc/{@thread}/{rest}" }
+  if path.strip_prefix("/dev/fd/") is some(rest) { "/proc/{@thread}/fd/{rest}" } else { path }
 }
 
 // Leaves out the files that the later map doesn't bear out. `examined` has an item for each earlier

@@ -221,6 +221,31 @@ test "a path in the log is followed as the process would follow it" {
   expect place_of(each(codec_path, "./link/libcodec.so", "/bin/../lib//libcodec.so")) == :file(1)
 }
 
+test "a path through /proc/self is the process's, and not ours" {
+  start()
+  io.make_folders("/proc/42/fd")
+  fake_process.link(codec_path, "/proc/42/fd/7")
+  expect place_of(each("/proc/self/fd/7", "/dev/fd/7")) == :file(1)
+}
+
+test "the program is known by the name that it was started by, wherever that leads now" {
+  start()
+  fake_process.link("/lib", "/proc/42/cwd")
+  name = each("viewer", "./app", "libcodec.so", "")
+  write("/proc/42/cmdline", "{name}\0argument\0")
+  expect place_of(name) == :file(0) and place_of("/bin/app") == :file(0)
+  expect place_of("argument") == :unread("argument")
+
+  file_details.chmod("/bin/app", 0)
+  expect place_of(name) == :unread(name)
+}
+
+test "after a start through the loader, its own name isn't the program's" {
+  fake_process.start([("/lib/ld.so", Library {}), ("/bin/app", Library { is_program: true })])
+  write("/proc/42/cmdline", "/lib/ld.so\0./app\0")
+  expect place_of("./app") == :file(0) and place_of("/lib/ld.so") == :file(1)
+}
+
 test "a path that leads to no file that was read keeps its spelling" {
   start()
   write("/lib/idle.so", sample_elf.build(codec))
@@ -235,5 +260,11 @@ test "a process that exits while its log is read gets no report" {
   write("/logs/run", log_line("/bin/app", codec_path, "f"))
   target = Target { thread: 42, start: read_start(42), mounts: Map() }
   write("/proc/42/smaps", "")
-  expect target.read_bindings(binding_log.open("/logs/run"), 42, []) fails Problem.no_memory
+  expect target.read_bindings(
+    binding_log.open("/logs/run"),
+    42,
+    [],
+    none,
+    false,
+  ) fails Problem.no_memory
 }
