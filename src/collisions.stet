@@ -104,6 +104,11 @@ fn can_collide(a: Definition, b: Definition) -> Bool {
 pub fn SharedName.collides(self) -> Bool { not @colliding.is_empty() }
 pub fn SharedName.definitions(self) -> List<Definition> { @colliding + @kept_apart }
 
+// Returns the files that could answer a lookup with this tag.
+pub fn SharedName.answers_to(self, tag: Text?) -> Set<Size> {
+  Set.of(@definitions().filter(each => can_answer(each, tag)).map(each => each.file))
+}
+
 // Returns the files that have these definitions, in order and each once.
 pub fn files_of(definitions: [Definition]) -> List<Size> {
   claim every i in 1..result.size { result[i - 1] < result[i] }
