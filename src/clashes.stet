@@ -1,11 +1,14 @@
 // Gathers shared names into groups of files, and ranks the groups by how likely they are to clash.
 part proofs/clashes
 
+import ./binding_log { Bindings }
+import ./calls { Call, Tracer }
 import ./collisions {
   Definition, SharedName, are_tagged_apart, defines, files_of, has_two_answers, is_asked_for,
   is_in_two_files,
 }
 import ./families
+import ./requests { Request }
 import ./snapshot { LoadedFile }
 
 pub table Risk | rank: Int | is_likely: Bool {
@@ -23,6 +26,7 @@ pub type Group {
   pub readonly risk: Risk,
   pub readonly files: List<Size>,
   pub readonly names: List<SharedName>,
+  pub readonly calls: List<Call>,  // empty unless there's a log, and the names make a clash likely
 }
   // A group is called safe exactly when none of its names collides.
   claim (@risk is :kept_apart) == every name in @names { name.colliding.is_empty() }
@@ -58,7 +62,11 @@ spec fn is_contested(shared: SharedName, files: [LoadedFile]) -> Bool {
   }
 }
 
-pub fn find(files: [LoadedFile]) -> List<Group> {
+pub fn find(
+  files: [LoadedFile],
+  requests: [Request] = [],
+  bindings: Bindings? = none,
+) -> List<Group> {
   // A group is never listed below one with a lower risk.
   claim every i in 1..result.size { result[i - 1].risk.rank <= result[i].risk.rank }
 
@@ -84,7 +92,8 @@ pub fn find(files: [LoadedFile]) -> List<Group> {
   }
 
   names = collisions.shared_names(files)
-  var groups = gather(names, families.label(files, names))
+  tracer = if bindings is some(logged) { some(Tracer(files, requests, logged)) } else { none }
+  var groups = gather(names, families.label(files, names), tracer)
   groups.sort_by(
     group => (
       group.risk.rank,
@@ -105,7 +114,7 @@ pub fn find(files: [LoadedFile]) -> List<Group> {
 
 // A family's group has the names that its members share. A name that's exported by several families
 // also goes in a group for all of its owners.
-fn gather(names: [SharedName], family_of: [Size]) -> List<Group> {
+fn gather(names: [SharedName], family_of: [Size], tracer: Tracer?) -> List<Group> {
   proved require every name in names { is_in_two_files(name.colliding + name.kept_apart) }
   claim every name in names {
     any group in result { has_all_of(group.names, name) }
@@ -136,7 +145,7 @@ fn gather(names: [SharedName], family_of: [Size]) -> List<Group> {
     }
   }
 
-  by_home.map((home, shared) => new_group(home.kinship(), shared, family_of))
+  by_home.map((home, shared) => new_group(home.kinship(), shared, family_of, tracer))
 }
 
 // Which group a name goes in.
@@ -170,7 +179,7 @@ fn split(name: SharedName, family_of: [Size]) -> List<(Home, SharedName)> {
   pieces
 }
 
-fn new_group(kinship: Kinship, names: [SharedName], family_of: [Size]) -> Group {
+fn new_group(kinship: Kinship, names: [SharedName], family_of: [Size], tracer: Tracer?) -> Group {
   claim result.names == names
 
   risk = match kinship {
@@ -178,7 +187,9 @@ fn new_group(kinship: Kinship, names: [SharedName], family_of: [Size]) -> Group 
     :strangers => strangers_risk(names, family_of)
   }
 
-  Group { kinship, risk, files: files_of(all_definitions(names)), names }
+  files = files_of(all_definitions(names))
+  calls = if risk.is_likely and tracer is some(log) { log.calls(names, files) } else { [] }
+  Group { kinship, risk, files, names, calls }
 }
 
 fn all_definitions(names: [SharedName]) -> List<Definition> {

@@ -48,8 +48,10 @@ fn main() -> u8 {
   // Unless there's an error, the report and the exit code both come from all of the snapshot's
   // groups.
   claim result == 2 or any process.take_snapshot(_, _) returned taken {
-    any clashes.find(files) returned found {
+    any clashes.find(files, requests, bindings) returned found {
       identical(files, taken.files)
+        and identical(requests, taken.requests)
+        and identical(bindings, taken.bindings)
         and result == exit_code(taken, found)
         and any report.render(shown, listed, _) returned text {
           identical(shown, taken)
@@ -71,7 +73,7 @@ fn main() -> u8 {
     }
   }
 
-  groups = clashes.find(snapshot.files)
+  groups = clashes.find(snapshot.files, snapshot.requests, snapshot.bindings)
   io.write_stdout(report.render(snapshot, groups, shows_all: options.all)) catch e {
     // A reader such as `head` may leave early, and that doesn't change the verdict.
     if e.reason is not :closed { return report_error("the report is incomplete: {e}") }

@@ -257,3 +257,87 @@ test "what's printed matches a comparison of every pair of exports" (files: [Dra
     },
   )
 }
+
+// viewer needs [1]. Each plug-in needs [2], and looks up `wanted`.
+fn report_on(
+  plugins: [Text],
+  names: Str,
+  wanted: Str,
+  log: Str,
+  options: Str = "",
+) -> CommandResult {
+  var files: List<(Str, Library)> = [
+    ("/app/viewer", Library { needed: ["libcodec.so.1"] }),
+    ("/app/libcodec.so.1", Library { ..library(names), soname: "libcodec.so.1" }),
+    ("/usr/libcodec.so.2", Library { ..library(names), soname: "libcodec.so.2" }),
+  ]
+
+  for path in plugins {
+    files.push((path, Library { ..library("", wanted), needed: ["libcodec.so.2"] }))
+  }
+
+  var run = CommandResult {}
+  with_process(files, () => {
+    scenarios.write_file("run.log", log)
+    run = run_command("{options} --bindings run.log 42")
+  })
+
+  run
+}
+
+fn bound(asker: Str, target: Str, words: Str) -> Text {
+  words.words().map(word => log_line(asker, target, word)).join("")
+}
+
+fn binding_lines(run: CommandResult) -> List<Text> {
+  (_, rest) = run.stdout.cut_text("\n\n  Bindings:\n")
+  (rest else "").lines().map(line => "{line.trim_prefix("      ")}")
+}
+
+test "a likely clash ends with a line for each asker and outcome" with scenarios {
+  log = bound("/app/viewer", "/app/libcodec.so.1", "open")
+    + bound("/usr/driver.so", "/app/libcodec.so.1", "open close open@V1 open unrelated")
+    + bound("/usr/../usr/driver.so", "/usr/libcodec.so.2", "open")
+    + bound("./gone.so", "/app/../app/viewer", "read")
+    + bound("/usr/driver.so", "./gone.so", "close")
+  run = report_on(["/usr/driver.so"], "open close read", "open close read", log)
+  expect run.stdout.ends_with("""
+          read in [1] [2], looked up
+
+      Bindings:
+          /usr/driver.so => [1] instead of [2] (2): close, open
+          ./gone.so => /app/viewer (1): read
+          /app/viewer => [1] (1): open
+          /usr/driver.so => ./gone.so (1): close
+          /usr/driver.so => [2] (1): open
+          /usr/driver.so not in the log (1): read
+
+    """)
+}
+
+test "a paragraph with no lines is left out" with scenarios {
+  run = report_on(["/usr/driver.so"], "f", "", bound("/usr/driver.so", "/app/viewer", "other"))
+  expect run.exit_code == 1 and run.stdout.ends_with("f in [1] [2]\n")
+}
+
+test "a line shows ten names, unless --all is given" with scenarios {
+  (names, options, shown) = each(
+    ("j i h g f e d c b a", "", "(10): a, b, c, d, e, f, g, h, i, j"),
+    ("k j i h g f e d c b a", "", "(11): a, b, c, d, e, f, g, h, i, j, ..."),
+    ("k j i h g f e d c b a", "--all", "(11): a, b, c, d, e, f, g, h, i, j, k"),
+  )
+
+  log = bound("/usr/a.so", "/app/libcodec.so.1", names)
+  expect binding_lines(report_on(["/usr/a.so"], names, "", log, options))
+    == ["/usr/a.so => [1] instead of [2] {shown}"]
+}
+
+test "only the lines that aren't crossed are cut at ten" with scenarios {
+  plugins = List.filled_by(12, number => "/usr/plugin{number.zero_pad(2)}.so")
+  log = plugins.reversed().map(path => bound(path, "/app/libcodec.so.1", "f")).join("")
+  crossed = plugins.map(path => "{path} => [1] instead of [2] (1): f")
+  others = plugins.map(path => "{path} not in the log (1): g")
+  (options, rest) =
+    each(("", others[..10] + ["... and 2 more, which --all lists"]), ("--all", others))
+  expect binding_lines(report_on(plugins, "f g", "f g", log, options)) == crossed + rest
+}

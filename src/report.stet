@@ -1,5 +1,7 @@
 // Words the findings for a person to read.
 import printf
+import ./binding_log { Place }
+import ./calls { Call }
 import ./chains { Chains }
 import ./clashes { Group, Kinship, Risk }
 import ./collisions { Definition, SharedName }
@@ -80,6 +82,7 @@ fn Report.add_group(edit self, number: Int, group: Group) {
   colliding = group.names.filter(name => name.collides()).sorted_by(name => not name.is_looked_up)
   @add_names("Could collide", colliding, group)
   @add_names("Kept apart by version tags", group.names.filter(name => not name.collides()), group)
+  @add_bindings(group)
 }
 
 fn Report.add_details(edit self, index: Size) {
@@ -161,11 +164,66 @@ fn name_line(shared: SharedName, group: Group) -> Text {
 fn owners(definitions: [Definition], group: Group) -> Text {
   definitions
     .map(definition => {
-      position = group.files.find(definition.file) else panic("a group has its names' files")
       tag = definition.tag.map(name => "@{name}") else ""
-      "[{position + 1}]{tag}{if definition.is_weak { "(weak)" } else { "" }}"
+      "{label(definition.file, group)}{tag}{if definition.is_weak { "(weak)" } else { "" }}"
     })
     .join(" ")
+}
+
+fn label(file: Size, group: Group) -> Text {
+  position = group.files.find(file) else panic("only a group's own files have labels")
+  "[{position + 1}]"
+}
+
+// The calls that have one asker and one outcome.
+type CallLine { is_crossed: Bool, is_guess: Bool = false, names: List<Str> = [] }
+
+fn Report.add_bindings(edit self, group: Group) {
+  if group.calls.is_empty() { return }
+
+  var lines = Map<Text, CallLine>()
+  for call in group.calls {
+    is_crossed = call.outcome is :crossed(_, _)
+    edit line = lines.get_or_insert(@heading(call, group), CallLine { is_crossed })
+    line.names.push(call.name)
+    if call.is_guess { line.is_guess = true }
+  }
+
+  var crossed = List<Text>(), others = List<Text>()
+  for heading, line in lines {
+    text = "{heading} {@counted(line.names)}{guess_note(line.is_guess)}"
+    if line.is_crossed { crossed.push(text) } else { others.push(text) }
+  }
+
+  @paragraph("  Bindings:")
+  @add_list(crossed.sorted(), crossed.size)
+  @add_list(others.sorted(), names_shown)
+}
+
+fn Report.heading(self, call: Call, group: Group) -> Text {
+  asker = @path_of(call.asker)
+  match call.outcome {
+    :crossed(target, own) => "{asker} => {label(target, group)} instead of {label(own, group)}"
+    :own_copy(target) => "{asker} => {label(target, group)}"
+    :undecided(:file(target)) if group.files.has(target) => "{asker} => {label(target, group)}"
+    :undecided(target) => "{asker} => {@path_of(target)}"
+    :not_logged => "{asker} not in the log"
+  }
+}
+
+fn Report.path_of(self, place: Place) -> Str {
+  match place {
+    :file(index) => @snapshot.files[index].path
+    :unread(spelling) => spelling
+  }
+}
+
+// Gives, for example, `(2): close, open`.
+fn Report.counted(self, repeated: [Str]) -> Text {
+  var names = repeated.sorted()
+  names.dedup()
+  shown = if @shows_all { names[..] } else { names.first_items(names_shown) }
+  "({names.size.with_commas()}): {shown.join(", ")}{if shown.size < names.size { ", ..." } else { "" }}"
 }
 
 fn Report.add_unsure(edit self) {
