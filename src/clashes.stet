@@ -12,10 +12,12 @@ import ./requests { Request }
 import ./snapshot { LoadedFile }
 
 pub table Risk | rank: Int | is_likely: Bool {
-  high         | 0         | true
-  medium       | 1         | true
-  low          | 2         | false
-  kept_apart   | 3         | false
+  crossed      | 0         | true
+  high         | 1         | true
+  medium       | 2         | true
+  bound_apart  | 3         | false
+  low          | 4         | false
+  kept_apart   | 5         | false
 }
 
 // Rivals look like versions of one library. Strangers only have some names in common.
@@ -40,8 +42,8 @@ pub type Group {
       any each in name.colliding + name.kept_apart { each.file == file }
     }
   }
-  // Rivals that collide are always a likely clash.
-  claim @kinship is :strangers or @risk is :kept_apart | :high | :medium
+  // Rivals that collide are always a likely clash, unless a log clears them.
+  claim @kinship is :strangers or @risk is :kept_apart | :crossed | :high | :medium | :bound_apart
 
 // A group shows the two definitions together, and as a collision unless their tags differ.
 spec fn is_reported(groups: [Group], name: Text, a: Definition, b: Definition) -> Bool {
@@ -189,7 +191,18 @@ fn new_group(kinship: Kinship, names: [SharedName], family_of: [Size], tracer: T
 
   files = files_of(all_definitions(names))
   calls = if risk.is_likely and tracer is some(log) { log.calls(names, files) } else { [] }
-  Group { kinship, risk, files, names, calls }
+  Group { kinship, risk: logged_risk(kinship, calls) else risk, files, names, calls }
+}
+
+// Returns none if the log doesn't settle the matter.
+fn logged_risk(kinship: Kinship, calls: [Call]) -> Risk? {
+  if kinship is :rivals
+      and calls.any(call => call.outcome is :crossed(_, _) and not call.is_guess) {
+    return :crossed
+  }
+
+  is_clear = calls.all(call => call.outcome is :own_copy(_) and not call.is_guess)
+  if is_clear and not calls.is_empty() { :bound_apart } else { none }
 }
 
 fn all_definitions(names: [SharedName]) -> List<Definition> {

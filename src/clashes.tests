@@ -1,3 +1,4 @@
+import ./binding_log { Binding }
 import ./sample_files { exporting }
 
 fn summary(files: [LoadedFile]) -> List<Text> {
@@ -116,4 +117,40 @@ test "a name is looked up where two of a group's files could answer one lookup" 
     expect (group.risk is :high)
       == (group.kinship is :rivals and is_contested and group.names[0].collides())
   }
+}
+
+// Each pair of files shares one name, which the first file has bound to the file at `target`.
+test "a log moves groups to the new ranks, and only those that were likely" {
+  pairs = [
+    ("/low.so", "/weak.so", "a?", 1),
+    ("/liba.so.1", "/liba.so.2", "b", 2),
+    ("/one.so", "/other.so", "c", 5),
+    ("/libb.so.1", "/libb.so.2", "d", 0),
+    ("/libc.so.1", "/libc.so.2", "e", 9),
+  ]
+
+  var files = List<LoadedFile>(), bindings = Bindings()
+  for (first, second, word, target) in pairs {
+    name = word.trim_suffix("?")
+    bindings[name] = [Binding { asker: :file(files.size), target: :file(target) }]
+    files += [exporting(first, word, lookups: name), exporting(second, word)]
+  }
+
+  expect find(files, [], bindings)
+      .map(group => "{group.risk.name} {group.files} {group.calls.size}")
+    == [
+      "crossed [8, 9] 1",
+      "high [6, 7] 1",
+      "medium [4, 5] 1",
+      "bound_apart [2, 3] 1",
+      "low [0, 1] 0",
+    ]
+}
+
+test "a guess neither shows a clash nor clears one" {
+  files = [exporting("/z.so.1", "f"), exporting("/z.so.2", "f"), exporting("/driver.so", "", "f")]
+  requests = [Request { asker: 2, answer: 1, name: "z.so.2", manner: :needed, is_guess: true }]
+  bindings: Bindings =
+    Map.of_pairs([("f", [Binding { asker: :file(2), target: :file(each(0, 1)) }])])
+  expect find(files, requests, bindings).map(group => group.risk) == [:high]
 }

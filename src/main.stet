@@ -28,7 +28,7 @@ Options is cli.Cli {
 fn report_error(message: Str) -> u8 { io.report(2, "twocopies: {system.unquoted_line(message)}") }
 
 fn exit_code(snapshot: Snapshot, groups: [Group]) -> u8 {
-  claim (result == 1) == any group in groups { group.risk is :high | :medium }
+  claim (result == 1) == any group in groups { group.risk is :crossed | :high | :medium }
 
   // The all-clear is only given if every file's symbols are known to be the ones that were loaded.
   claim if result != 1 {

@@ -341,3 +341,18 @@ test "only the lines that aren't crossed are cut at ten" with scenarios {
     each(("", others[..10] + ["... and 2 more, which --all lists"]), ("--all", others))
   expect binding_lines(report_on(plugins, "f g", "f g", log, options)) == crossed + rest
 }
+
+test "the summary and the exit code follow the log" with scenarios {
+  (log, exit_code, verdict) = each(
+    (bound("/usr/a.so", "/app/libcodec.so.1", "f"), 1, "1 likely clash.\n\n1. CROSSED: rival"),
+    (bound("/usr/a.so", "/usr/libcodec.so.2", "f"), 1, "1 likely clash.\n\n1. HIGH: rival"),
+    (
+      bound("/usr/a.so", "/usr/libcodec.so.2", "f g"),
+      0,
+      "0 likely clashes.\n\n1. BOUND APART: rival",
+    ),
+  )
+
+  run = report_on(["/usr/a.so"], "f g", "f g", log)
+  expect run.exit_code == exit_code and run.stdout.contains(verdict)
+}

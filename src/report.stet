@@ -14,10 +14,12 @@ const names_shown = 10
 const files_shown = 3
 
 table risk_title(risk: Risk) -> Str {
-  :high       => "HIGH"
-  :medium     => "MEDIUM"
-  :low        => "LOW"
-  :kept_apart => "KEPT APART"
+  :crossed     => "CROSSED"
+  :high        => "HIGH"
+  :medium      => "MEDIUM"
+  :bound_apart => "BOUND APART"
+  :low         => "LOW"
+  :kept_apart  => "KEPT APART"
 }
 
 table kinship_title(kinship: Kinship) -> Str {
@@ -71,7 +73,8 @@ fn Report.add_group(edit self, number: Int, group: Group) {
   @paragraph("{number}. {risk_title(group.risk)}: {kinship_title(group.kinship)}")
 
   // Nearly every process has a few harmless overlaps, which shouldn't bury the rest.
-  is_detailed = @shows_all or group.kinship is :rivals or group.risk.is_likely
+  is_detailed =
+    @shows_all or group.kinship is :rivals or group.risk.is_likely or group.risk is :bound_apart
   for position, index in group.files {
     if is_detailed or position == 0 { @line("") }
     file = @snapshot.files[index]

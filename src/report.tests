@@ -1,3 +1,4 @@
+import ./binding_log { Binding, Bindings }
 import ./requests { Request }
 import ./sample_files { exporting }
 
@@ -47,4 +48,28 @@ test "a guess is marked among a copy's other askers too" {
   expect render(snapshot, clashes.find(files), shows_all: true).contains(
     "=> this file\n      also asked for by /a.so (a guess)\n      also asked for by /b.so\n"
   )
+}
+
+test "files that are bound apart keep their chains, even if they aren't rivals" {
+  files = [exporting("/app", "f", "f"), exporting("/other.so", "f")]
+  bindings: Bindings = Map.of_pairs([("f", [Binding { asker: :file(0), target: :file(0) }])])
+  snapshot = Snapshot { pid: 42, files, program: 0, requests: [], bindings }
+  text = render(snapshot, clashes.find(files, [], bindings), shows_all: false)
+  expect text.contains("1. BOUND APART: files with") and text.contains("\n      the program\n")
+}
+
+test "a line is a guess if any of its names' own copies is" {
+  files = [
+    exporting("/z.so.1", "f g"),
+    exporting("/z.so.2", "f"),
+    exporting("/z.so.3", "f g"),
+    exporting("/driver.so", ""),
+  ]
+
+  requests = [Request { asker: 3, answer: 1, name: "z.so.2", manner: :needed, is_guess: true }]
+  lost: List<Binding> = [Binding { asker: :file(3), target: :unread("lost.so") }]
+  bindings: Bindings = Map.of_pairs([("f", lost), ("g", lost)])
+  snapshot = Snapshot { pid: 42, files, program: none, requests, bindings }
+  expect render(snapshot, clashes.find(files, requests, bindings), shows_all: false)
+    .ends_with("Bindings:\n      /driver.so => lost.so (2): f, g (a guess)\n")
 }
