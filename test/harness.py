@@ -50,13 +50,13 @@ def library(path, source, *flags, soname=True, tag=None):
 class Host:
     """A running host.c, linked with the given flags, and started by the command line `argv`."""
 
-    def __init__(self, *flags, env=None, argv=("./host",)):
+    def __init__(self, *flags, env=None, argv=("./host",), executable=None):
         command = ["cc", "-Wl,--no-as-needed", "-o", "host", HOST_SOURCE, *flags, "-ldl", "-pthread"]
         subprocess.run(command, check=True)
         if not can_trust_new_files():
             let_clock_tick()  # The files that were just built would be unsure.
         self.process = subprocess.Popen(
-            argv, stdin=subprocess.PIPE, stdout=subprocess.PIPE, bufsize=0, env=env
+            argv, stdin=subprocess.PIPE, stdout=subprocess.PIPE, bufsize=0, env=env, executable=executable
         )
         assert self.process.stdout.readline() == b"ok\n"
 
@@ -68,7 +68,10 @@ class Host:
         self.process.wait()
 
     def send(self, command, path):
-        self.process.stdin.write(command + os.fsencode(os.path.abspath(path)) + b"\0")
+        self.send_as_spelled(command, os.path.abspath(path))
+
+    def send_as_spelled(self, command, text):
+        self.process.stdin.write(command + os.fsencode(text) + b"\0")
         answer = self.process.stdout.readline()
         assert answer == b"ok\n", answer
 
@@ -118,3 +121,13 @@ def expect_lines(report, *lines):
     stripped = "".join(f"{line.strip()}\n" for line in report.splitlines() if line)
     wanted = "".join(f"{line}\n" for line in lines)
     assert f"\n{wanted}" in f"\n{stripped}", f"expected:\n{wanted}\nin:\n{report[:5000]}"
+
+
+def run_tests(scope):
+    """Runs each function whose name begins with test_, in a folder of its own."""
+    for name, test in list(scope.items()):
+        if name.startswith("test_"):
+            os.mkdir(name)
+            os.chdir(name)
+            test()
+            os.chdir("..")

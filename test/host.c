@@ -8,6 +8,7 @@
 #include <stdio.h>
 #include <string.h>
 #include <sys/mman.h>
+#include <sys/wait.h>
 #include <unistd.h>
 
 static void *idle(void *unused) {
@@ -17,6 +18,8 @@ static void *idle(void *unused) {
 static const char *load(char command, const char *path) {
   if (command == 'o') return dlopen(path, RTLD_NOW) ? "ok" : dlerror();
   if (command == 'n') return dlmopen(LM_ID_NEWLM, path, RTLD_NOW) ? "ok" : dlerror();
+  if (command == 'd') return dlopen(path, RTLD_NOW | RTLD_DEEPBIND) ? "ok" : dlerror();
+  if (command == 'l') return dlopen(path, RTLD_LAZY | RTLD_GLOBAL) ? "ok" : dlerror();
   if (command == 'c') return chdir(path) ? "no folder" : "ok";
 
   // 'e' writes over the environment, as a process does to make room for a title.
@@ -28,6 +31,16 @@ static const char *load(char command, const char *path) {
   // 't' starts a thread.
   pthread_t thread;
   if (command == 't') return pthread_create(&thread, NULL, idle, NULL) ? "no thread" : "ok";
+
+  // 'x' calls a function of a file that 'l' opened, and 'f' does so in a forked child.
+  if (command == 'x' || command == 'f') {
+    int (*function)(void) = dlsym(RTLD_DEFAULT, path);
+    if (!function) return dlerror();
+    if (command == 'x') function();
+    else if (fork() == 0) _exit(function());
+    else wait(NULL);
+    return "ok";
+  }
 
   // 'q' asks which loaded file the loader gives for a name, and loads nothing.
   if (command == 'q') {

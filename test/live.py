@@ -8,7 +8,7 @@ import subprocess
 import time
 from pathlib import Path
 
-from harness import LOADER, Host, can_trust_new_files, expect_lines, let_clock_tick, library, require_tools
+from harness import LOADER, Host, can_trust_new_files, expect_lines, let_clock_tick, library, require_tools, run_tests
 
 CODEC = "int codec_open(void) { return 1; } int codec_read(void) { return codec_open(); }"
 UNRELATED = CODEC.replace("codec", "other")
@@ -385,9 +385,4 @@ def test_a_process_whose_main_thread_has_exited():
 
 
 require_tools("cc")
-for name, test in list(globals().items()):
-    if name.startswith("test_"):
-        os.mkdir(name)
-        os.chdir(name)
-        test()
-        os.chdir("..")
+run_tests(globals())
