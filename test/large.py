@@ -1,5 +1,6 @@
 #!/usr/bin/env python3
-"""Examines a process with two rivals of 200,000 exports each, and a thousand plug-ins."""
+"""Examines a process with two rivals of 200,000 exports each, and a thousand plug-ins. Then it
+does so with a log of a million different bindings."""
 import shutil
 
 from harness import Host, expect_lines, library, require_tools
@@ -16,6 +17,19 @@ with Host() as host:
         host.dlopen(path)
     report = host.report(1, "--all")
 
+    with open("run.log", "w") as log:
+        for number in range(1_000_000):
+            asker = paths[1] if number < 200_000 else paths[2 + number // 1000]
+            name = f"a_long_name_as_a_cpp_template_has_{number % 200_000}"
+            log.write(f"{host.process.pid:10}:\tbinding file ./{asker} [0] to ./{paths[0]} [0]: ")
+            log.write(f"normal symbol `{name}'\n")
+    logged = host.report(1, "--bindings", "run.log")
+
 assert "Compared 1,0" in report and "found 1 likely clash." in report
 assert report.count("a_long_name") == 200_000
 expect_lines(report, "[1000] plugin999.so")
+
+expect_lines(logged, "1. CROSSED: rival versions of one library")
+assert "\n      libhuge.so.2 => [1] instead of [2] (200,000): a_long_name" in logged
+assert "\n      plugin200.so => [1] (1,000): a_long_name" in logged
+expect_lines(logged, "... and 790 more, which --all lists")
