@@ -2,7 +2,7 @@
 part proofs/clashes
 
 import ./binding_log { Bindings }
-import ./calls { Call, Tracer }
+import ./calls { Call, Tracer, is_bound_apart, is_crossed, is_fully_logged }
 import ./collisions {
   Definition, SharedName, are_tagged_apart, defines, files_of, has_two_answers, is_asked_for,
   is_in_two_files,
@@ -44,6 +44,11 @@ pub type Group {
   }
   // Rivals that collide are always a likely clash, unless a log clears them.
   claim @kinship is :strangers or @risk is :kept_apart | :crossed | :high | :medium | :bound_apart
+  // The log's ranks are given exactly when the calls that the group lists call for them.
+  claim (@risk is :crossed)
+    == (@kinship is :rivals and any call in @calls { call.is_surely_crossed() })
+  claim (@risk is :bound_apart)
+    == (not @calls.is_empty() and every call in @calls { call.is_surely_own() })
 
 // A group shows the two definitions together, and as a collision unless their tags differ.
 spec fn is_reported(groups: [Group], name: Text, a: Definition, b: Definition) -> Bool {
@@ -93,6 +98,25 @@ pub fn find(
     every shared in group.names { shared.is_looked_up == is_contested(shared, files) }
   }
 
+  // A group is only CROSSED if the log shows a binding that missed its asker's own copy.
+  claim every group in result {
+    if group.risk is :crossed {
+      bindings is some(log) and any shared in group.names {
+        shared.collides() and is_crossed(shared, group.files, requests, log)
+      }
+    }
+  }
+
+  // No clash is cleared while any of its bindings is crossed, missing from the log, or a guess.
+  claim every group in result {
+    if group.risk is :bound_apart {
+      bindings is some(log) and every shared in group.names {
+        is_fully_logged(shared, files, log)
+          and (not shared.collides() or is_bound_apart(shared, requests, log))
+      }
+    }
+  }
+
   names = collisions.shared_names(files)
   tracer = if bindings is some(logged) { some(Tracer(files, requests, logged)) } else { none }
   var groups = gather(names, families.label(files, names), tracer)
@@ -123,6 +147,7 @@ fn gather(names: [SharedName], family_of: [Size], tracer: Tracer?) -> List<Group
   }
 
   claim every group in result { are_parts_of(group.names, names) }
+  claim every group in result { is_traced(group, tracer) }
 
   var by_home = Map<Home, List<SharedName>>()
   for at, name in names {
@@ -182,7 +207,7 @@ fn split(name: SharedName, family_of: [Size]) -> List<(Home, SharedName)> {
 }
 
 fn new_group(kinship: Kinship, names: [SharedName], family_of: [Size], tracer: Tracer?) -> Group {
-  claim result.names == names
+  claim result.names == names and is_traced(result, tracer)
 
   risk = match kinship {
     :rivals => rivals_risk(names)
@@ -196,12 +221,9 @@ fn new_group(kinship: Kinship, names: [SharedName], family_of: [Size], tracer: T
 
 // Returns none if the log doesn't settle the matter.
 fn logged_risk(kinship: Kinship, calls: [Call]) -> Risk? {
-  if kinship is :rivals
-      and calls.any(call => call.outcome is :crossed(_, _) and not call.is_guess) {
-    return :crossed
-  }
+  if kinship is :rivals and calls.any(call => call.is_surely_crossed()) { return :crossed }
 
-  is_clear = calls.all(call => call.outcome is :own_copy(_) and not call.is_guess)
+  is_clear = calls.all(call => call.is_surely_own())
   if is_clear and not calls.is_empty() { :bound_apart } else { none }
 }
 
@@ -219,7 +241,7 @@ fn all_definitions(names: [SharedName]) -> List<Definition> {
 fn rivals_risk(names: [SharedName]) -> Risk {
   // Rivals are called safe exactly when no name collides, and are a likely clash otherwise.
   claim (result is :kept_apart) == every name in names { name.colliding.is_empty() }
-  claim result is :kept_apart or result.is_likely
+  claim result is :kept_apart | :high | :medium
 
   if names.any(name => name.collides() and name.is_looked_up) { return :high }
   if names.any(name => name.collides()) { :medium } else { :kept_apart }

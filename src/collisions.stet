@@ -57,6 +57,12 @@ pub spec fn SharedName.has(self, definition: Definition) -> Bool {
   @colliding.has(definition) or @kept_apart.has(definition)
 }
 
+pub spec fn SharedName.could_answer(self, file: Size, tag: Text?) -> Bool {
+  any each in @colliding + @kept_apart {
+    each.file == file and (tag is none or each.tag is none or each.tag == tag)
+  }
+}
+
 pub spec fn is_in_two_files(definitions: [Definition]) -> Bool {
   any a in definitions {
     any b in definitions { a.file != b.file }
@@ -106,6 +112,9 @@ pub fn SharedName.definitions(self) -> List<Definition> { @colliding + @kept_apa
 
 // Returns the files that could answer a lookup with this tag.
 pub fn SharedName.answers_to(self, tag: Text?) -> Set<Size> {
+  claim every file: Size { result.has(file) == @could_answer(file, tag) }
+  claim if has_two_answers(@colliding + @kept_apart, tag) { result.size >= 2 }
+
   Set.of(@definitions().filter(each => can_answer(each, tag)).map(each => each.file))
 }
 

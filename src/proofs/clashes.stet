@@ -49,3 +49,8 @@ proof fn lookup_is_judged_rightly(shared: SharedName, files: [LoadedFile]) {
   require shared.has_lookups_of(files)
   claim shared.is_looked_up == is_contested(shared, files)
 }
+
+spec fn is_traced(group: Group, tracer: Tracer?) -> Bool {
+  group.calls.is_empty()
+    or (tracer is some(log) and log.bears_out(group.calls, group.names, group.files))
+}

@@ -1,0 +1,58 @@
+// The terms in which a group's calls are shown to be true to the log.
+part of calls
+
+spec fn lists_askers(askers: Map<Lookup, List<Size>>, files: [LoadedFile]) -> Bool {
+  every index, file in files {
+    if file.contents is :library(library) {
+      every lookup in library.lookups { askers.get(lookup) is some(found) and found.has(index) }
+    }
+  }
+}
+
+spec fn is_judged_rightly(
+  call: Call,
+  binding: Binding,
+  shared: SharedName,
+  members: [Size],
+  requests: [Request],
+) -> Bool {
+  call.is_guess or match call.outcome {
+    :own_copy(own) => binding.target == :file(own) and is_own_copy(own, binding, shared, requests)
+    :crossed(target, own) => binding.target == :file(target)
+      and members.has(target)
+      and own != target
+      and is_own_copy(own, binding, shared, requests)
+    :undecided(_) | :not_logged => true
+  }
+}
+
+spec fn Tracer.has_all_lookups(
+  self,
+  found: [(Size, Text?)],
+  shared: SharedName,
+  tag: Text?,
+) -> Bool {
+  every asker: Size {
+    if looks_up(@files, asker, shared.name, tag)
+        and has_two_answers(shared.colliding + shared.kept_apart, tag) {
+      found.has((asker, tag))
+    }
+  }
+}
+
+spec fn Tracer.shows_crossed(self, shared: SharedName, members: [Size]) -> Bool {
+  shared.collides() and is_crossed(shared, members, @needs.requests, @bindings)
+}
+
+spec fn Tracer.shows_clear(self, shared: SharedName) -> Bool {
+  (not shared.collides() or is_bound_apart(shared, @needs.requests, @bindings))
+    and (not shared.has_lookups_of(@files) or is_fully_logged(shared, @files, @bindings))
+}
+
+// What the ranks conclude from these calls is true of the log.
+pub spec fn Tracer.bears_out(self, calls: [Call], names: [SharedName], members: [Size]) -> Bool {
+  (not calls.any(call => call.is_surely_crossed())
+      or any shared in names { @shows_crossed(shared, members) })
+    and (not calls.all(call => call.is_surely_own())
+      or every shared in names { @shows_clear(shared) })
+}
