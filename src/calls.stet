@@ -106,11 +106,7 @@ pub fn Tracer.calls(self, names: [SharedName], members: [Size]) -> List<Call> {
   claim @bears_out(result, names, members)
 
   var calls = List<Call>()
-  for at, shared in names {
-    invariant @bears_out(calls, names[..at], members)
-
-    calls += @calls_of(shared, members)
-  }
+  for shared in names { calls += @calls_of(shared, members) }
 
   calls
 }

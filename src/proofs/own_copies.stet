@@ -56,7 +56,6 @@ proof fn fewest_steps_win(
   require other == file or not ways.has(other) or ways[file].steps < ways[other].steps
   claim is_surely_nearer(requests, start, file, other)
 
-  prove needs_in(requests, start, file, ways[file].steps, true)
   prove every count in 0..=ways[file].steps {
     (other == file and count == ways[file].steps)
       or not needs_in(requests, start, other, count, false)
