@@ -6,8 +6,9 @@
 - A tie gives no own copy, but the ticket's last case wants `(a guess)` where one needed name may be
   either of two copies. Today that's a tie, so the line is never crossed, and it's marked as a guess.
 - Should a name that tags keep apart be left out of the paragraph altogether? Its logged bindings
-  are, as the ticket says. But a lookup of it with no tag could land in either file, so today it's
-  listed as `not in the log`, and keeps the group from being cleared, until it's logged.
+  are, as the ticket says, wherever they landed. But a lookup of it with no tag could land in either
+  file, so today it's listed as `not in the log`, and keeps the group from being cleared, until it's
+  logged.
 - A process in another PID namespace logs the id that it has there. Should that count? Today it
   doesn't, since every run in a container may have the same one, so the tool has to run inside.
 
@@ -69,5 +70,6 @@
 - In the log, the program's name is the first word of its command line. After a start through the
   loader it's the loader's `--argv0`, or else the word that named the program. That name means the
   program even if it's also a path to another file.
+- In the log, a path in /proc/self or /dev/fd is the process's own.
 - An own copy is a guess if every shortest way to it has a step that's a guess. So is a tie, if that's
   true of any file in it. A line is marked if any of its names is, but `not in the log` never is.
