@@ -1,16 +1,12 @@
 # Notes
 
 ## Open questions
-- Should a preload count as a need? Today it doesn't. So a program's call that lands in a preloaded
-  rival of the copy that it needs is crossed.
-- A tie gives no own copy, but the ticket's last case wants `(a guess)` where one needed name may be
-  either of two copies. Today that's a tie, so the line is never crossed, and it's marked as a guess.
-- Should a name that tags keep apart be left out of the paragraph altogether? Its logged bindings
-  are, as the ticket says, wherever they landed. But a lookup of it with no tag could land in either
-  file, so today it's listed as `not in the log`, and keeps the group from being cleared, until it's
-  logged.
-- A process in another PID namespace logs the id that it has there. Should that count? Today it
-  doesn't, since every run in a container may have the same one, so the tool has to run inside.
+- Does accepting a group count as clearing it, under rule 11? Today it does, since the clash would stop
+  being likely and its Bindings paragraph would go. So with `--bindings`, a covered HIGH or MEDIUM group
+  isn't accepted while a line of that paragraph is crossed, `not in the log` or a guess. The price is
+  that a deliberate override, whose bindings are crossed, can only be accepted in a run with no log.
+- Should accepted rivals keep their chains? Today they don't, unless `--all` is given, since no other
+  LOW group has them.
 
 ## Rules that always hold
 1. A file is never its own rival, however many times it's mapped and under however many names.
@@ -28,6 +24,9 @@
    group's files.
 10. A group is CROSSED only if this process's log shows a binding that missed its asker's own copy.
 11. No clash is cleared while any of its bindings is crossed, missing from the log, or a guess.
+12. A group is only accepted if one list names every one of its files, so a further copy is never
+    hidden.
+13. Accepting a group changes no other group's rank, and takes no group out of the report.
 
 ## Other rules
 - A file counts as loaded if it has a private mapping that's executable or has been written to. One
@@ -73,3 +72,14 @@
 - In the log, a path in /proc/self or /dev/fd is the process's own.
 - An own copy is a guess if every shortest way to it has a step that's a guess. So is a tie, if that's
   true of any file in it. A line is marked if any of its names is, but `not in the log` never is.
+- A preload isn't a need. So a program's call that lands in a preloaded rival of the copy that it needs
+  is crossed.
+- Where one needed name may be either of two copies, that's a tie. The line is never crossed, and it's
+  marked as a guess.
+- The id that a process logs in another PID namespace doesn't count.
+- In a group that gets the Bindings paragraph, a logged binding with no tag counts even if tags keep its
+  name apart. One with a tag only counts if its name collides.
+- `--accept` goes by the rank that a group has after the log, so a CROSSED or BOUND APART group stays
+  as it is.
+- For `--accept`, the last part of a path is as the report gives it, without ` (deleted)`. A file's
+  other paths don't count. Spaces in a list are part of a name, and a name with a comma can't be given.
