@@ -108,7 +108,8 @@ data Row {
 fn World.rows(self, group: Group) -> List<Row> {
   var rows = List<Row>()
   for line in @log() {
-    if not group.names.any(name => name.name == line.word.symbol and name.collides()) { continue }
+    listed = group.names.first_where(name => name.name == line.word.symbol) else continue
+    if line.word.tag is not none and not listed.collides() { continue }
     (own, is_guess) = @own_copy(group, line)
     position = group.files.find_where(file => line.target == file)
     own_position = group.files.find_where(file => own == file)

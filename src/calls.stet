@@ -24,6 +24,11 @@ spec fn is_own_copy(own: Size, binding: Binding, shared: SharedName, requests: [
   }
 }
 
+// Even a name that tags keep apart can land in either file, if it's asked for with no tag.
+spec fn counts(binding: Binding, shared: SharedName) -> Bool {
+  shared.collides() or binding.tag is none
+}
+
 // The log has a binding of this name that missed its asker's own copy for another of `members`.
 pub spec fn is_crossed(
   shared: SharedName,
@@ -32,16 +37,21 @@ pub spec fn is_crossed(
   bindings: Bindings,
 ) -> Bool {
   bindings.get(shared.name) is some(logged) and any binding in logged {
-    binding.target is :file(target) and members.has(target) and any own: Size {
-      own != target and is_own_copy(own, binding, shared, requests)
-    }
+    counts(binding, shared)
+      and binding.target is :file(target)
+      and members.has(target)
+      and any own: Size {
+        own != target and is_own_copy(own, binding, shared, requests)
+      }
   }
 }
 
-// Each binding of this name landed in its asker's own copy.
+// Each binding of this name that counts landed in its asker's own copy.
 pub spec fn is_bound_apart(shared: SharedName, requests: [Request], bindings: Bindings) -> Bool {
   every binding in bindings.get(shared.name) else [] {
-    binding.target is :file(target) and is_own_copy(target, binding, shared, requests)
+    if counts(binding, shared) {
+      binding.target is :file(target) and is_own_copy(target, binding, shared, requests)
+    }
   }
 }
 
@@ -117,8 +127,8 @@ fn Tracer.calls_of(self, shared: SharedName, members: [Size]) -> List<Call> {
 
   logged = @bindings.get(shared.name) else []
   missing = @missing_from(shared, logged)
-  if not shared.collides() { return missing }
-  @judge_all(shared, logged, members) + missing
+  if shared.collides() { return @judge_all(shared, logged, members) + missing }
+  @judge_all(shared, logged.filter(binding => binding.tag is none), members) + missing
 }
 
 fn Tracer.judge_all(self, shared: SharedName, logged: [Binding], members: [Size]) -> List<Call> {

@@ -101,9 +101,8 @@ pub fn find(
   // A group is only CROSSED if the log shows a binding that missed its asker's own copy.
   claim every group in result {
     if group.risk is :crossed {
-      bindings is some(log) and any shared in group.names {
-        shared.collides() and is_crossed(shared, group.files, requests, log)
-      }
+      bindings is some(log)
+        and any shared in group.names { is_crossed(shared, group.files, requests, log) }
     }
   }
 
@@ -111,8 +110,7 @@ pub fn find(
   claim every group in result {
     if group.risk is :bound_apart {
       bindings is some(log) and every shared in group.names {
-        is_fully_logged(shared, files, log)
-          and (not shared.collides() or is_bound_apart(shared, requests, log))
+        is_fully_logged(shared, files, log) and is_bound_apart(shared, requests, log)
       }
     }
   }

@@ -154,3 +154,18 @@ test "a guess neither shows a clash nor clears one" {
     Map.of_pairs([("f", [Binding { asker: :file(2), target: :file(each(0, 1)) }])])
   expect find(files, requests, bindings).map(group => group.risk) == [:high]
 }
+
+test "an untagged binding of a name that tags keep apart counts, unless all of the names are" {
+  (shared, target, risk, call_count) =
+    each(("f", 0, Risk.crossed, 1), ("f", 1, Risk.bound_apart, 1), ("", 0, Risk.kept_apart, 0))
+  files = [
+    exporting("/z.so.1", "g@V1 {shared}"),
+    exporting("/z.so.2", "g@V2 {shared}"),
+    exporting("/driver.so", "", "g"),
+  ]
+
+  requests = [Request { asker: 2, answer: 1, name: "z.so.2", manner: :needed, is_guess: false }]
+  bindings: Bindings = Map.of_pairs([("g", [Binding { asker: :file(2), target: :file(target) }])])
+  expect find(files, requests, bindings).map(group => (group.risk, group.calls.size))
+    == [(risk, call_count)]
+}

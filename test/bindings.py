@@ -104,6 +104,21 @@ def test_the_logs_tags_are_those_of_the_lookups():
         expect_bindings(host, 0, "BOUND APART", APART)
 
 
+def test_a_driver_from_before_the_tags_can_miss_a_name_that_they_keep_apart():
+    library(SYSTEM, CODEC)
+    library("driver.so", "int g(void); int draw(void) { return g(); }", SYSTEM, "-Wl,-rpath,$ORIGIN/sys")
+    for path, tag, source in [(BUNDLED, "V1", CODEC.replace("return 2", "return f()")), (SYSTEM, "V2", CODEC)]:
+        Path("tags.map").write_text(f"{tag} {{ global: g; }};")
+        library(path, source, "-Wl,--version-script=tags.map")
+
+    env = {"LD_DEBUG": "bindings", "LD_DEBUG_OUTPUT": "run", "LD_BIND_NOW": "1"}
+    with Host(BUNDLED, "-Wl,-rpath,app", env=env) as host:
+        host.send_as_spelled(NOW, "./driver.so")
+        lines = "driver.so => [1] instead of [2] (1): g", f"{BUNDLED} => [1] (1): f"
+        report = expect_bindings(host, 1, "CROSSED", *lines)
+        expect_lines(report, "Kept apart by version tags (1):", "g in [1]@V1 [2]@V2")
+
+
 def test_the_program_under_any_name():
     Path("caller.c").write_text(CALLER)
     for executable, argv in [

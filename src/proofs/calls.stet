@@ -41,11 +41,11 @@ spec fn Tracer.has_all_lookups(
 }
 
 spec fn Tracer.shows_crossed(self, shared: SharedName, members: [Size]) -> Bool {
-  shared.collides() and is_crossed(shared, members, @needs.requests, @bindings)
+  is_crossed(shared, members, @needs.requests, @bindings)
 }
 
 spec fn Tracer.shows_clear(self, shared: SharedName) -> Bool {
-  (not shared.collides() or is_bound_apart(shared, @needs.requests, @bindings))
+  is_bound_apart(shared, @needs.requests, @bindings)
     and (not shared.has_lookups_of(@files) or is_fully_logged(shared, @files, @bindings))
 }
 
