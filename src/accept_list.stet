@@ -1,0 +1,29 @@
+// The lists of files' names with which the user marks an overlap as known.
+import ./snapshot { LoadedFile }
+
+pub type AcceptList { names: Set<Text> }
+
+pub type Problem = has_empty_name(list: Text) | has_one_name(list: Text)
+
+pub fn Problem.message(self) -> Text {
+  match self {
+    :has_empty_name(list) => "--accept \"{list}\": a name is empty"
+    :has_one_name(list) => "--accept \"{list}\": it needs two different names, with a comma between"
+  }
+}
+
+pub fn parse(list: Str) -> AcceptList {
+  names = Set.of(list.split(',').map(name => "{name}"))
+  if names.has("") { fail Problem.has_empty_name(list) }
+  if names.size < 2 { fail Problem.has_one_name(list) }
+  AcceptList { names }
+}
+
+// Takes a group's files. Two with one name are never covered, since that name would then let in any
+// number of copies.
+pub fn AcceptList.covers(self, members: [Size], files: [LoadedFile]) -> Bool {
+  members.all(member => @names.has(name_of(files[member])))
+    and Set.of(members.map(member => name_of(files[member]))).size == members.size
+}
+
+fn name_of(file: LoadedFile) -> Str { file.library()?.soname else file.name() }
