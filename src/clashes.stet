@@ -1,6 +1,7 @@
 // Gathers shared names into groups of files, and ranks the groups by how likely they are to clash.
 part proofs/clashes
 
+import ./accept_list { AcceptList }
 import ./binding_log { Bindings }
 import ./calls { Call, Tracer, is_bound_apart, is_crossed, is_fully_logged }
 import ./collisions {
@@ -29,6 +30,7 @@ pub type Group {
   pub readonly files: List<Size>,
   pub readonly names: List<SharedName>,
   pub readonly calls: List<Call>,  // empty unless there's a log, and the names make a clash likely
+  pub readonly is_accepted: Bool = false,  // It would be HIGH or MEDIUM, but the user knows of it.
 }
   // A group is called safe exactly when none of its names collides.
   claim (@risk is :kept_apart) == every name in @names { name.colliding.is_empty() }
@@ -42,13 +44,21 @@ pub type Group {
       any each in name.colliding + name.kept_apart { each.file == file }
     }
   }
-  // Rivals that collide are always a likely clash, unless a log clears them.
-  claim @kinship is :strangers or @risk is :kept_apart | :crossed | :high | :medium | :bound_apart
+  // Rivals that collide are always a likely clash, unless a log clears them or they're accepted.
+  claim @kinship is :strangers
+    or @is_accepted
+    or @risk is :kept_apart | :crossed | :high | :medium | :bound_apart
   // The log's ranks are given exactly when the calls that the group lists call for them.
   claim (@risk is :crossed)
     == (@kinship is :rivals and any call in @calls { call.is_surely_crossed() })
   claim (@risk is :bound_apart)
     == (not @calls.is_empty() and every call in @calls { call.is_surely_own() })
+  // An accepted group is LOW, and none of its calls is crossed, missing from the log, or a guess.
+  claim if @is_accepted {
+    @risk is :low and every call in @calls {
+      call.outcome is :own_copy(_) | :undecided(_) and not call.is_guess
+    }
+  }
 
 // A group shows the two definitions together, and as a collision unless their tags differ.
 spec fn is_reported(groups: [Group], name: Text, a: Definition, b: Definition) -> Bool {
@@ -73,6 +83,7 @@ pub fn find(
   files: [LoadedFile],
   requests: [Request] = [],
   bindings: Bindings? = none,
+  lists: [AcceptList] = [],
 ) -> List<Group> {
   // A group is never listed below one with a lower risk.
   claim every i in 1..result.size { result[i - 1].risk.rank <= result[i].risk.rank }
@@ -118,6 +129,7 @@ pub fn find(
   names = collisions.shared_names(files)
   tracer = if bindings is some(logged) { some(Tracer(files, requests, logged)) } else { none }
   var groups = gather(names, families.label(files, names), tracer)
+  for edit group in groups { group.accept_if_known(lists, files) }
   groups.sort_by(
     group => (
       group.risk.rank,
@@ -223,6 +235,15 @@ fn logged_risk(kinship: Kinship, calls: [Call]) -> Risk? {
 
   is_clear = calls.all(call => call.is_surely_own())
   if is_clear and not calls.is_empty() { :bound_apart } else { none }
+}
+
+// Accepting a group clears it, so it mustn't hide what the log says against that.
+fn Group.accept_if_known(edit self, lists: [AcceptList], files: [LoadedFile]) {
+  if @risk is not :high | :medium or @calls.any(call => call.forbids_clearing()) { return }
+  if not lists.any(list => list.covers(@files, files)) { return }
+
+  @risk = :low
+  @is_accepted = true
 }
 
 fn all_definitions(names: [SharedName]) -> List<Definition> {

@@ -1,3 +1,4 @@
+import ./accept_list
 import ./binding_log { Binding }
 import ./sample_files { exporting }
 
@@ -168,4 +169,76 @@ test "an untagged binding of a name that tags keep apart counts, unless all of t
   bindings: Bindings = Map.of_pairs([("g", [Binding { asker: :file(2), target: :file(target) }])])
   expect find(files, requests, bindings).map(group => (group.risk, group.calls.size))
     == [(risk, call_count)]
+}
+
+fn ranks_with(lists: [Str], files: [LoadedFile]) -> List<Text> {
+  find(files, lists: lists.map(list => accept_list.parse(list))).map(group => {
+    "{group.risk.name} {group.files}{if group.is_accepted { " accepted" } else { "" }}"
+  })
+}
+
+test "only a HIGH or MEDIUM group is accepted, and it takes its place among the LOW ones" {
+  files = [
+    exporting("/a.so", "a"),
+    exporting("/b.so", "a"),
+    exporting("/c.so", "b", lookups: "b"),
+    exporting("/d.so", "b"),
+    exporting("/idle.so.1", "c"),
+    exporting("/idle.so.2", "c"),
+    exporting("/weak.so", "a0?", lookups: "a0"),
+    exporting("/weaker.so", "a0?"),
+    exporting("/z.so.1", "d e", lookups: "d"),
+    exporting("/z.so.2", "d e"),
+    exporting("/ssl.so.1", "f@V1"),
+    exporting("/ssl.so.3", "f@V3"),
+  ]
+
+  // [6, 7] and [2, 3] tie, so they go by their first names, as two LOW groups would.
+  expect ranks_with([files.map(file => file.name()).join(",")], files) == [
+    "low [8, 9] accepted",
+    "low [6, 7]",
+    "low [2, 3] accepted",
+    "low [4, 5] accepted",
+    "low [0, 1]",
+    "kept_apart [10, 11]",
+  ]
+}
+
+test "accepting rivals leaves their clash with a stranger as it was" {
+  files = [exporting("/z.so.1", "f", "f"), exporting("/z.so.2", "f"), exporting("/app", "f")]
+  expect ranks_with(["z.so.1,z.so.2"], files) == ["medium [0, 1, 2]", "low [0, 1] accepted"]
+}
+
+test "lists aren't joined together" {
+  files = [exporting("/z.so.1", "f"), exporting("/z.so.2", "f"), exporting("/z.so.3", "f")]
+  expect ranks_with(["z.so.1,z.so.2", "z.so.2,z.so.3", "z.so.1,z.so.3"], files)
+    == ["medium [0, 1, 2]"]
+}
+
+// driver.so needs the second file, and its lookup of f was bound to `target`. loose.so needs
+// neither.
+test "a group isn't accepted while a binding is crossed, missing from the log, or a guess" {
+  (second, asker, target, is_guess, risk) = each(
+    ("/z.so.2", 2, 0, false, Risk.crossed),
+    ("/other.so", 2, 0, false, Risk.medium),
+    ("/z.so.2", 3, 0, false, Risk.high),
+    ("/z.so.2", 2, 0, true, Risk.high),
+    ("/z.so.2", 2, 1, true, Risk.high),
+    ("/z.so.2", 2, 3, true, Risk.high),
+    ("/z.so.2", 2, 1, false, Risk.bound_apart),
+    ("/z.so.2", 2, 3, false, Risk.low),
+  )
+
+  files = [
+    exporting("/z.so.1", "f"),
+    exporting(second, "f"),
+    exporting("/driver.so", "", "f"),
+    exporting("/loose.so", ""),
+  ]
+
+  requests = [Request { asker: 2, answer: 1, name: "it", manner: :needed, is_guess }]
+  bindings: Bindings =
+    Map.of_pairs([("f", [Binding { asker: :file(asker), target: :file(target) }])])
+  groups = find(files, requests, bindings, [accept_list.parse("z.so.1,z.so.2,other.so")])
+  expect groups.map(group => (group.risk, group.is_accepted)) == [(risk, risk is :low)]
 }
