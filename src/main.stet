@@ -1,7 +1,8 @@
-// twocopies [--all] [--bindings LOG] PID
+// twocopies [--all] [--bindings LOG] [--accept NAMES]... PID
 import cli
 import io
 import system
+import ./accept_list
 import ./binding_log
 import ./clashes { Group }
 import ./process
@@ -15,14 +16,17 @@ claim never uses programs
 // Finds rival versions of a library loaded in a process, and the names over which they could
 // collide. Exits with 1 if a clash is likely, and 2 on an error. Otherwise it exits with 3 if any
 // file was left out or is unsure (too new to rule out a rewrite), and with 0 if none is.
+// NAMES is a list such as libz.so.1,libz.so.2, with each file's soname, or else its file name.
+// A group isn't accepted while LOG leaves one of its bindings crossed, missing or a guess.
 data Options {
   pid: process.Pid,     // the process to examine, or any of its threads
   all: Bool,            // show every name and every chain, and don't cut long lists short
   bindings: cli.File?,  // say which copy each call went to, by the process's LD_DEBUG=bindings log
+  accept: List<Text>,   // make a HIGH or MEDIUM group LOW, if this list names all of its files
 }
 
 Options is cli.Cli {
-  pid as "PID", all as "-a --all", bindings as "--bindings LOG"
+  pid as "PID", all as "-a --all", bindings as "--bindings LOG", accept as "--accept NAMES"
 }
 
 fn report_error(message: Str) -> u8 { io.report(2, "twocopies: {system.unquoted_line(message)}") }
@@ -48,7 +52,7 @@ fn main() -> u8 {
   // Unless there's an error, the report and the exit code both come from all of the snapshot's
   // groups.
   claim result == 2 or any process.take_snapshot(_, _) returned taken {
-    any clashes.find(files, requests, bindings) returned found {
+    any clashes.find(files, requests, bindings, _) returned found {
       identical(files, taken.files)
         and identical(requests, taken.requests)
         and identical(bindings, taken.bindings)
@@ -62,6 +66,10 @@ fn main() -> u8 {
   }
 
   options = cli.read<Options>("twocopies") catch e { return cli.report(e) }
+  lists = options.accept.map(names => accept_list.parse(names)) catch e {
+    return report_error(e.message())
+  }
+
   snapshot = {
     log = options.bindings.map(file => binding_log.open(file.path()))
     process.take_snapshot(options.pid, log)
@@ -73,7 +81,7 @@ fn main() -> u8 {
     }
   }
 
-  groups = clashes.find(snapshot.files, snapshot.requests, snapshot.bindings)
+  groups = clashes.find(snapshot.files, snapshot.requests, snapshot.bindings, lists)
   io.write_stdout(report.render(snapshot, groups, shows_all: options.all)) catch e {
     // A reader such as `head` may leave early, and that doesn't change the verdict.
     if e.reason is not :closed { return report_error("the report is incomplete: {e}") }

@@ -356,3 +356,77 @@ test "the summary and the exit code follow the log" with scenarios {
   run = report_on(["/usr/a.so"], "f g", "f g", log)
   expect run.exit_code == exit_code and run.stdout.contains(verdict)
 }
+
+test "a mistake with --accept gives the list, before the process is looked at" with scenarios {
+  (arguments, named) = each(
+    ("--accept libcodec.so.1", "libcodec.so.1"),
+    ("--accept libcodec.so.1,libcodec.so.1", "libcodec.so.1,libcodec.so.1"),
+    (
+      "--accept libzip.so.1,libzip.so.2 --accept libcodec.so.1,,libcodec.so.2",
+      "libcodec.so.1,,libcodec.so.2",
+    ),
+    ("--accept ''", `--accept "": a name is empty`),
+    ("--accept libcodec.so.1,libcodec.so.2 --accept libzip.so.1,libzip.so.2", "99999999"),
+  )
+
+  with_rivals(() => {
+    run = run_command("{arguments} 99999999")
+    expect run.exit_code == 2 and run.stdout == "" and run.stderr.contains(named)
+  })
+}
+
+test "the whole report on two accepted rivals" with scenarios {
+  with_rivals(() => {
+    stdout = """
+      Process 42: /app/viewer
+      Compared 4 of 4 loaded files, and found 0 likely clashes (1 accepted).
+
+      1. LOW: rival versions of one library (accepted)
+
+        [1] /app/libcodec.so.1
+        [2] /usr/libcodec.so.2
+
+        Could collide (3):
+            open in [1] [2], looked up
+            close in [1] [2](weak)
+            seek in [1]@V1 [2]@V1; kept apart in [2]@V2
+
+        Kept apart by version tags (1):
+            read in [1]@V1 [2]@V2
+
+      """
+    expect run_command("--accept libcodec.so.1,libcodec.so.2 42")
+      == CommandResult { exit_code: 0, stdout }
+    expect run_command("--all --accept libcodec.so.1,libcodec.so.2 42").stdout
+      .contains("needs libcodec.so.2 => this file")
+  })
+}
+
+test "a list that accepts nothing changes nothing" with scenarios {
+  with_rivals(() => {
+    expect run_command("--accept libcodec.so.1,libx.so --accept libcodec.so.2,libx.so 42")
+      == run_command("42")
+  })
+}
+
+test "a further copy that's left out still isn't a clean bill of health" with scenarios {
+  paths: List<Str> = ["/lib/libz.so.1", "/lib/libz.so.2", "/lib/libz.so.3"]
+  with_process(paths.map(path => (path, library("f"))), () => {
+    scenarios.remove_file("/lib/libz.so.3")
+    run = run_command("--accept libz.so.1,libz.so.2 42")
+    expect run.exit_code == 3 and run.stdout.contains("0 likely clashes (1 accepted).")
+    expect run.stdout.contains("it may be a rival of /lib/libz.so.1")
+  })
+}
+
+test "an accepted group has no Bindings paragraph, and one that the log holds back keeps it"
+    with scenarios {
+  (wanted, exit_code, lines) = each(
+    ("", 0, List<Text>()),
+    ("f", 1, ["./gone.so => [1] (1): f", "/usr/a.so not in the log (1): f"]),
+  )
+
+  log = bound("./gone.so", "/app/libcodec.so.1", "f")
+  run = report_on(["/usr/a.so"], "f", wanted, log, "--all --accept libcodec.so.1,libcodec.so.2")
+  expect run.exit_code == exit_code and binding_lines(run) == lines
+}

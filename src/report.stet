@@ -63,18 +63,25 @@ fn Report.add_summary(edit self, groups: [Group]) {
   program = @snapshot.program.map(index => ": {files[index].path}") else ""
   compared = files.count(file => file.contents is :library(_)).with_commas()
   likely = groups.count(group => group.risk.is_likely).with_noun("likely clash", "likely clashes")
+  accepted = groups.count(group => group.is_accepted)
+  note = if accepted > 0 { " ({accepted.with_commas()} accepted)" } else { "" }
   @line("Process {@snapshot.pid}{program}")
   @line(
-    "Compared {compared} of {files.size.with_noun("loaded file", "loaded files")}, and found {likely}."
+    "Compared {compared} of {files.size.with_noun("loaded file", "loaded files")}, and found {likely}{note}."
   )
 }
 
 fn Report.add_group(edit self, number: Int, group: Group) {
-  @paragraph("{number}. {risk_title(group.risk)}: {kinship_title(group.kinship)}")
+  note = if group.is_accepted { " (accepted)" } else { "" }
+  @paragraph("{number}. {risk_title(group.risk)}: {kinship_title(group.kinship)}{note}")
 
   // Nearly every process has a few harmless overlaps, which shouldn't bury the rest.
-  is_detailed =
-    @shows_all or group.kinship is :rivals or group.risk.is_likely or group.risk is :bound_apart
+  is_detailed = @shows_all or match group.risk {
+    :crossed | :high | :medium | :bound_apart => true
+    :low => false
+    :kept_apart => group.kinship is :rivals
+  }
+
   for position, index in group.files {
     if is_detailed or position == 0 { @line("") }
     file = @snapshot.files[index]
@@ -182,7 +189,7 @@ fn label(file: Size, group: Group) -> Text {
 type CallLine { is_crossed: Bool, is_guess: Bool = false, names: List<Str> = [] }
 
 fn Report.add_bindings(edit self, group: Group) {
-  if group.calls.is_empty() { return }
+  if group.calls.is_empty() or group.is_accepted { return }
 
   var lines = Map<Text, CallLine>()
   for call in group.calls {
