@@ -1,6 +1,6 @@
 #!/usr/bin/env python3
 """Examines a process with two rivals of 200,000 exports each, and a thousand plug-ins. Then it
-does so with a log of a million different bindings."""
+does so with a list that names them all, and with a log of a million different bindings."""
 import shutil
 
 from harness import Host, expect_lines, library, require_tools
@@ -16,6 +16,7 @@ with Host() as host:
     for path in paths:
         host.dlopen(path)
     report = host.report(1, "--all")
+    accepted = host.report(0, "--accept", ",".join(paths))
 
     with open("run.log", "w") as log:
         for number in range(1_000_000):
@@ -28,6 +29,7 @@ with Host() as host:
 assert "Compared 1,0" in report and "found 1 likely clash." in report
 assert report.count("a_long_name") == 200_000
 expect_lines(report, "[1000] plugin999.so")
+assert "found 0 likely clashes (1 accepted)." in accepted
 
 expect_lines(logged, "1. CROSSED: rival versions of one library")
 assert "\n      libhuge.so.2 => [1] instead of [2] (200,000): a_long_name" in logged
