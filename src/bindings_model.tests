@@ -1,5 +1,6 @@
 // Compares the report's ranks and Bindings paragraphs with a slow, plain reading of their rules.
-// The groups themselves are taken from a report with no log.
+// The groups themselves are taken from a report with no log and no accepted group.
+import ./accept_list
 import ./binding_log { Binding, Bindings, Place }
 import ./clashes { Group }
 import ./report
@@ -103,6 +104,7 @@ data Row {
   is_crossed: Bool = false,
   is_own: Bool = false,
   is_guess: Bool = false,
+  is_missing: Bool = false,
 }
 
 fn World.rows(self, group: Group) -> List<Row> {
@@ -125,15 +127,31 @@ fn World.rows(self, group: Group) -> List<Row> {
     word = file.lookup else continue
     is_logged = @log().any(line => line.asker == index and line.word == word)
     if @answers(group, word).size >= 2 and not is_logged {
-      rows.push(Row { heading: "{@path(index)} not in the log", name: word.symbol })
+      rows.push(Row {
+        heading: "{@path(index)} not in the log",
+        name: word.symbol,
+        is_missing: true,
+      })
     }
   }
 
   rows
 }
 
+// Which of the four files a list names.
+type Listed = [Bool; 4]
+
+fn World.argument(self, listed: Listed) -> Text {
+  var text = "spare.so,extra.so"
+  for index, is_named in listed {
+    if is_named { text += ",{@path(index).trim_prefix("/")}" }
+  }
+
+  text
+}
+
 // Returns a group's rank and then its paragraph's lines.
-fn World.verdict(self, group: Group) -> List<Text> {
+fn World.verdict(self, group: Group, lists: [Listed]) -> List<Text> {
   rank = group.risk.name.upper_ascii().replace("_", " ")
   rows = if rank == "HIGH" or rank == "MEDIUM" { @rows(group) } else { [] }
   lines = Set.of(rows.map(row => {
@@ -148,6 +166,10 @@ fn World.verdict(self, group: Group) -> List<Text> {
     verdict = ["CROSSED"]
   } else if rows.size > 0 and rows.all(row => row.is_own and not row.is_guess) {
     verdict = ["BOUND APART"]
+  } else if (rank == "HIGH" or rank == "MEDIUM")
+      and lists.any(listed => group.files.all(file => listed[file]))
+      and not rows.any(row => row.is_crossed or row.is_missing or row.is_guess) {
+    return ["LOW", "accepted"]
   }
 
   verdict + lines.keys().sorted().map(line => line.1)
@@ -158,6 +180,7 @@ fn printed_verdicts(text: Str) -> List<List<Text>> {
   for line in text.lines() {
     if line.get(0)?.is_digit() == true {
       verdicts.push([line.cut(':').0.cut(' ').1 else ""])
+      if line.ends_with(" (accepted)") { verdicts[verdicts.size - 1].push("accepted") }
     } else if line == "" or line == "  Bindings:" {
       is_in_paragraph = line != ""
     } else if is_in_paragraph {
@@ -170,12 +193,17 @@ fn printed_verdicts(text: Str) -> List<List<Text>> {
 
 const ranks: List<Text> = ["CROSSED", "HIGH", "MEDIUM", "BOUND APART", "LOW", "KEPT APART"]
 
-test "the ranks and the paragraphs are those of the plain rules" (worlds: [World; 20]) {
-  for world in worlds {
+test "the ranks and the paragraphs are those of the plain rules" (
+  worlds: [(World, [Listed?; 2]); 20],
+) {
+  for (world, drawn_lists) in worlds {
     taken = world.snapshot()
-    groups = clashes.find(taken.files, taken.requests, taken.bindings)
+    lists = drawn_lists.filter_map(listed => listed)
+    parsed = lists.map(listed => accept_list.parse(world.argument(listed)))
+    groups = clashes.find(taken.files, taken.requests, taken.bindings, parsed)
     printed = printed_verdicts(report.render(taken, groups, shows_all: true))
-    expect printed.sorted() == clashes.find(taken.files).map(group => world.verdict(group)).sorted()
+    expect printed.sorted()
+      == clashes.find(taken.files).map(group => world.verdict(group, lists)).sorted()
     expect printed.filter_map(verdict => ranks.find(verdict[0])).is_sorted()
   }
 }
