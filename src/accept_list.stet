@@ -19,9 +19,28 @@ pub fn parse(list: Str) -> AcceptList {
   AcceptList { names }
 }
 
+spec fn known_as(file: LoadedFile) -> Str {
+  if file.contents is :library(library) and library.soname is some(soname) {
+    soname
+  } else {
+    file.name()
+  }
+}
+
+// The list has each member's name, and no other member has that name.
+pub spec fn AcceptList.names_each(self, members: [Size], files: [LoadedFile]) -> Bool {
+  every at, member in members {
+    member < files.size and @names.has(known_as(files[member])) and every other in members[..at] {
+      other < files.size and known_as(files[other]) != known_as(files[member])
+    }
+  }
+}
+
 // Takes a group's files. Two with one name are never covered, since that name would then let in any
 // number of copies.
 pub fn AcceptList.covers(self, members: [Size], files: [LoadedFile]) -> Bool {
+  claim result == @names_each(members, files)
+
   members.all(member => @names.has(name_of(files[member])))
     and Set.of(members.map(member => name_of(files[member]))).size == members.size
 }

@@ -126,6 +126,7 @@ pub fn Tracer.calls(self, names: [SharedName], members: [Size]) -> List<Call> {
 fn Tracer.calls_of(self, shared: SharedName, members: [Size]) -> List<Call> {
   claim if any call in result { call.is_surely_crossed() } { @shows_crossed(shared, members) }
   claim if every call in result { call.is_surely_own() } { @shows_clear(shared) }
+  claim if every call in result { call.outcome is not :not_logged } { @shows_all_lookups(shared) }
 
   logged = @bindings.get(shared.name) else []
   missing = @missing_from(shared, logged)

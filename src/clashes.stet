@@ -79,6 +79,15 @@ spec fn is_contested(shared: SharedName, files: [LoadedFile]) -> Bool {
   }
 }
 
+// It's the same group with the same rank, unless it was HIGH or MEDIUM and has been accepted.
+spec fn is_kept(before: Group, after: Group) -> Bool {
+  after.kinship == before.kinship
+    and after.files == before.files
+    and after.names == before.names
+    and after.calls == before.calls
+    and if after.is_accepted { before.risk is :high | :medium } else { after.risk == before.risk }
+}
+
 pub fn find(
   files: [LoadedFile],
   requests: [Request] = [],
@@ -126,10 +135,31 @@ pub fn find(
     }
   }
 
+  // Nor is one accepted while a lookup is missing from the log.
+  claim every group in result {
+    if group.is_accepted and bindings is some(log) {
+      every shared in group.names { is_fully_logged(shared, files, log) }
+    }
+  }
+
+  // A group is only accepted if one list names every one of its files.
+  claim every group in result {
+    if group.is_accepted {
+      any list in lists { list.names_each(group.files, files) }
+    }
+  }
+
+  // Groups are ranked without the lists. None is then lost, and only an accepted one changes rank.
+  claim any gather(_, _, _) returned ranked {
+    result.size == ranked.size and every before in ranked {
+      any after in result { is_kept(before, after) }
+    }
+  }
+
   names = collisions.shared_names(files)
   tracer = if bindings is some(logged) { some(Tracer(files, requests, logged)) } else { none }
   var groups = gather(names, families.label(files, names), tracer)
-  for edit group in groups { group.accept_if_known(lists, files) }
+  accept_known(edit groups, lists, files)
   groups.sort_by(
     group => (
       group.risk.rank,
@@ -144,6 +174,7 @@ pub fn find(
   }
 
   prove every group in groups { are_parts_of(group.names, names) }
+  prove every group in groups { is_traced(group, tracer) }
   proof lookups_are_judged_rightly(groups, files)
   groups
 }
@@ -157,7 +188,7 @@ fn gather(names: [SharedName], family_of: [Size], tracer: Tracer?) -> List<Group
   }
 
   claim every group in result { are_parts_of(group.names, names) }
-  claim every group in result { is_traced(group, tracer) }
+  claim every group in result { is_traced(group, tracer) and not group.is_accepted }
 
   var by_home = Map<Home, List<SharedName>>()
   for at, name in names {
@@ -217,7 +248,7 @@ fn split(name: SharedName, family_of: [Size]) -> List<(Home, SharedName)> {
 }
 
 fn new_group(kinship: Kinship, names: [SharedName], family_of: [Size], tracer: Tracer?) -> Group {
-  claim result.names == names and is_traced(result, tracer)
+  claim result.names == names and is_traced(result, tracer) and not result.is_accepted
 
   risk = match kinship {
     :rivals => rivals_risk(names)
@@ -235,6 +266,17 @@ fn logged_risk(kinship: Kinship, calls: [Call]) -> Risk? {
 
   is_clear = calls.all(call => call.is_surely_own())
   if is_clear and not calls.is_empty() { :bound_apart } else { none }
+}
+
+fn accept_known(edit groups: List<Group>, lists: [AcceptList], files: [LoadedFile]) {
+  proved require every group in groups { not group.is_accepted }
+  claim groups.size == (old groups).size
+  claim every at, group in groups {
+    is_kept((old groups)[at], group)
+      and (not group.is_accepted or any list in lists { list.names_each(group.files, files) })
+  }
+
+  for edit group in groups { group.accept_if_known(lists, files) }
 }
 
 // Accepting a group clears it, so it mustn't hide what the log says against that.

@@ -45,8 +45,11 @@ spec fn Tracer.shows_crossed(self, shared: SharedName, members: [Size]) -> Bool 
 }
 
 spec fn Tracer.shows_clear(self, shared: SharedName) -> Bool {
-  is_bound_apart(shared, @needs.requests, @bindings)
-    and (not shared.has_lookups_of(@files) or is_fully_logged(shared, @files, @bindings))
+  is_bound_apart(shared, @needs.requests, @bindings) and @shows_all_lookups(shared)
+}
+
+spec fn Tracer.shows_all_lookups(self, shared: SharedName) -> Bool {
+  not shared.has_lookups_of(@files) or is_fully_logged(shared, @files, @bindings)
 }
 
 // What the ranks conclude from these calls is true of the log.
@@ -55,4 +58,6 @@ pub spec fn Tracer.bears_out(self, calls: [Call], names: [SharedName], members: 
       or any shared in names { @shows_crossed(shared, members) })
     and (not calls.all(call => call.is_surely_own())
       or every shared in names { @shows_clear(shared) })
+    and (calls.any(call => call.outcome is :not_logged)
+      or every shared in names { @shows_all_lookups(shared) })
 }

@@ -51,6 +51,7 @@ proof fn lookup_is_judged_rightly(shared: SharedName, files: [LoadedFile]) {
 }
 
 spec fn is_traced(group: Group, tracer: Tracer?) -> Bool {
-  group.calls.is_empty()
-    or (tracer is some(log) and log.bears_out(group.calls, group.names, group.files))
+  log = tracer else return group.calls.is_empty()
+  (group.risk is :low | :kept_apart and not group.is_accepted)
+    or log.bears_out(group.calls, group.names, group.files)
 }
