@@ -70,3 +70,107 @@ Each of these follows README.md and NOTES.md, but could hurt a user.
    looked up. The ticket settled the rank, but the mark would at least be a hint.
 5. **Two files with one name can never be accepted.** Python modules a/_utils.so and b/_utils.so share only
    `PyInit__utils`. They're MEDIUM rivals, so that process always exits with 1.
+
+## 2027-01-08, at 8851600
+A second review of the same code, so its bugs and questions are numbered on from the first one's.
+
+Tried on live processes, with glibc 2.36: C++'s unique symbols; libraries with no code; a preload that
+fails; logs after a `chdir`, a changed link or a `dlclose`; ten compiler and linker options; paths with
+spaces, newlines and bytes that aren't UTF-8; odd arguments and a full output device; and a stopped process.
+Java, Perl, Mesa, LLVM 14 with 15, and 398 system libraries at once were all read in full, the last in under a
+second. 6,000 damaged libraries gave no panic, and 500 runs beside threads that kept loading and unloading
+all gave exit code 1, as they should. 3,000 needed libraries took 1 s, and 30,000 mapped data files 6 s.
+2,000 libraries with a search folder each took 8 s, or 20 s once they were deleted. Containers, overlays,
+btrfs, 32-bit processes and other users' processes weren't tried.
+
+### Bug 3: a group is BOUND APART though the log shows one copy bound to the other's C++ static
+**Input.** Build this with `g++ -O2 -shared -fPIC -DN=1` as libcodec.so.1, with the version script
+`V1 { global: f; _Z*; };`, and with 2 for each 1 as libcodec.so.2. So only `g` has no tag.
+
+    inline int &version() { static int v = N; return v; }
+    extern "C" int f() { return version(); }
+    extern "C" int g() { return N; }
+
+driver.so needs libcodec.so.2, and calls `f` and `g`. viewer needs libcodec.so.1, and opens the driver with
+`RTLD_NOW | RTLD_DEEPBIND`, which is README.md's fix. Run it under `LD_DEBUG=bindings LD_DEBUG_OUTPUT=run
+LD_BIND_NOW=1`, and then `twocopies --bindings run.PID PID`.
+
+**Right answer.** A likely clash, with exit code 1. The driver's call of `f` returns 1, which is the other
+copy's value. g++ makes such a static a unique symbol, and the loader shares those by name, whatever their
+tags. The log says so, in this line, whose paths are shortened:
+
+    binding file libcodec.so.2 [0] to libcodec.so.1 [0]: normal symbol `_ZZ7versionvE1v' [V2]
+
+Rule 11 says that no clash is cleared while any of its bindings is crossed, and README.md's table says that
+BOUND APART means that every binding landed in its asker's own copy. The finer rule that a tagged binding only
+counts if its name collides allows this report, so the two rules disagree.
+
+**What it did.** BOUND APART, with only `driver.so => [2] (1): g`, and exit code 0. With no log it's HIGH.
+
+### Bug 4: `--accept` hides a crossed binding once the log's path for the wrong copy is out of date
+**Input.** r1/libcodec.so.1 and drv/libcodec.so.2 each export just `f`. viewer needs the first, and opens
+drv/driver.so by its full path. The driver needs the second, and both call `f`. Start viewer with
+`LD_LIBRARY_PATH=r1`, the log and `LD_BIND_NOW=1`, and have it call `chdir("/")`, as a daemon does. Run this
+before and after the `chdir`:
+
+    twocopies --accept libcodec.so.1,libcodec.so.2 --bindings run.PID PID
+
+**Right answer.** Exit code 1 both times, by rule 11. The driver's `f` is bound to libcodec.so.1 throughout,
+and the log hasn't changed. README.md says that a path that leads nowhere is shown as the log spells it.
+
+**What it did.** CROSSED before. Afterwards it says `found 0 likely clashes (1 accepted).`, with exit code 0,
+and the binding isn't shown. Without `--accept` it's HIGH, with `driver.so => r1/libcodec.so.1 (1): f`. The
+same happens with no `chdir`, if the library was found through a link `current`, which a new release then
+points at another folder.
+
+### Bug 5: a library with no code vanishes from the report when it's overwritten
+**Input.** Build `const int table[] = {1};` with `cc -shared -fPIC -nostdlib` as libtable.so.1, and with 2 as
+libtable.so.2. driver.so needs the second, and reads `table`. A program opens libtable.so.1 with `RTLD_GLOBAL`,
+and then the driver. All of the files are older than the process. It's HIGH, or CROSSED with a log. A second
+later, run `cp new.so libtable.so.2`, where new.so may be an exact copy of it.
+
+**Right answer.** libtable.so.2 is LEFT OUT, with exit code 3, by rules 3 and 8. README.md says that a file
+that's older than the process is left out after any change. That's what happens after `rm` or
+`dd conv=notrunc`, or after the same `cp` if the library was built without `-nostdlib`.
+
+**What it did.** `Compared 5 of 5 loaded files, and found 0 likely clashes.`, with exit code 0, with or without
+the log. Before, it was 6 of 6. The file is still in the process's map, but the report doesn't mention it.
+
+### Bug 6: a preload that failed is shown as a sure step of a chain
+**Input.** The files of bug 4, with no log. Start viewer with `LD_PRELOAD=libcodec.so.2`, as someone might to
+work around the clash. Only the driver's own search path has that file, so the loader prints `cannot be
+preloaded ... ignored`, and the file comes in later, for the driver.
+
+**Right answer.** The chain is from driver.so, which `needs libcodec.so.2`, or at least the preload is marked as
+a guess (rule 4). README.md's cases of a wrong unmarked step don't include this one.
+
+**What it did.** `from viewer (the program)`, then `preloads libcodec.so.2 => this file`, with no mark. That's
+the same chain as when the preload works, though `f` returns 1 in one process and 2 in the other. The rank and
+the exit code are right.
+
+### Two more inputs for bug 2, with no `dlsym` of the name and no `dlmopen`
+Each has bug 2's two libraries, and no `LD_BIND_NOW`. Each gives BOUND APART and exit code 0 after the last
+`dlopen`, and `draw` then returns 1, from the wrong copy. viewer needs neither library.
+- The driver also has `f` in a table, as in `int (*ops[])(void) = {f};`. viewer opens the driver lazily, and then
+  libcodec.so.1 with `RTLD_GLOBAL`. The log has the table's binding, and the call's is yet to be made.
+- viewer opens the driver with `RTLD_NOW` and closes it. Then it opens libcodec.so.1 with `RTLD_GLOBAL`, and the
+  driver again, lazily. README.md does say that lines from before a `dlclose` count.
+
+### For the owner to decide
+Each of these follows README.md and NOTES.md, but could hurt a user.
+
+6. **Different tags don't keep C++'s unique symbols apart.** Take bug 3's libraries without `g`, so that every
+   name is tagged. The driver's `f` still returns the other copy's value, and doesn't with `-fno-gnu-unique`. The
+   group is KEPT APART, with exit code 0, even with the log. SPEC.md and rule 2 ask for that, and README.md only
+   warns of calls with no tag. Should a unique symbol be an exception, or at least be marked?
+7. **A changed link can turn CROSSED into BOUND APART.** A program opens libcodec.so, a link to libcodec.so.1,
+   with `RTLD_GLOBAL`, and then a driver that needs libcodec.so.2. It's CROSSED. After `ln -sfn libcodec.so.2
+   libcodec.so`, the same log gives `driver.so => [2]`, no mark of a guess, and exit code 0, even with
+   `LD_BIND_NOW=1`. Should a path through a link that's newer than the process clear anything?
+8. **Two kinds of rewrite get a file's new symbols used,** which SPEC.md says never happens. A library that's
+   newer than the process is left out after `dd conv=notrunc`, but once `cat` has read it, it's compared again,
+   as UNSURE, with exit code 3. And on tmpfs, renaming an export through a shared mapping turns MEDIUM into exit
+   code 0, with no warning. On ext4 that one was noticed.
+9. **A hard link hides a clash.** After `ln libcodec.so.2 backup`, as some backup tools and package managers do,
+   a HIGH group is gone for the life of the process. The file is LEFT OUT, and the exit code goes from 1 to 3, so
+   a check that only fails on 1 passes.
