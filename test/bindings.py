@@ -1,11 +1,10 @@
 #!/usr/bin/env python3
 """Tries --bindings on live processes, with the logs that the real loader writes for them."""
 import os
-import re
 import subprocess
 from pathlib import Path
 
-from harness import LOADER, Host, expect_lines, library, require_tools, run_tests
+from harness import LOADER, Host, expect_lines, expect_paragraph, library, require_tools, run_tests
 
 CODEC = "int f(void) { return 1; } int g(void) { return 2; }"
 CALLER = "int f(void), g(void); int call_f(void) { return f(); } int call_g(void) { return g(); }"
@@ -34,8 +33,7 @@ def expect_bindings(host, exit_code, rank, *lines):
     """Checks the rivals' rank and their whole paragraph, and returns the report."""
     report = host.report(exit_code, "--bindings", log_of(host))
     expect_lines(report, f"1. {rank}: rival versions of one library")
-    paragraph = re.search(r"\n\n  Bindings:\n((?:      .*\n)+)", report)
-    assert paragraph and paragraph[1] == "".join(f"      {line}\n" for line in lines), report
+    expect_paragraph(report, *lines)
     assert f"found {exit_code} likely clash" in report, report
     return report
 

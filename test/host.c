@@ -15,11 +15,19 @@ static void *idle(void *unused) {
   for (;;) pause();
 }
 
+static void *plugin;  // the file that was last opened with 'o', 'd', 'l' or 'z'
+
+static const char *open_plugin(const char *path, int flags) {
+  return (plugin = dlopen(path, flags)) ? "ok" : dlerror();
+}
+
 static const char *load(char command, const char *path) {
-  if (command == 'o') return dlopen(path, RTLD_NOW) ? "ok" : dlerror();
+  if (command == 'o') return open_plugin(path, RTLD_NOW);
   if (command == 'n') return dlmopen(LM_ID_NEWLM, path, RTLD_NOW) ? "ok" : dlerror();
-  if (command == 'd') return dlopen(path, RTLD_NOW | RTLD_DEEPBIND) ? "ok" : dlerror();
-  if (command == 'l') return dlopen(path, RTLD_LAZY | RTLD_GLOBAL) ? "ok" : dlerror();
+  if (command == 'd') return open_plugin(path, RTLD_NOW | RTLD_DEEPBIND);
+  if (command == 'l') return open_plugin(path, RTLD_LAZY | RTLD_GLOBAL);
+  if (command == 'z') return open_plugin(path, RTLD_LAZY);
+  if (command == 's') return dlsym(plugin, path) ? "ok" : dlerror();
   if (command == 'c') return chdir(path) ? "no folder" : "ok";
 
   // 'e' writes over the environment, as a process does to make room for a title.

@@ -1,0 +1,55 @@
+#!/usr/bin/env python3
+"""Checks on live processes that a log only clears a group whose calls are all known to be safe."""
+from harness import Host, expect_lines, expect_paragraph, library, require_tools, run_tests
+
+BUNDLED, SYSTEM = "r1/libcodec.so.1", "sys/libcodec.so.2"
+DRIVER = "int f(void); int draw(void) { return f(); }"
+LIST = "--accept", "libcodec.so.1,libcodec.so.2"
+LOG = {"LD_DEBUG": "bindings", "LD_DEBUG_OUTPUT": "run", "LD_LIBRARY_PATH": "r1"}
+BIND_NOW = {**LOG, "LD_BIND_NOW": "1"}
+DEEP, NAMESPACE, LAZY, DLSYM = b"d", b"n", b"z", b"s"
+NOT_CLEARED = "not cleared: start the process with LD_BIND_NOW=1"
+
+
+def build(codec="int f(void) { return N; }", driver=DRIVER):
+    """N is each copy's number, and the driver needs [2]."""
+    library(BUNDLED, codec, "-DN=1")
+    library(SYSTEM, codec, "-DN=2")
+    library("driver.so", driver, SYSTEM, "-Wl,-z,lazy,-rpath,$ORIGIN/sys")
+
+
+def with_log(host):
+    return "--bindings", f"run.{host.process.pid}"
+
+
+def expect_group(host, exit_code, rank, *lines):
+    """Checks the rivals' rank and their whole paragraph, which the list mustn't change."""
+    report = host.report(exit_code, *with_log(host))
+    expect_lines(report, f"1. {rank}: rival versions of one library")
+    expect_paragraph(report, *lines)
+    assert host.report(exit_code, *with_log(host), *LIST) == report
+
+
+def test_only_ld_bind_now_shows_that_no_call_is_still_to_be_bound():
+    build()
+    asked = [(LAZY, "./driver.so"), (DLSYM, "f")]
+    twice = [(LAZY, "./driver.so"), (NAMESPACE, "./driver.so")]
+    deep = [(DEEP, "./driver.so")]
+    own, crossed = "driver.so => [2] (1): f", "driver.so => [1] instead of [2] (1): f"
+    for env, steps, *expected in [
+        (LOG, asked, 1, "HIGH", own, NOT_CLEARED),
+        ({**LOG, "LD_BIND_NOW": ""}, asked, 1, "HIGH", own, NOT_CLEARED),
+        (LOG, twice, 1, "HIGH", own, NOT_CLEARED),
+        (LOG, deep, 1, "HIGH", own, NOT_CLEARED),
+        (BIND_NOW, deep, 0, "BOUND APART", own),
+        (BIND_NOW, asked, 1, "CROSSED", crossed, own),
+        (LOG, asked[:1], 1, "HIGH", "driver.so not in the log (1): f"),
+    ]:
+        with Host(BUNDLED, env=env) as host:
+            for step in steps:
+                host.send_as_spelled(*step)
+            expect_group(host, *expected)
+
+
+require_tools("cc")
+run_tests(globals())
