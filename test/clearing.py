@@ -1,5 +1,8 @@
 #!/usr/bin/env python3
 """Checks on live processes that a log only clears a group whose calls are all known to be safe."""
+import itertools
+from pathlib import Path
+
 from harness import Host, expect_lines, expect_paragraph, library, require_tools, run_tests
 
 BUNDLED, SYSTEM = "r1/libcodec.so.1", "sys/libcodec.so.2"
@@ -7,7 +10,7 @@ DRIVER = "int f(void); int draw(void) { return f(); }"
 LIST = "--accept", "libcodec.so.1,libcodec.so.2"
 LOG = {"LD_DEBUG": "bindings", "LD_DEBUG_OUTPUT": "run", "LD_LIBRARY_PATH": "r1"}
 BIND_NOW = {**LOG, "LD_BIND_NOW": "1"}
-DEEP, NAMESPACE, LAZY, DLSYM = b"d", b"n", b"z", b"s"
+NOW, DEEP, NAMESPACE, LAZY, GLOBAL, DLSYM, CLOSE = b"o", b"d", b"n", b"z", b"g", b"s", b"u"
 NOT_CLEARED = "not cleared: start the process with LD_BIND_NOW=1"
 
 
@@ -49,6 +52,36 @@ def test_only_ld_bind_now_shows_that_no_call_is_still_to_be_bound():
             for step in steps:
                 host.send_as_spelled(*step)
             expect_group(host, *expected)
+
+
+def is_cleared(host):
+    codes = [host.examine(*with_log(host), *options).returncode for options in [(), LIST]]
+    assert set(codes) <= {0, 1}, codes
+    return 0 in codes
+
+
+def test_after_an_all_clear_nothing_is_left_to_bind_and_the_driver_gets_its_own_copy():
+    """The process itself says what's right, by making the call."""
+    earlier = [[], [(NOW, "./driver.so"), (CLOSE, "")]]
+    later = [[], [(DLSYM, "f")], [(NAMESPACE, "./driver.so")]]
+    cleared = 0
+    for table in "", "int (*ops[])(void) = {f};":
+        build(driver=DRIVER + table)
+        for env, before, way, after, rival_at in itertools.product(
+            [LOG, BIND_NOW], earlier, [LAZY, DEEP], later, [0, 1]
+        ):
+            parts = [before, [(way, "./driver.so")], after]
+            parts[rival_at] = parts[rival_at] + [(GLOBAL, BUNDLED)]
+            with Host(env=env) as host:
+                for step in itertools.chain(*parts):
+                    host.send_as_spelled(*step)
+                if is_cleared(host):
+                    cleared += 1
+                    log = Path(with_log(host)[1])
+                    bound = log.read_text().count("`f'")
+                    assert host.call("draw") == 2, (env, table, parts)
+                    assert log.read_text().count("`f'") == bound, (env, table, parts)
+    assert cleared >= 24, cleared  # Deep binding with LD_BIND_NOW is always safe.
 
 
 require_tools("cc")

@@ -84,6 +84,11 @@ class Host:
     def map(self, path, as_if_loaded):
         self.send(b"w" if as_if_loaded else b"r", path)
 
+    def call(self, name):
+        """Returns the value of a function in the file that was last opened."""
+        self.process.stdin.write(b"v" + name.encode() + b"\0")
+        return int(self.process.stdout.readline())
+
     def answer_to(self, name):
         """Returns the file that the loader gave for a name. It keeps to its first answer."""
         self.process.stdin.write(b"q" + os.fsencode(name) + b"\0")

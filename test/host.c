@@ -27,7 +27,9 @@ static const char *load(char command, const char *path) {
   if (command == 'd') return open_plugin(path, RTLD_NOW | RTLD_DEEPBIND);
   if (command == 'l') return open_plugin(path, RTLD_LAZY | RTLD_GLOBAL);
   if (command == 'z') return open_plugin(path, RTLD_LAZY);
+  if (command == 'g') return dlopen(path, RTLD_NOW | RTLD_GLOBAL) ? "ok" : dlerror();
   if (command == 's') return dlsym(plugin, path) ? "ok" : dlerror();
+  if (command == 'u') return dlclose(plugin) ? dlerror() : "ok";
   if (command == 'c') return chdir(path) ? "no folder" : "ok";
 
   // 'e' writes over the environment, as a process does to make room for a title.
@@ -48,6 +50,14 @@ static const char *load(char command, const char *path) {
     else if (fork() == 0) _exit(function());
     else wait(NULL);
     return "ok";
+  }
+
+  // 'v' gives the value that a function of the plug-in returns.
+  if (command == 'v') {
+    static char value[16];
+    int (*function)(void) = dlsym(plugin, path);
+    sprintf(value, "%d", function());
+    return value;
   }
 
   // 'q' asks which loaded file the loader gives for a name, and loads nothing.
