@@ -1,12 +1,7 @@
 # Notes
 
 ## Open questions
-- Does accepting a group count as clearing it, under rule 11? Today it does, since the clash would stop
-  being likely and its Bindings paragraph would go. So with `--bindings`, a covered HIGH or MEDIUM group
-  isn't accepted while a line of that paragraph is crossed, `not in the log` or a guess. The price is
-  that a deliberate override, whose bindings are crossed, can only be accepted in a run with no log.
-- Should accepted rivals keep their chains? Today they don't, unless `--all` is given, since no other
-  LOW group has them.
+None.
 
 ## Rules that always hold
 1. A file is never its own rival, however many times it's mapped and under however many names.
@@ -24,9 +19,12 @@
    group's files.
 10. A group is CROSSED only if this process's log shows a binding that missed its asker's own copy.
 11. No clash is cleared while any of its bindings is crossed, missing from the log, or a guess.
+    Accepting a group counts as clearing it.
 12. A group is only accepted if one list names every one of its files, so a further copy is never
     hidden.
 13. Accepting a group changes no other group's rank, and takes no group out of the report.
+14. A log never clears a group while one of its calls is still to be bound, or isn't known to have
+    landed in the group.
 
 ## Other rules
 - A file counts as loaded if it has a private mapping that's executable or has been written to. One
@@ -79,6 +77,8 @@
 - The id that a process logs in another PID namespace doesn't count.
 - In a group that gets the Bindings paragraph, a logged binding with no tag counts even if tags keep its
   name apart. One with a tag only counts if its name collides.
+- LD_BIND_NOW is read from the environment that the process was started with, and if it's there twice the
+  last one counts. Linking with `-z now` or opening with RTLD_NOW doesn't take its place.
 - `--accept` goes by the rank that a group has after the log, so a CROSSED or BOUND APART group stays
   as it is.
 - For `--accept`, the last part of a path is as the report gives it, without ` (deleted)`. A file's

@@ -25,7 +25,7 @@ data Step { asker: File, answer: File, is_guess: Bool }
 // None stands for a path that leads to no file that was read.
 data Logged { asker: File?, target: File?, word: Word }
 
-data World { files: [DrawnFile; 4], steps: [Step?; 4], other_lines: [Logged?; 2] }
+data World { files: [DrawnFile; 4], steps: [Step?; 4], other_lines: [Logged?; 2], binds_now: Bool }
 
 fn World.path(self, file: Size?) -> Text {
   index = file else return "./gone.so"
@@ -64,7 +64,7 @@ fn World.snapshot(self) -> Snapshot {
     bindings.get_or_insert(line.word.symbol, []).push(binding)
   }
 
-  Snapshot { pid: 42, files, program: none, requests, bindings }
+  Snapshot { pid: 42, files, program: none, requests, bindings, binds_now: @binds_now }
 }
 
 fn World.answers(self, group: Group, asked: Word) -> List<Size> {
@@ -161,18 +161,21 @@ fn World.verdict(self, group: Group, lists: [Listed]) -> List<Text> {
     (not row.is_crossed, "{row.heading} ({names.size}): {names.join(", ")}{note}")
   }))
 
-  var verdict: List<Text> = [rank]
+  paragraph = lines.keys().sorted().map(line => line.1)
   if group.kinship is :rivals and rows.any(row => row.is_crossed and not row.is_guess) {
-    verdict = ["CROSSED"]
-  } else if rows.size > 0 and rows.all(row => row.is_own and not row.is_guess) {
-    verdict = ["BOUND APART"]
-  } else if (rank == "HIGH" or rank == "MEDIUM")
-      and lists.any(listed => group.files.all(file => listed[file]))
-      and not rows.any(row => row.is_crossed or row.is_missing or row.is_guess) {
-    return ["LOW", "accepted"]
+    return ["CROSSED"] + paragraph
   }
 
-  verdict + lines.keys().sorted().map(line => line.1)
+  is_apart = rows.size > 0 and rows.all(row => row.is_own and not row.is_guess)
+  is_accepted = (rank == "HIGH" or rank == "MEDIUM")
+    and lists.any(listed => group.files.all(file => listed[file]))
+    and not rows.any(row => row.is_crossed or row.is_missing or row.is_guess)
+  if (is_apart or is_accepted) and rows.size > 0 and not @binds_now {
+    return [rank] + paragraph + ["not cleared: start the process with LD_BIND_NOW=1"]
+  }
+
+  if is_apart { return ["BOUND APART"] + paragraph }
+  if is_accepted { ["LOW", "accepted"] } else { [rank] + paragraph }
 }
 
 fn printed_verdicts(text: Str) -> List<List<Text>> {
@@ -200,7 +203,7 @@ test "the ranks and the paragraphs are those of the plain rules" (
     taken = world.snapshot()
     lists = drawn_lists.filter_map(listed => listed)
     parsed = lists.map(listed => accept_list.parse(world.argument(listed)))
-    groups = clashes.find(taken.files, taken.requests, taken.bindings, parsed)
+    groups = clashes.find(taken.files, taken.requests, taken.bindings, parsed, taken.binds_now)
     printed = printed_verdicts(report.render(taken, groups, shows_all: true))
     expect printed.sorted()
       == clashes.find(taken.files).map(group => world.verdict(group, lists)).sorted()

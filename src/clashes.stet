@@ -31,6 +31,7 @@ pub type Group {
   pub readonly names: List<SharedName>,
   pub readonly calls: List<Call>,  // empty unless there's a log, and the names make a clash likely
   pub readonly is_accepted: Bool = false,  // It would be HIGH or MEDIUM, but the user knows of it.
+  pub readonly is_held_back: Bool,  // With LD_BIND_NOW, it would be BOUND APART or accepted.
 }
   // A group is called safe exactly when none of its names collides.
   claim (@risk is :kept_apart) == every name in @names { name.colliding.is_empty() }
@@ -52,7 +53,10 @@ pub type Group {
   claim (@risk is :crossed)
     == (@kinship is :rivals and any call in @calls { call.is_surely_crossed() })
   claim (@risk is :bound_apart)
-    == (not @calls.is_empty() and every call in @calls { call.is_surely_own() })
+    == (not @is_held_back
+      and not @calls.is_empty()
+      and every call in @calls { call.is_surely_own() })
+  claim if @is_held_back { @risk is :high | :medium and not @calls.is_empty() }
   // An accepted group is LOW, and none of its calls is crossed, missing from the log, or a guess.
   claim if @is_accepted {
     @risk is :low and every call in @calls {
@@ -88,11 +92,17 @@ spec fn is_kept(before: Group, after: Group) -> Bool {
     and if after.is_accepted { before.risk is :high | :medium } else { after.risk == before.risk }
 }
 
+// A line of the log may be from `dlsym` or another load, while the call is still to be bound.
+spec fn heeds_lazy_binding(group: Group, binds_now: Bool) -> Bool {
+  if binds_now { not group.is_held_back } else { group.calls.is_empty() or group.risk.is_likely }
+}
+
 pub fn find(
   files: [LoadedFile],
   requests: [Request] = [],
   bindings: Bindings? = none,
   lists: [AcceptList] = [],
+  binds_now: Bool = false,
 ) -> List<Group> {
   // A group is never listed below one with a lower risk.
   claim every i in 1..result.size { result[i - 1].risk.rank <= result[i].risk.rank }
@@ -142,6 +152,9 @@ pub fn find(
     }
   }
 
+  // No group with a line of bindings is cleared without LD_BIND_NOW, and none is held back with it.
+  claim every group in result { heeds_lazy_binding(group, binds_now) }
+
   // A group is only accepted if one list names every one of its files.
   claim every group in result {
     if group.is_accepted {
@@ -150,7 +163,7 @@ pub fn find(
   }
 
   // Groups are ranked without the lists. None is then lost, and only an accepted one changes rank.
-  claim any gather(_, _, _) returned ranked {
+  claim any gather(_, _, _, _) returned ranked {
     result.size == ranked.size and every before in ranked {
       any after in result { is_kept(before, after) }
     }
@@ -158,8 +171,8 @@ pub fn find(
 
   names = collisions.shared_names(files)
   tracer = if bindings is some(logged) { some(Tracer(files, requests, logged)) } else { none }
-  var groups = gather(names, families.label(files, names), tracer)
-  accept_known(edit groups, lists, files)
+  var groups = gather(names, families.label(files, names), tracer, binds_now)
+  accept_known(edit groups, lists, files, binds_now)
   groups.sort_by(
     group => (
       group.risk.rank,
@@ -181,7 +194,7 @@ pub fn find(
 
 // A family's group has the names that its members share. A name that's exported by several families
 // also goes in a group for all of its owners.
-fn gather(names: [SharedName], family_of: [Size], tracer: Tracer?) -> List<Group> {
+fn gather(names: [SharedName], family_of: [Size], tracer: Tracer?, binds_now: Bool) -> List<Group> {
   proved require every name in names { is_in_two_files(name.colliding + name.kept_apart) }
   claim every name in names {
     any group in result { has_all_of(group.names, name) }
@@ -189,6 +202,7 @@ fn gather(names: [SharedName], family_of: [Size], tracer: Tracer?) -> List<Group
 
   claim every group in result { are_parts_of(group.names, names) }
   claim every group in result { is_traced(group, tracer) and not group.is_accepted }
+  claim every group in result { heeds_lazy_binding(group, binds_now) }
 
   var by_home = Map<Home, List<SharedName>>()
   for at, name in names {
@@ -213,7 +227,7 @@ fn gather(names: [SharedName], family_of: [Size], tracer: Tracer?) -> List<Group
     }
   }
 
-  by_home.map((home, shared) => new_group(home.kinship(), shared, family_of, tracer))
+  by_home.map((home, shared) => new_group(home.kinship(), shared, family_of, tracer, binds_now))
 }
 
 // Which group a name goes in.
@@ -247,8 +261,15 @@ fn split(name: SharedName, family_of: [Size]) -> List<(Home, SharedName)> {
   pieces
 }
 
-fn new_group(kinship: Kinship, names: [SharedName], family_of: [Size], tracer: Tracer?) -> Group {
+fn new_group(
+  kinship: Kinship,
+  names: [SharedName],
+  family_of: [Size],
+  tracer: Tracer?,
+  binds_now: Bool,
+) -> Group {
   claim result.names == names and is_traced(result, tracer) and not result.is_accepted
+  claim heeds_lazy_binding(result, binds_now)
 
   risk = match kinship {
     :rivals => rivals_risk(names)
@@ -257,7 +278,16 @@ fn new_group(kinship: Kinship, names: [SharedName], family_of: [Size], tracer: T
 
   files = files_of(all_definitions(names))
   calls = if risk.is_likely and tracer is some(log) { log.calls(names, files) } else { [] }
-  Group { kinship, risk: logged_risk(kinship, calls) else risk, files, names, calls }
+  logged = logged_risk(kinship, calls) else risk
+  is_held_back = logged is :bound_apart and not binds_now
+  Group {
+    kinship,
+    risk: if is_held_back { risk } else { logged },
+    files,
+    names,
+    calls,
+    is_held_back,
+  }
 }
 
 // Returns none if the log doesn't settle the matter.
@@ -268,21 +298,34 @@ fn logged_risk(kinship: Kinship, calls: [Call]) -> Risk? {
   if is_clear and not calls.is_empty() { :bound_apart } else { none }
 }
 
-fn accept_known(edit groups: List<Group>, lists: [AcceptList], files: [LoadedFile]) {
-  proved require every group in groups { not group.is_accepted }
+fn accept_known(
+  edit groups: List<Group>,
+  lists: [AcceptList],
+  files: [LoadedFile],
+  binds_now: Bool,
+) {
+  proved require every group in groups {
+    not group.is_accepted and heeds_lazy_binding(group, binds_now)
+  }
+
+  claim every group in groups { heeds_lazy_binding(group, binds_now) }
   claim groups.size == (old groups).size
   claim every at, group in groups {
     is_kept((old groups)[at], group)
       and (not group.is_accepted or any list in lists { list.names_each(group.files, files) })
   }
 
-  for edit group in groups { group.accept_if_known(lists, files) }
+  for edit group in groups { group.accept_if_known(lists, files, binds_now) }
 }
 
 // Accepting a group clears it, so it mustn't hide what the log says against that.
-fn Group.accept_if_known(edit self, lists: [AcceptList], files: [LoadedFile]) {
-  if @risk is not :high | :medium or @calls.any(call => call.forbids_clearing()) { return }
+fn Group.accept_if_known(edit self, lists: [AcceptList], files: [LoadedFile], binds_now: Bool) {
+  if @risk is not :high | :medium or @is_held_back { return }
+  if @calls.any(call => call.forbids_clearing()) { return }
   if not lists.any(list => list.covers(@files, files)) { return }
+
+  @is_held_back = not binds_now and not @calls.is_empty()
+  if @is_held_back { return }
 
   @risk = :low
   @is_accepted = true

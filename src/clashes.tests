@@ -137,7 +137,7 @@ test "a log moves groups to the new ranks, and only those that were likely" {
     files += [exporting(first, word, lookups: name), exporting(second, word)]
   }
 
-  expect find(files, [], bindings)
+  expect find(files, [], bindings, binds_now: true)
       .map(group => "{group.risk.name} {group.files} {group.calls.size}")
     == [
       "crossed [8, 9] 1",
@@ -153,7 +153,7 @@ test "a guess neither shows a clash nor clears one" {
   requests = [Request { asker: 2, answer: 1, name: "z.so.2", manner: :needed, is_guess: true }]
   bindings: Bindings =
     Map.of_pairs([("f", [Binding { asker: :file(2), target: :file(each(0, 1)) }])])
-  expect find(files, requests, bindings).map(group => group.risk) == [:high]
+  expect find(files, requests, bindings, binds_now: true).map(group => group.risk) == [:high]
 }
 
 test "an untagged binding of a name that tags keep apart counts, unless all of the names are" {
@@ -167,7 +167,8 @@ test "an untagged binding of a name that tags keep apart counts, unless all of t
 
   requests = [Request { asker: 2, answer: 1, name: "z.so.2", manner: :needed, is_guess: false }]
   bindings: Bindings = Map.of_pairs([("g", [Binding { asker: :file(2), target: :file(target) }])])
-  expect find(files, requests, bindings).map(group => (group.risk, group.calls.size))
+  expect find(files, requests, bindings, binds_now: true)
+      .map(group => (group.risk, group.calls.size))
     == [(risk, call_count)]
 }
 
@@ -239,6 +240,7 @@ test "a group isn't accepted while a binding is crossed, missing from the log, o
   requests = [Request { asker: 2, answer: 1, name: "it", manner: :needed, is_guess }]
   bindings: Bindings =
     Map.of_pairs([("f", [Binding { asker: :file(asker), target: :file(target) }])])
-  groups = find(files, requests, bindings, [accept_list.parse("z.so.1,z.so.2,other.so")])
+  groups =
+    find(files, requests, bindings, [accept_list.parse("z.so.1,z.so.2,other.so")], binds_now: true)
   expect groups.map(group => (group.risk, group.is_accepted)) == [(risk, risk is :low)]
 }

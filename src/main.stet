@@ -18,6 +18,7 @@ claim never uses programs
 // file was left out or is unsure (too new to rule out a rewrite), and with 0 if none is.
 // NAMES is a list such as libz.so.1,libz.so.2, with each file's soname, or else its file name.
 // A group isn't accepted while LOG leaves one of its bindings crossed, missing or a guess.
+// LOG only clears a group, or lets it be accepted, if the process was started with LD_BIND_NOW=1.
 data Options {
   pid: process.Pid,     // the process to examine, or any of its threads
   all: Bool,            // show every name and every chain, and don't cut long lists short
@@ -52,10 +53,11 @@ fn main() -> u8 {
   // Unless there's an error, the report and the exit code both come from all of the snapshot's
   // groups.
   claim result == 2 or any process.take_snapshot(_, _) returned taken {
-    any clashes.find(files, requests, bindings, _) returned found {
+    any clashes.find(files, requests, bindings, _, binds_now) returned found {
       identical(files, taken.files)
         and identical(requests, taken.requests)
         and identical(bindings, taken.bindings)
+        and binds_now == taken.binds_now
         and result == exit_code(taken, found)
         and any report.render(shown, listed, _) returned text {
           identical(shown, taken)
@@ -81,7 +83,8 @@ fn main() -> u8 {
     }
   }
 
-  groups = clashes.find(snapshot.files, snapshot.requests, snapshot.bindings, lists)
+  groups =
+    clashes.find(snapshot.files, snapshot.requests, snapshot.bindings, lists, snapshot.binds_now)
   io.write_stdout(report.render(snapshot, groups, shows_all: options.all)) catch e {
     // A reader such as `head` may leave early, and that doesn't change the verdict.
     if e.reason is not :closed { return report_error("the report is incomplete: {e}") }

@@ -265,6 +265,7 @@ fn report_on(
   wanted: Str,
   log: Str,
   options: Str = "",
+  environ: Str = "LD_BIND_NOW=1\0",
 ) -> CommandResult {
   var files: List<(Str, Library)> = [
     ("/app/viewer", Library { needed: ["libcodec.so.1"] }),
@@ -279,6 +280,7 @@ fn report_on(
   var run = CommandResult {}
   with_process(files, () => {
     scenarios.write_file("run.log", log)
+    scenarios.write_file("/proc/42/environ", environ)
     run = run_command("{options} --bindings run.log 42")
   })
 
@@ -429,4 +431,41 @@ test "an accepted group has no Bindings paragraph, and one that the log holds ba
   log = bound("./gone.so", "/app/libcodec.so.1", "f")
   run = report_on(["/usr/a.so"], "f", wanted, log, "--all --accept libcodec.so.1,libcodec.so.2")
   expect run.exit_code == exit_code and binding_lines(run) == lines
+}
+
+const not_cleared = "not cleared: start the process with LD_BIND_NOW=1"
+
+test "a group that only lacks LD_BIND_NOW says so, even after a list that's cut" with scenarios {
+  plugins = List.filled_by(11, number => "/usr/plugin{number.zero_pad(2)}.so")
+  log = plugins.map(path => bound(path, "/usr/libcodec.so.2", "f")).join("")
+  environ = each("", "LD_BIND_NOW=\0", "OLD_LD_BIND_NOW=1\0", "LD_BIND_NOW=1\0LD_BIND_NOW=\0")
+  run = report_on(plugins, "f", "f", log, "", environ)
+  expect run.exit_code == 1 and run.stdout.contains("\n1. HIGH: ")
+  expect binding_lines(run)[10..] == ["... and 1 more, which --all lists", not_cleared]
+  expect report_on(plugins, "f", "f", log, "", "LD_BIND_NOW=0\0").exit_code == 0
+}
+
+test "accepting only needs LD_BIND_NOW if the group has a line" with scenarios {
+  held_back: List<Text> = ["./gone.so => [1] (1): f", not_cleared]
+  (name, exit_code, lines) = each(("other", 0, List<Text>()), ("f", 1, held_back))
+  log = bound("./gone.so", "/app/libcodec.so.1", name)
+  run = report_on([], "f", "", log, "--accept libcodec.so.1,libcodec.so.2", environ: "")
+  expect run.exit_code == exit_code and binding_lines(run) == lines
+}
+
+test "with both options, a mistake names what was wrong, and prints no report" with scenarios {
+  list = "libcodec.so.1,libcodec.so.2"
+  (arguments, named) = each(
+    ("--accept {list} --bindings missing.log 99999999", "missing.log"),
+    ("--bindings run.log --accept {list}, 99999999", "{list},"),
+    ("--accept {list} --bindings run.log 99999999", "99999999"),
+    ("--bindings run.log --accept {list}", "PID"),
+  )
+
+  with_rivals(() => {
+    line = log_line("/usr/libcodec.so.2", "r1/libcodec.so.1", "_ZZ7versionvE1v@V2", 99999999)
+    scenarios.write_file("run.log", line)
+    run = run_command(arguments)
+    expect run.exit_code == 2 and run.stdout == "" and run.stderr.contains(named)
+  })
 }

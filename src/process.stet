@@ -79,7 +79,7 @@ fn read_process(id: Pid, take log: BindingLog?) -> Snapshot {
     bindings = target.read_bindings(given, pid, files, program, is_through_loader)
   }
 
-  Snapshot { pid, files, program, requests: resolved, bindings }
+  Snapshot { pid, files, program, requests: resolved, bindings, binds_now: environment.binds_now }
 }
 
 fn Target.read_bindings(

@@ -208,6 +208,9 @@ fn Report.add_bindings(edit self, group: Group) {
   @paragraph("  Bindings:")
   @add_list(crossed.sorted(), crossed.size)
   @add_list(others.sorted(), names_shown)
+  if group.is_held_back {
+    @line("      not cleared: start the process with LD_BIND_NOW=1")
+  }
 }
 
 fn Report.heading(self, call: Call, group: Group) -> Text {

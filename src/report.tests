@@ -54,7 +54,7 @@ test "files that are bound apart keep their chains, even if they aren't rivals" 
   files = [exporting("/app", "f", "f"), exporting("/other.so", "f")]
   bindings: Bindings = Map.of_pairs([("f", [Binding { asker: :file(0), target: :file(0) }])])
   snapshot = Snapshot { pid: 42, files, program: 0, requests: [], bindings }
-  text = render(snapshot, clashes.find(files, [], bindings), shows_all: false)
+  text = render(snapshot, clashes.find(files, [], bindings, binds_now: true), shows_all: false)
   expect text.contains("1. BOUND APART: files with") and text.contains("\n      the program\n")
 }
 

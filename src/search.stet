@@ -8,6 +8,7 @@ pub data Environment {
   library_path: Text? = none,
   program_path: Text? = none,  // as it was given to the loader, if that was run as a command
   preloads: List<Text> = [],
+  binds_now: Bool = false,               // LD_BIND_NOW has every name bound as its file is loaded.
   cache: Map<Text, List<Text>> = Map(),  // the system's libraries, by name
 }
 
@@ -23,6 +24,7 @@ pub fn Environment.parse(environ: [u8], preload_file: [u8], cache: [u8]) -> Envi
       .split_in(preload_separators)
       .filter(name => name != "")
       .map(name => "{name}"),
+    binds_now: variable(environ, "LD_BIND_NOW") is some(value) and value != "",
     // The loader also does without a cache that it can't read.
     cache: parse_cache(cache) else Map(),
   }

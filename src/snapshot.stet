@@ -14,6 +14,7 @@ pub data Snapshot {
   program: Size?,
   requests: List<Request>,
   bindings: Bindings? = none,  // none unless a log was given
+  binds_now: Bool = false,     // The process has LD_BIND_NOW, so no call is still to be bound.
 }
 
 pub fn Snapshot.is_complete(self) -> Bool { @files.all(file => file.contents is :library(_)) }

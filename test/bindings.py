@@ -10,6 +10,7 @@ CODEC = "int f(void) { return 1; } int g(void) { return 2; }"
 CALLER = "int f(void), g(void); int call_f(void) { return f(); } int call_g(void) { return g(); }"
 BUNDLED, SYSTEM = "app/libcodec.so.1", "sys/libcodec.so.2"
 NOW, DEEP, NAMESPACE, LAZY, CALL, CALL_IN_CHILD = b"o", b"d", b"n", b"l", b"x", b"f"
+BIND_NOW = {"LD_BIND_NOW": "1"}
 CROSSED, APART = "driver.so => [1] instead of [2] (2): f, g", "driver.so => [2] (2): f, g"
 
 
@@ -45,7 +46,7 @@ def test_deep_binding_or_a_namespace_clears_a_crossed_driver():
         ([NAMESPACE], 0, "BOUND APART", [APART]),
         ([NOW, NAMESPACE], 1, "CROSSED", [CROSSED, APART]),
     ]:
-        with viewer() as host:
+        with viewer(env=BIND_NOW) as host:
             for way in ways:
                 host.send_as_spelled(way, "./driver.so")
             report = expect_bindings(host, exit_code, rank, *lines)
@@ -97,7 +98,7 @@ def test_copies_with_one_name_leave_a_guess():
 
 
 def test_the_logs_tags_are_those_of_the_lookups():
-    with viewer(tag="V1") as host:
+    with viewer(tag="V1", env=BIND_NOW) as host:
         host.send_as_spelled(DEEP, "./driver.so")
         expect_bindings(host, 0, "BOUND APART", APART)
 
@@ -125,7 +126,7 @@ def test_the_program_under_any_name():
         (LOADER, [LOADER, "./host"]),
         (LOADER, [LOADER, "--argv0", "viewer", "./host"]),
     ]:
-        with viewer("caller.c", env={"LD_BIND_NOW": "1"}, argv=argv, executable=executable) as host:
+        with viewer("caller.c", env=BIND_NOW, argv=argv, executable=executable) as host:
             host.dlopen(SYSTEM)
             expect_bindings(host, 0, "BOUND APART", "host => [1] (2): f, g")
 
