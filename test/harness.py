@@ -59,11 +59,13 @@ class Host:
             argv, stdin=subprocess.PIPE, stdout=subprocess.PIPE, bufsize=0, env=env, executable=executable
         )
         assert self.process.stdout.readline() == b"ok\n"
+        self.pid = self.process.pid  # of the process that takes the commands
 
     def __enter__(self):
         return self
 
     def __exit__(self, *_):
+        self.process.stdin.close()  # This ends any process that it forked.
         self.process.kill()
         self.process.wait()
 
@@ -89,6 +91,13 @@ class Host:
         self.process.stdin.write(b"v" + name.encode() + b"\0")
         return int(self.process.stdout.readline())
 
+    def fork(self):
+        """Returns the id of a child that's clearly younger than any change so far."""
+        let_clock_tick()
+        self.process.stdin.write(b"k\0")
+        self.pid = int(self.process.stdout.readline())
+        return self.pid
+
     def answer_to(self, name):
         """Returns the file that the loader gave for a name. It keeps to its first answer."""
         self.process.stdin.write(b"q" + os.fsencode(name) + b"\0")
@@ -96,19 +105,19 @@ class Host:
 
     def mapped(self, paths):
         """Returns those of the paths that are in the memory map."""
-        with open(f"/proc/{self.process.pid}/maps") as lines:
+        with open(f"/proc/{self.pid}/maps") as lines:
             return {os.path.relpath(line.split()[-1]) for line in lines} & set(paths)
 
     def start_thread(self):
         """Returns the id of a thread that's clearly younger than any change so far."""
-        folder = f"/proc/{self.process.pid}/task"
+        folder = f"/proc/{self.pid}/task"
         earlier = set(os.listdir(folder))
         let_clock_tick()
         self.send(b"t", "")
         return (set(os.listdir(folder)) - earlier).pop()
 
     def examine(self, *options, thread=None):
-        command = [os.environ["PROGRAM"], *options, thread or str(self.process.pid)]
+        command = [os.environ["PROGRAM"], *options, str(thread or self.pid)]
         return subprocess.run(command, capture_output=True, text=True, timeout=120)
 
     def report(self, exit_code, *options):

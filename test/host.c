@@ -60,6 +60,14 @@ static const char *load(char command, const char *path) {
     return value;
   }
 
+  // 'k' forks, and the child gives its id and takes the later commands.
+  if (command == 'k') {
+    static char id[16];
+    if (fork() != 0) _exit(wait(NULL) < 0);
+    sprintf(id, "%d", getpid());
+    return id;
+  }
+
   // 'q' asks which loaded file the loader gives for a name, and loads nothing.
   if (command == 'q') {
     struct link_map *file = NULL;

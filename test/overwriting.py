@@ -1,0 +1,67 @@
+#!/usr/bin/env python3
+"""Checks on live processes that an overwritten library never passes without a warning."""
+import os
+import subprocess
+
+from harness import Host, expect_lines, let_clock_tick, library, require_tools, run_tests
+
+CODEC = "int f(void) { return 1; } int g(void) { return f(); }"
+REWRITES = ["cp new.so {}", "dd if=new.so of={} conv=notrunc status=none", ": > {}"]
+
+
+def viewer():
+    """Starts a program that needs libcodec.so.1, and opens libcodec.so.2."""
+    library("libcodec.so.1", CODEC)
+    library("libcodec.so.2", CODEC)
+    library("new.so", "int other(void) { return 0; }")
+    let_clock_tick()
+    host = Host("libcodec.so.1", "-Wl,-rpath,$ORIGIN")
+    host.dlopen("libcodec.so.2")
+    return host
+
+
+def overwrite(command, path):
+    let_clock_tick()
+    subprocess.run(command.format(path), shell=True, check=True)
+
+
+def listed_under(title, report):
+    """Returns the names of the files under LEFT OUT or UNSURE."""
+    section = report.partition(f"\n{title}: ")[2].partition("\nLEFT OUT: ")[0]
+    lines = section.splitlines()[1:]
+    return [os.path.basename(line.strip()) for line in lines if line and line[2] != " "]
+
+
+def end_parent(host):
+    host.process.kill()
+    host.process.wait()
+
+
+def test_a_forked_worker_leaves_out_what_its_parent_does():
+    for rewrite in REWRITES:
+        with viewer() as host:
+            overwrite(rewrite, "libcodec.so.2")
+            for pid in host.pid, host.fork(), host.fork():
+                run = host.examine(thread=pid)
+                assert (run.returncode, listed_under("LEFT OUT", run.stdout)) == (3, ["libcodec.so.2"]), run
+
+            end_parent(host)
+            title = "UNSURE" if rewrite.startswith("dd") else "LEFT OUT"
+            assert "libcodec.so.2" in listed_under(title, host.report(3))
+
+
+def test_a_forked_worker_is_only_unsure_of_untouched_files_once_its_parent_is_gone():
+    with viewer() as host:
+        host.fork()
+        report = host.report(1)
+        expect_lines(report, "1. HIGH: rival versions of one library")
+        assert "unsure" not in report.lower() and "LEFT OUT" not in report, report
+
+        end_parent(host)
+        report = host.report(1)
+        expect_lines(report, "1. HIGH: rival versions of one library", "[1] libcodec.so.1 (unsure)")
+        assert "LEFT OUT" not in report, report
+
+
+require_tools("cc")
+run_tests(globals())
