@@ -91,10 +91,11 @@ class Host:
         self.process.stdin.write(b"v" + name.encode() + b"\0")
         return int(self.process.stdout.readline())
 
-    def fork(self):
-        """Returns the id of a child that's clearly younger than any change so far."""
+    def fork(self, fate="waits"):
+        """Returns the id of a child that's clearly younger than any change so far. Its parent
+        waits, exits or restarts."""
         let_clock_tick()
-        self.process.stdin.write(b"k\0")
+        self.process.stdin.write(b"k" + fate.encode() + b"\0")
         self.pid = int(self.process.stdout.readline())
         return self.pid
 

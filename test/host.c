@@ -6,6 +6,7 @@
 #include <link.h>
 #include <pthread.h>
 #include <stdio.h>
+#include <stdlib.h>
 #include <string.h>
 #include <sys/mman.h>
 #include <sys/wait.h>
@@ -19,6 +20,24 @@ static void *plugin;  // the file that was last opened with 'o', 'd', 'l' or 'z'
 
 static const char *open_plugin(const char *path, int flags) {
   return (plugin = dlopen(path, flags)) ? "ok" : dlerror();
+}
+
+// Forks. The child takes the later commands, and gives its id once the parent has met its fate.
+static const char *hand_over(const char *fate) {
+  static char id[16];
+  int ends[2];
+  if (pipe2(ends, O_CLOEXEC)) return "no pipe";
+  if (fork() != 0) {
+    if (!strcmp(fate, "exits")) _exit(0);
+    if (!strcmp(fate, "restarts")) execle("./host", "./host", NULL, (char *[]){"RESTARTED=1", NULL});
+    close(ends[1]);
+    _exit(wait(NULL) < 0);
+  }
+
+  close(ends[1]);
+  read(ends[0], id, 1);
+  sprintf(id, "%d", getpid());
+  return id;
 }
 
 static const char *load(char command, const char *path) {
@@ -60,13 +79,7 @@ static const char *load(char command, const char *path) {
     return value;
   }
 
-  // 'k' forks, and the child gives its id and takes the later commands.
-  if (command == 'k') {
-    static char id[16];
-    if (fork() != 0) _exit(wait(NULL) < 0);
-    sprintf(id, "%d", getpid());
-    return id;
-  }
+  if (command == 'k') return hand_over(path);
 
   // 'q' asks which loaded file the loader gives for a name, and loads nothing.
   if (command == 'q') {
@@ -94,6 +107,7 @@ static void *serve(void *unused) {
 }
 
 int main(void) {
+  if (getenv("RESTARTED")) return wait(NULL) < 0;
 #ifdef EXIT_MAIN_THREAD
   pthread_t thread;
   pthread_create(&thread, NULL, serve, NULL);

@@ -1,7 +1,9 @@
 #!/usr/bin/env python3
 """Checks on live processes that an overwritten library never passes without a warning."""
+import itertools
 import os
 import subprocess
+from pathlib import Path
 
 from harness import Host, expect_lines, let_clock_tick, library, require_tools, run_tests
 
@@ -61,6 +63,27 @@ def test_a_forked_worker_is_only_unsure_of_untouched_files_once_its_parent_is_go
         report = host.report(1)
         expect_lines(report, "1. HIGH: rival versions of one library", "[1] libcodec.so.1 (unsure)")
         assert "LEFT OUT" not in report, report
+
+
+def test_no_history_of_forks_hides_a_rewrite():
+    """The rewrite comes before, between or after two forks, and the file is read again later."""
+    rewrites = itertools.cycle(REWRITES)
+    for fates in itertools.product(["waits", "exits", "restarts"], repeat=2):
+        next(rewrites)  # So each kind of rewrite comes at each time.
+        for when in range(3):
+            rewrite = next(rewrites)
+            with viewer() as host:
+                for fate in fates[:when]:
+                    host.fork(fate)
+                overwrite(rewrite, "libcodec.so.2")
+                Path("libcodec.so.2").read_bytes()
+                for fate in fates[when:]:
+                    host.fork(fate)
+                run = host.examine()
+
+            is_plain = not rewrite.startswith("dd") or set(fates[when:]) <= {"waits"}
+            listed = listed_under("LEFT OUT" if is_plain else "UNSURE", run.stdout)
+            assert run.returncode == 3 and "libcodec.so.2" in listed, (fates, when, rewrite, run)
 
 
 require_tools("cc")
