@@ -25,6 +25,7 @@ None.
 13. Accepting a group changes no other group's rank, and takes no group out of the report.
 14. A log never clears a group while one of its calls is still to be bound, or isn't known to have
     landed in the group.
+15. Forking never makes an overwritten library pass without a warning.
 
 ## Other rules
 - A file counts as loaded if it has a private mapping that's executable or has been written to. One
@@ -40,6 +41,9 @@ None.
   still has relocated pages in the process, and isn't on an overlay.
 - A change within a clock tick (10 ms) of the start only leaves a file out if the process has no
   relocated pages of it. Otherwise the file is UNSURE, unless it has been read since.
+- A forked process's parent is taken for the one that forked it if both have their code and stack at the
+  same addresses. One that has started another program since, or that we may not look at, counts as gone.
+  The fork that counts is then that of the oldest forebear that's left.
 - A file that changes or is unloaded while the tool reads it is left out, and isn't read again.
 - A file counts as damaged if its symbols' names add up to over 32 times the size of its symbol and
   string tables.

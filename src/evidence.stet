@@ -22,8 +22,11 @@ pub fn OnDisk.is_same_version(self, later: OnDisk) -> Bool {
   (@size, @modified, @changed) == (later.size, later.modified, later.changed)
 }
 
-// When the process started. The kernel only gives that, and a file's times, to a clock tick.
-pub data Start { earliest: FileTime, latest: FileTime } where earliest <= latest
+// When the process started, or the one that it was forked from. The kernel only gives that, and a
+// file's times, to a clock tick. If that process is gone, the start isn't known, and could be any
+// time from the machine's start to the fork.
+pub data Start { earliest: FileTime, latest: FileTime, is_known: Bool = true }
+  where earliest <= latest
 
 pub table Doubt | message: Str {
   replaced      | "another file has taken its place on disk"
@@ -96,13 +99,15 @@ fn may_differ_from_loaded(disk: OnDisk, start: Start) -> Bool {
 }
 
 // Whether a file that's trusted could still have been rewritten since it was loaded. Any later read
-// hides the rewrite of a new file, and a change within a tick of the start may be on either side of
+// hides the rewrite of a new file, and a change at the time of the start may be on either side of
 // it.
 pub fn is_unsure(disk: OnDisk, start: Start) -> Bool {
   claim if disk.changed > start.latest { result }
+  claim if disk.changed >= start.earliest and not start.is_known { result }
   claim if disk.changed < start.earliest { not result }
 
-  disk.changed > start.latest or (disk.changed >= start.earliest and disk.accessed < disk.changed)
+  if disk.changed < start.earliest { return false }
+  disk.changed > start.latest or not start.is_known or disk.accessed < disk.changed
 }
 
 fn OnDisk.is_overlay(self) -> Bool { @mount is some(mount) and mount.is_overlay }

@@ -59,6 +59,15 @@ test "a change as the process starts is trusted, with a warning if no read came 
   expect not is_unsure(OnDisk { ..disk, accessed: disk.changed }, start)
 }
 
+test "where the start isn't known, a change before the fork is unsure even if it was read" {
+  unknown = Start { ..start, earliest: FileTime.from_seconds(20), is_known: false }
+  disk = OnDisk { ..untouched, changed: each(unknown.earliest, unknown.latest), accessed: after }
+  expect doubt(mapped, disk, unknown) is none and is_unsure(disk, unknown)
+  expect doubt(MappedFile { ..mapped, has_written_pages: false }, disk, unknown) == :overwritten
+  expect doubt(mapped, OnDisk { ..disk, changed: after }, unknown) == :modified
+  expect doubt(mapped, untouched, unknown) is none and not is_unsure(untouched, unknown)
+}
+
 test "a copy over the file is noticed, even if it keeps the old date" {
   disk = OnDisk { ..untouched, changed: each(around, after) }
   expect doubt(MappedFile { ..mapped, has_written_pages: false }, disk, start) == :overwritten

@@ -11,6 +11,7 @@ import ./elf_image { Damage, NotElf }
 import ./evidence { Mount, OnDisk, Start }
 import ./launch { LoaderArguments }
 import ./memory_map { FileId, MappedFile }
+import ./proc_stat { Addresses, Birth }
 import ./requests
 import ./search { Environment }
 import ./snapshot { Contents, Exclusion, LoadedFile, Snapshot }
@@ -183,17 +184,41 @@ fn read_map(thread: Int) -> List<MappedFile> {
 // The unit of times in /proc, which is also the most that a file's time can lag the clock.
 const tick = 10ms
 
+// A forked process has files that were loaded before the fork, so it's judged by its forebears.
 fn read_start(pid: Pid) -> Start {
-  ticks = parse_start_ticks(io.read("/proc/{pid}/stat")) else fail Problem.unknown_format
+  var first = read_birth(pid)
+  while first.is_forked and forker(first.parent, pid) is some(earlier) { first = earlier }
+
   booted = Clock.now() - 1us * (Process.read_clock(:since_boot) / 1000)
-  started = booted + tick * ticks
-  Start { earliest: FileTime.of(started - tick), latest: FileTime.of(started + tick) }
+  started = booted + tick * first.ticks
+  Start {
+    earliest: FileTime.of((if first.is_forked { booted } else { started }) - tick),
+    latest: FileTime.of(started + tick),
+    is_known: not first.is_forked,
+  }
 }
 
-// It's field 22. Field 2 is the command's name in parentheses, which may contain anything.
-fn parse_start_ticks(stat: [u8]) -> Int? {
-  (_, fields) = stat.cut_last(')')
-  (try (try fields).words().get(19)).to_int()
+fn read_birth(pid: Int) -> Birth {
+  proc_stat.birth(io.read("/proc/{pid}/stat")) else fail Problem.unknown_format
+}
+
+// Returns none unless `pid` can be seen to run the program that `descendant` inherited. It may have
+// only adopted an orphan, or have started another program since the fork.
+fn forker(pid: Int, descendant: Pid) -> Birth? {
+  birth = read_birth(pid) catch _ { return none }
+  addresses = try read_addresses(pid)
+  if read_addresses(descendant) == addresses { birth } else { none }
+}
+
+// The main thread may have exited, and any other may do so while we look.
+fn read_addresses(pid: Int) -> Addresses? {
+  threads = io.list_names("/proc/{pid}/task") catch _ { return none }
+  for thread in threads {
+    stat = io.read("/proc/{pid}/task/{thread}/stat") catch _ { continue }
+    if proc_stat.addresses(stat) is some(addresses) { return addresses }
+  }
+
+  none
 }
 
 fn file_id(path: Path) -> FileId? {
@@ -307,9 +332,12 @@ fn Target.judge_and_read(self, file: io.File, mapped: MappedFile) -> Reading {
       }
   }
 
-  // If the file has changed since the process started, they never come without a warning.
+  // If the file has changed since the process started, they never come without a warning. Where
+  // that start isn't known, this goes back to the earliest that it could have been.
   claim if succeeds and result.contents is :library(_) and not result.is_unsure {
-    every Target.describe(_, _) returned facts { facts.changed <= @start.latest }
+    every Target.describe(_, _) returned facts {
+      facts.changed <= @start.latest and (@start.is_known or facts.changed < @start.earliest)
+    }
   }
 
   disk = @describe(file)

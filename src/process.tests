@@ -108,6 +108,47 @@ test "a file that was overwritten before a thread began is left out, given that 
   expect take_snapshot(43).files.map(file => file.contents) == [:left_out(:doubted(:overwritten))]
 }
 
+// `stack` is 0 where the kernel hides it.
+fn write_stat(folder: Str, parent: Int, is_forked: Bool, ticks: Int, stack: Int) {
+  flags = if is_forked { 64 } else { 0 }
+  line = "1 (app) S {parent} 0 0 0 0 {flags}{" 0".repeat(12)} {ticks} 0 0 0 1 2 {stack}\n"
+  write("/proc/{folder}/stat", line)
+}
+
+table Parent       | is_seen: Bool {
+  alive            | true
+  lost_main_thread | true
+  gone             | false
+  hidden           | false
+  runs_other       | false
+}
+
+// Process 42 was forked from 41, and that from 40. Each started at a hundred ticks times its id.
+test "a forked process is judged from its oldest forebear that still runs its program" {
+  (parent, grandparent) = (each(Parent.all), each(Parent.all))
+  has_started_program = each(40, 41, 42)
+  for (pid, state) in [(40, grandparent), (41, parent), (42, Parent.alive)] {
+    if state is :gone { continue }
+    stack = if state is :hidden { 0 } else if state is :runs_other { 8 } else { 7 }
+    main_stack = if state is :lost_main_thread { 0 } else { stack }
+    write_stat("{pid}", pid - 1, pid > has_started_program, pid * 100, main_stack)
+    write_stat("{pid}/task/{pid}", pid - 1, pid > has_started_program, pid * 100, main_stack)
+    write_stat("{pid}/task/99", pid - 1, true, 9900, stack)
+  }
+
+  oldest = max(
+    has_started_program,
+    if not parent.is_seen { 42 } else if grandparent.is_seen { 40 } else { 41 },
+  )
+  found = read_start(42)
+  expect found.is_known == (oldest == has_started_program)
+
+  (earliest, latest) = (found.earliest.moment(), found.latest.moment())
+  booted = Clock.now() - 1us * (Process.read_clock(:since_boot) / 1000)
+  expect latest == booted + 1s * oldest + 10ms
+  expect earliest == if found.is_known { latest - 20ms } else { booted - 10ms }
+}
+
 test "a process that exits during the snapshot gets no report" {
   start()
   Fs.read.answer_next(:ok(io.read("/proc/42/smaps")))
