@@ -1,6 +1,7 @@
 #!/usr/bin/env python3
 """Checks on live processes that a log only clears a group whose calls are all known to be safe."""
 import itertools
+import subprocess
 from pathlib import Path
 
 from harness import Host, expect_lines, expect_paragraph, library, require_tools, run_tests
@@ -84,5 +85,35 @@ def test_after_an_all_clear_nothing_is_left_to_bind_and_the_driver_gets_its_own_
     assert cleared >= 24, cleared  # Deep binding with LD_BIND_NOW is always safe.
 
 
-require_tools("cc")
+def build_with_a_static(*flags):
+    """Only g has no tag."""
+    Path("codec.cc").write_text("""
+        inline int &version() { static int v = N; return v; }
+        extern "C" int f() { return version(); }
+        extern "C" int g() { return N; }
+    """)
+    for number, path in (1, BUNDLED), (2, SYSTEM):
+        Path("tags.map").write_text(f"V{number} {{ global: f; _Z*; }};")
+        Path(path).parent.mkdir(exist_ok=True)
+        linking = f"-Wl,--version-script=tags.map,-soname,libcodec.so.{number}"
+        command = ["g++", "-O2", "-shared", "-fPIC", f"-DN={number}", linking, *flags]
+        subprocess.run([*command, "-o", path, "codec.cc"], check=True)
+    driver = "int f(void), g(void); int draw(void) { return 10 * f() + g(); }"
+    library("driver.so", driver, SYSTEM, "-Wl,-rpath,$ORIGIN/sys")
+
+
+def test_a_unique_symbol_is_shared_whatever_its_tags():
+    own, crossed = "driver.so => [2] (1): g", f"{SYSTEM} => [1] instead of [2] (1): _ZZ7versionvE1v"
+    for flags, value, *expected in [
+        ([], 12, 1, "CROSSED", crossed, own),
+        (["-fno-gnu-unique"], 22, 0, "BOUND APART", own),
+    ]:
+        build_with_a_static(*flags)
+        with Host(BUNDLED, env=BIND_NOW) as host:
+            host.send(DEEP, "driver.so")
+            assert host.call("draw") == value
+            expect_group(host, *expected)
+
+
+require_tools("cc", "g++")
 run_tests(globals())
