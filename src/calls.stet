@@ -46,6 +46,15 @@ pub spec fn is_crossed(
   }
 }
 
+// Whichever of `members` a binding of this name landed in, it was one that tags allow.
+pub spec fn keeps_to_tags(shared: SharedName, members: [Size], bindings: Bindings) -> Bool {
+  every binding in bindings.get(shared.name) else [] {
+    if binding.target is :file(target) and members.has(target) {
+      shared.could_answer(target, binding.tag)
+    }
+  }
+}
+
 // Each binding of this name that counts landed in its asker's own copy.
 pub spec fn is_bound_apart(shared: SharedName, requests: [Request], bindings: Bindings) -> Bool {
   every binding in bindings.get(shared.name) else [] {

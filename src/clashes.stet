@@ -3,7 +3,7 @@ part proofs/clashes
 
 import ./accept_list { AcceptList }
 import ./binding_log { Bindings }
-import ./calls { Call, Tracer, is_bound_apart, is_crossed, is_fully_logged }
+import ./calls { Call, Tracer, is_bound_apart, is_crossed, is_fully_logged, keeps_to_tags }
 import ./collisions {
   Definition, SharedName, are_tagged_apart, defines, files_of, has_two_answers, is_asked_for,
   is_in_two_files,
@@ -145,7 +145,14 @@ pub fn find(
     }
   }
 
-  // Nor is one accepted while a lookup is missing from the log.
+  // Tags are only trusted to keep a group's files apart if no line of the log says otherwise.
+  claim every group in result {
+    if group.risk is :bound_apart and bindings is some(log) {
+      every shared in group.names { keeps_to_tags(shared, group.files, log) }
+    }
+  }
+
+  // No group is accepted while a lookup is missing from the log.
   claim every group in result {
     if group.is_accepted and bindings is some(log) {
       every shared in group.names { is_fully_logged(shared, files, log) }

@@ -244,3 +244,29 @@ test "a group isn't accepted while a binding is crossed, missing from the log, o
     find(files, requests, bindings, [accept_list.parse("z.so.1,z.so.2,other.so")], binds_now: true)
   expect groups.map(group => (group.risk, group.is_accepted)) == [(risk, risk is :low)]
 }
+
+// The rivals collide over g, which is bound as it should be. driver.so needs the second.
+// `line` is the log's one binding of f.
+fn risk_after(exported: [Str; 2], line: Binding, lists: [Str]) -> Risk {
+  files = [
+    exporting("/z.so.1", "g {exported[0]}"),
+    exporting("/z.so.2", "g {exported[1]}"),
+    exporting("/driver.so", "", "g"),
+    exporting("/app", ""),
+  ]
+
+  requests = [Request { asker: 2, answer: 1, name: "z.so.2", manner: :needed, is_guess: false }]
+  bindings: Bindings =
+    Map.of_pairs([("f", [line]), ("g", [Binding { asker: :file(2), target: :file(1) }])])
+  parsed = lists.map(list => accept_list.parse(list) catch _ { panic("a bad list") })
+  find(files, requests, bindings, parsed, binds_now: true)[0].risk
+}
+
+test "a binding that missed its own copy is crossed, whatever the tags" {
+  first = each("f?", "f@V1?", "f@V2?", "f@V1? f@V2?")
+  (second, tag) = each(("f?", none), ("f?", some("V2")), ("f@V2?", none), ("f@V2?", some("V2")))
+  line = Binding { asker: :file(each(1, 2)), target: :file(0), tag: tag.map(it => "{it}") }
+  lists = ["z.so.1,z.so.2"][..each(0, 1)]
+  expect risk_after([first, second], line, lists) == :crossed
+  expect risk_after([first, second], Binding { ..line, target: :file(1) }, lists) == :bound_apart
+}
