@@ -79,8 +79,6 @@ None.
 - Where one needed name may be either of two copies, that's a tie. The line is never crossed, and it's
   marked as a guess.
 - The id that a process logs in another PID namespace doesn't count.
-- In a group that gets the Bindings paragraph, a logged binding with no tag counts even if tags keep its
-  name apart. One with a tag only counts if its name collides.
 - LD_BIND_NOW is read from the environment that the process was started with, and if it's there twice the
   last one counts. Linking with `-z now` or opening with RTLD_NOW doesn't take its place.
 - `--accept` goes by the rank that a group has after the log, so a CROSSED or BOUND APART group stays

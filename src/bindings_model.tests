@@ -111,9 +111,10 @@ fn World.rows(self, group: Group) -> List<Row> {
   var rows = List<Row>()
   for line in @log() {
     listed = group.names.first_where(name => name.name == line.word.symbol) else continue
-    if line.word.tag is not none and not listed.collides() { continue }
-    (own, is_guess) = @own_copy(group, line)
     position = group.files.find_where(file => line.target == file)
+    is_against_tags = position is some(at) and not @answers(group, line.word).has(group.files[at])
+    if line.word.tag is not none and not listed.collides() and not is_against_tags { continue }
+    (own, is_guess) = @own_copy(group, line)
     own_position = group.files.find_where(file => own == file)
     var heading =
       "{@path(line.asker)} => {position.map(at => "[{at + 1}]") else @path(line.target)}"

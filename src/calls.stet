@@ -24,9 +24,14 @@ spec fn is_own_copy(own: Size, binding: Binding, shared: SharedName, requests: [
   }
 }
 
-// Even a name that tags keep apart can land in either file, if it's asked for with no tag.
-spec fn counts(binding: Binding, shared: SharedName) -> Bool {
-  shared.collides() or binding.tag is none
+// Even a name that tags keep apart can land in either file, if it's asked for with no tag, or is a
+// unique symbol, which the loader shares whatever its tags.
+spec fn counts(binding: Binding, shared: SharedName, members: [Size]) -> Bool {
+  shared.collides()
+    or binding.tag is none
+    or (binding.target is :file(target)
+      and members.has(target)
+      and not shared.could_answer(target, binding.tag))
 }
 
 // The log has a binding of this name that missed its asker's own copy for another of `members`.
@@ -37,7 +42,7 @@ pub spec fn is_crossed(
   bindings: Bindings,
 ) -> Bool {
   bindings.get(shared.name) is some(logged) and any binding in logged {
-    counts(binding, shared)
+    counts(binding, shared, members)
       and binding.target is :file(target)
       and members.has(target)
       and any own: Size {
@@ -56,9 +61,14 @@ pub spec fn keeps_to_tags(shared: SharedName, members: [Size], bindings: Binding
 }
 
 // Each binding of this name that counts landed in its asker's own copy.
-pub spec fn is_bound_apart(shared: SharedName, requests: [Request], bindings: Bindings) -> Bool {
+pub spec fn is_bound_apart(
+  shared: SharedName,
+  members: [Size],
+  requests: [Request],
+  bindings: Bindings,
+) -> Bool {
   every binding in bindings.get(shared.name) else [] {
-    if counts(binding, shared) {
+    if counts(binding, shared, members) {
       binding.target is :file(target) and is_own_copy(target, binding, shared, requests)
     }
   }
@@ -134,13 +144,21 @@ pub fn Tracer.calls(self, names: [SharedName], members: [Size]) -> List<Call> {
 
 fn Tracer.calls_of(self, shared: SharedName, members: [Size]) -> List<Call> {
   claim if any call in result { call.is_surely_crossed() } { @shows_crossed(shared, members) }
-  claim if every call in result { call.is_surely_own() } { @shows_clear(shared) }
+  claim if every call in result { call.is_surely_own() } { @shows_clear(shared, members) }
   claim if every call in result { call.outcome is not :not_logged } { @shows_all_lookups(shared) }
 
   logged = @bindings.get(shared.name) else []
   missing = @missing_from(shared, logged)
   if shared.collides() { return @judge_all(shared, logged, members) + missing }
-  @judge_all(shared, logged.filter(binding => binding.tag is none), members) + missing
+  @judge_all(shared, logged.filter(binding => escapes_tags(binding, shared, members)), members)
+    + missing
+}
+
+fn escapes_tags(binding: Binding, shared: SharedName, members: [Size]) -> Bool {
+  if binding.tag is none { return true }
+  binding.target is :file(target)
+    and not shared.is_answered_by(target, binding.tag)
+    and members.has(target)
 }
 
 fn Tracer.judge_all(self, shared: SharedName, logged: [Binding], members: [Size]) -> List<Call> {

@@ -46,11 +46,13 @@ test "only a file that could answer the tag is an own copy" {
   expect outcome_of(bound(2, 0, "V2"), ["f", "f@V1"]) == [:undecided(:file(0))]
 }
 
-test "a binding of a name that tags keep apart only counts if it has no tag" {
+test "a binding of a name that tags keep apart counts if it has no tag, or went against them" {
   expect outcome_of(bound(2, 0), ["f@V1", "f@V2"]) == [:crossed(0, 1)]
   expect outcome_of(bound(2, 1), ["f@V1", "f@V2"]) == [:own_copy(1)]
   expect outcome_of(bound(3, 1), ["f@V1", "f@V2"]) == [:undecided(:file(1))]
   expect outcome_of(bound(2, 0, "V1"), ["f@V1", "f@V2"]) == []
+  expect outcome_of(bound(2, 0, "V2"), ["f@V1", "f@V2"]) == [:crossed(0, 1)]
+  expect outcome_of(bound(2, 3, "V2"), ["f@V1", "f@V2"]) == []
 }
 
 test "a guess at the own copy goes with the call" {

@@ -140,7 +140,7 @@ pub fn find(
   claim every group in result {
     if group.risk is :bound_apart {
       bindings is some(log) and every shared in group.names {
-        is_fully_logged(shared, files, log) and is_bound_apart(shared, requests, log)
+        is_fully_logged(shared, files, log) and is_bound_apart(shared, group.files, requests, log)
       }
     }
   }

@@ -110,6 +110,13 @@ fn can_collide(a: Definition, b: Definition) -> Bool {
 pub fn SharedName.collides(self) -> Bool { not @colliding.is_empty() }
 pub fn SharedName.definitions(self) -> List<Definition> { @colliding + @kept_apart }
 
+pub fn SharedName.is_answered_by(self, file: Size, tag: Text?) -> Bool {
+  claim result == @could_answer(file, tag)
+
+  @colliding.any(each => each.file == file and can_answer(each, tag))
+    or @kept_apart.any(each => each.file == file and can_answer(each, tag))
+}
+
 // Returns the files that could answer a lookup with this tag.
 pub fn SharedName.answers_to(self, tag: Text?) -> Set<Size> {
   claim every file: Size { result.has(file) == @could_answer(file, tag) }

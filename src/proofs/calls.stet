@@ -44,8 +44,8 @@ spec fn Tracer.shows_crossed(self, shared: SharedName, members: [Size]) -> Bool 
   is_crossed(shared, members, @needs.requests, @bindings)
 }
 
-spec fn Tracer.shows_clear(self, shared: SharedName) -> Bool {
-  is_bound_apart(shared, @needs.requests, @bindings) and @shows_all_lookups(shared)
+spec fn Tracer.shows_clear(self, shared: SharedName, members: [Size]) -> Bool {
+  is_bound_apart(shared, members, @needs.requests, @bindings) and @shows_all_lookups(shared)
 }
 
 spec fn Tracer.shows_all_lookups(self, shared: SharedName) -> Bool {
@@ -57,7 +57,7 @@ pub spec fn Tracer.bears_out(self, calls: [Call], names: [SharedName], members: 
   (not calls.any(call => call.is_surely_crossed())
       or any shared in names { @shows_crossed(shared, members) })
     and (not calls.all(call => call.is_surely_own())
-      or every shared in names { @shows_clear(shared) })
+      or every shared in names { @shows_clear(shared, members) })
     and (calls.any(call => call.outcome is :not_logged)
       or every shared in names { @shows_all_lookups(shared) })
 }
