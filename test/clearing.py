@@ -1,6 +1,7 @@
 #!/usr/bin/env python3
 """Checks on live processes that a log only clears a group whose calls are all known to be safe."""
 import itertools
+import os
 import subprocess
 from pathlib import Path
 
@@ -12,6 +13,7 @@ LIST = "--accept", "libcodec.so.1,libcodec.so.2"
 LOG = {"LD_DEBUG": "bindings", "LD_DEBUG_OUTPUT": "run", "LD_LIBRARY_PATH": "r1"}
 BIND_NOW = {**LOG, "LD_BIND_NOW": "1"}
 NOW, DEEP, NAMESPACE, LAZY, GLOBAL, DLSYM, CLOSE = b"o", b"d", b"n", b"z", b"g", b"s", b"u"
+CHDIR = b"c"
 NOT_CLEARED = "not cleared: start the process with LD_BIND_NOW=1"
 
 
@@ -112,6 +114,50 @@ def test_a_unique_symbol_is_shared_whatever_its_tags():
         with Host(BUNDLED, env=BIND_NOW) as host:
             host.send(DEEP, "driver.so")
             assert host.call("draw") == value
+            expect_group(host, *expected)
+
+
+def expect_only_accepted_without_the_log(host, *lines):
+    expect_group(host, 1, "HIGH", *lines)
+    assert "(1 accepted)" in host.report(0, *LIST)
+
+
+def test_a_crossed_group_is_not_accepted_after_a_chdir():
+    build()
+    with Host(BUNDLED, env=BIND_NOW) as host:
+        host.dlopen("driver.so")
+        expect_group(host, 1, "CROSSED", "driver.so => [1] instead of [2] (1): f")
+        host.send(CHDIR, "/")
+        expect_only_accepted_without_the_log(host, "driver.so => r1/libcodec.so.1 (1): f")
+
+
+def test_a_crossed_group_is_not_accepted_after_a_new_release():
+    build()
+    library("r2/libcodec.so.1", "int f(void) { return 3; }")
+    os.symlink("r1", "current")
+    with Host(BUNDLED, env={**BIND_NOW, "LD_LIBRARY_PATH": "current"}) as host:
+        host.dlopen("driver.so")
+        os.remove("current")
+        os.symlink("r2", "current")
+        expect_only_accepted_without_the_log(host, "driver.so => current/libcodec.so.1 (1): f")
+
+
+def test_a_group_is_not_accepted_while_the_program_has_a_copy_of_its_variable():
+    build("int level = N;", "extern int level; int draw(void) { return level; }")
+    Path("use.c").write_text("extern int level; int use(void) { return level; }")
+    with Host("use.c", BUNDLED, "-no-pie", "-fno-pic", env=BIND_NOW) as host:
+        host.dlopen("driver.so")
+        assert host.call("draw") == 1
+        expect_only_accepted_without_the_log(host, "driver.so => host (1): level", "host => [1] (1): level")
+
+
+def test_a_chdir_does_not_hide_a_shared_unique_symbol():
+    own, lost = "driver.so => [2] (1): g", f"{SYSTEM} => {BUNDLED} (1): _ZZ7versionvE1v"
+    for flags, *expected in [([], 1, "HIGH", own, lost), (["-fno-gnu-unique"], 0, "BOUND APART", own)]:
+        build_with_a_static(*flags)
+        with Host(BUNDLED, env=BIND_NOW) as host:
+            host.send(DEEP, "driver.so")
+            host.send(CHDIR, "/")
             expect_group(host, *expected)
 
 
