@@ -74,6 +74,13 @@ pub spec fn is_bound_apart(
   }
 }
 
+// Each binding of this name that counts is known to have landed in one of `members`.
+pub spec fn stays_in_group(shared: SharedName, members: [Size], bindings: Bindings) -> Bool {
+  every binding in bindings.get(shared.name) else [] {
+    if counts(binding, shared, members) { binding.target is :file(target) and members.has(target) }
+  }
+}
+
 // The log has a binding for each lookup of this name that two files could answer.
 pub spec fn is_fully_logged(shared: SharedName, files: [LoadedFile], bindings: Bindings) -> Bool {
   has_all_bindings(bindings.get(shared.name) else [], shared, files)

@@ -3,7 +3,9 @@ part proofs/clashes
 
 import ./accept_list { AcceptList }
 import ./binding_log { Bindings }
-import ./calls { Call, Tracer, is_bound_apart, is_crossed, is_fully_logged, keeps_to_tags }
+import ./calls {
+  Call, Tracer, is_bound_apart, is_crossed, is_fully_logged, keeps_to_tags, stays_in_group,
+}
 import ./collisions {
   Definition, SharedName, are_tagged_apart, defines, files_of, has_two_answers, is_asked_for,
   is_in_two_files,
@@ -156,6 +158,13 @@ pub fn find(
   claim every group in result {
     if group.is_accepted and bindings is some(log) {
       every shared in group.names { is_fully_logged(shared, files, log) }
+    }
+  }
+
+  // Nor while a binding landed outside it, or at a path that leads to no file that was read.
+  claim every group in result {
+    if group.is_accepted and bindings is some(log) {
+      every shared in group.names { stays_in_group(shared, group.files, log) }
     }
   }
 

@@ -262,11 +262,12 @@ fn risk_after(exported: [Str; 2], line: Binding, lists: [Str]) -> Risk {
   find(files, requests, bindings, parsed, binds_now: true)[0].risk
 }
 
-test "a binding that missed its own copy is crossed, whatever the tags" {
+test "a binding that missed its own copy is never cleared, whatever its tags or its path" {
   first = each("f?", "f@V1?", "f@V2?", "f@V1? f@V2?")
   (second, tag) = each(("f?", none), ("f?", some("V2")), ("f@V2?", none), ("f@V2?", some("V2")))
   line = Binding { asker: :file(each(1, 2)), target: :file(0), tag: tag.map(it => "{it}") }
   lists = ["z.so.1,z.so.2"][..each(0, 1)]
   expect risk_after([first, second], line, lists) == :crossed
+  expect risk_after([first, second], Binding { ..line, target: :unread("z.so.1") }, lists) == :high
   expect risk_after([first, second], Binding { ..line, target: :file(1) }, lists) == :bound_apart
 }
