@@ -1,7 +1,12 @@
 # Notes
 
 ## Open questions
-None.
+- Should a tagged binding count if its path leads to no file that was read? The ticket's rule only counts one
+  that landed in the group's files, but then a `chdir` turns a CROSSED unique symbol into BOUND APART, against
+  rule 14. So today it counts, if an export of the name is weak or unique, and the file wasn't bound to itself.
+- Should a tagged binding count if it landed in a loaded file outside the group, when tags keep its name
+  apart? Today it doesn't, as the ticket says. So if the program has its own copy of a unique symbol, both
+  rivals use that one, and they can still be BOUND APART or accepted.
 
 ## Rules that always hold
 1. A file is never its own rival, however many times it's mapped and under however many names.

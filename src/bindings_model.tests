@@ -25,7 +25,13 @@ data Step { asker: File, answer: File, is_guess: Bool }
 // None stands for a path that leads to no file that was read.
 data Logged { asker: File?, target: File?, word: Word }
 
-data World { files: [DrawnFile; 4], steps: [Step?; 4], other_lines: [Logged?; 2], binds_now: Bool }
+data World {
+  files: [DrawnFile; 4],
+  steps: [Step?; 4],
+  other_lines: [Logged?; 2],
+  binds_now: Bool,
+  are_exports_weak: Bool,
+}
 
 fn World.path(self, file: Size?) -> Text {
   index = file else return "./gone.so"
@@ -49,7 +55,9 @@ fn place(file: Size?) -> Place {
 
 fn World.snapshot(self) -> Snapshot {
   files = List.filled_by(4, index => {
-    exported = @files[index].exports.filter_map(word => word?.text).join(" ")
+    mark = if @are_exports_weak { "?" } else { "" }
+    exported =
+      @files[index].exports.filter_map(word => word).map(word => "{word.text}{mark}").join(" ")
     exporting(@path(index), exported, @files[index].lookup?.text else "")
   })
 
@@ -105,6 +113,7 @@ data Row {
   is_own: Bool = false,
   is_guess: Bool = false,
   is_missing: Bool = false,
+  is_outside: Bool = false,
 }
 
 fn World.rows(self, group: Group) -> List<Row> {
@@ -113,7 +122,11 @@ fn World.rows(self, group: Group) -> List<Row> {
     listed = group.names.first_where(name => name.name == line.word.symbol) else continue
     position = group.files.find_where(file => line.target == file)
     is_against_tags = position is some(at) and not @answers(group, line.word).has(group.files[at])
-    if line.word.tag is not none and not listed.collides() and not is_against_tags { continue }
+    may_be_against_tags = @are_exports_weak and line.target is none and line.asker is not none
+    if not (line.word.tag is none or listed.collides() or is_against_tags or may_be_against_tags) {
+      continue
+    }
+
     (own, is_guess) = @own_copy(group, line)
     own_position = group.files.find_where(file => own == file)
     var heading =
@@ -121,7 +134,14 @@ fn World.rows(self, group: Group) -> List<Row> {
     is_crossed = own is not none and position is not none and position != own_position
     if is_crossed and own_position is some(at) { heading += " instead of [{at + 1}]" }
     is_own = own is not none and position == own_position
-    rows.push(Row { heading, name: line.word.symbol, is_crossed, is_own, is_guess })
+    rows.push(Row {
+      heading,
+      name: line.word.symbol,
+      is_crossed,
+      is_own,
+      is_guess,
+      is_outside: position is none,
+    })
   }
 
   for index, file in @files {
@@ -170,7 +190,7 @@ fn World.verdict(self, group: Group, lists: [Listed]) -> List<Text> {
   is_apart = rows.size > 0 and rows.all(row => row.is_own and not row.is_guess)
   is_accepted = (rank == "HIGH" or rank == "MEDIUM")
     and lists.any(listed => group.files.all(file => listed[file]))
-    and not rows.any(row => row.is_crossed or row.is_missing or row.is_guess)
+    and not rows.any(row => row.is_crossed or row.is_missing or row.is_outside or row.is_guess)
   if (is_apart or is_accepted) and rows.size > 0 and not @binds_now {
     return [rank] + paragraph + ["not cleared: start the process with LD_BIND_NOW=1"]
   }

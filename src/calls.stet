@@ -11,7 +11,8 @@ import ./snapshot { LoadedFile }
 pub type Outcome =
   | own_copy(Size)
   | crossed(target: Size, own: Size)
-  | undecided(Place)  // The asker has no own copy, or the target is outside the group.
+  | undecided(Size)  // It landed in the group, but the asker has no own copy.
+  | outside(Place)   // It isn't known to have landed in the group.
   | not_logged
 
 // A binding, or a lookup that has none in the log. `is_guess` is about the asker's own copy.
@@ -27,11 +28,10 @@ spec fn is_own_copy(own: Size, binding: Binding, shared: SharedName, requests: [
 // Even a name that tags keep apart can land in either file, if it's asked for with no tag, or is a
 // unique symbol, which the loader shares whatever its tags.
 spec fn counts(binding: Binding, shared: SharedName, members: [Size]) -> Bool {
-  shared.collides()
-    or binding.tag is none
-    or (binding.target is :file(target)
-      and members.has(target)
-      and not shared.could_answer(target, binding.tag))
+  shared.collides() or binding.tag is none or match binding.target {
+    :file(target) => members.has(target) and not shared.could_answer(target, binding.tag)
+    :unread(_) => binding.asker != binding.target and any each in shared.kept_apart { each.is_weak }
+  }
 }
 
 // The log has a binding of this name that missed its asker's own copy for another of `members`.
@@ -110,7 +110,9 @@ spec fn has_binding(logged: [Binding], asker: Size, tag: Text?) -> Bool {
 pub fn Call.is_surely_crossed(self) -> Bool { @outcome is :crossed(_, _) and not @is_guess }
 pub fn Call.is_surely_own(self) -> Bool { @outcome is :own_copy(_) and not @is_guess }
 
-pub fn Call.forbids_clearing(self) -> Bool { @outcome is :crossed(_, _) | :not_logged or @is_guess }
+pub fn Call.forbids_clearing(self) -> Bool {
+  @outcome is :crossed(_, _) | :outside(_) | :not_logged or @is_guess
+}
 
 pub type Tracer {
   pub readonly files: [LoadedFile],
@@ -153,19 +155,25 @@ fn Tracer.calls_of(self, shared: SharedName, members: [Size]) -> List<Call> {
   claim if any call in result { call.is_surely_crossed() } { @shows_crossed(shared, members) }
   claim if every call in result { call.is_surely_own() } { @shows_clear(shared, members) }
   claim if every call in result { call.outcome is not :not_logged } { @shows_all_lookups(shared) }
+  claim if every call in result { call.outcome is not :outside(_) } {
+    stays_in_group(shared, members, @bindings)
+  }
 
   logged = @bindings.get(shared.name) else []
   missing = @missing_from(shared, logged)
   if shared.collides() { return @judge_all(shared, logged, members) + missing }
-  @judge_all(shared, logged.filter(binding => escapes_tags(binding, shared, members)), members)
+  @judge_all(shared, logged.filter(binding => may_escape_tags(binding, shared, members)), members)
     + missing
 }
 
-fn escapes_tags(binding: Binding, shared: SharedName, members: [Size]) -> Bool {
+fn may_escape_tags(binding: Binding, shared: SharedName, members: [Size]) -> Bool {
   if binding.tag is none { return true }
-  binding.target is :file(target)
-    and not shared.is_answered_by(target, binding.tag)
-    and members.has(target)
+  if binding.target is :file(target) {
+    return not shared.is_answered_by(target, binding.tag) and members.has(target)
+  }
+
+  // A path that's out of date may be the wrong copy's. Unique symbols are among the weak ones.
+  binding.asker != binding.target and shared.kept_apart.any(each => each.is_weak)
 }
 
 fn Tracer.judge_all(self, shared: SharedName, logged: [Binding], members: [Size]) -> List<Call> {
@@ -199,9 +207,10 @@ fn Tracer.judge_all(self, shared: SharedName, logged: [Binding], members: [Size]
 }
 
 fn judge(target: Place, own_copy: Size?, members: [Size]) -> Outcome {
-  (:file(file), some(own)) = (target, own_copy) else return :undecided(target)
-  if file == own { return :own_copy(own) }
-  if members.has(file) { :crossed(file, own) } else { :undecided(target) }
+  :file(file) = target else return :outside(target)
+  if not members.has(file) { return :outside(target) }
+  own = own_copy else return :undecided(file)
+  if file == own { :own_copy(own) } else { :crossed(file, own) }
 }
 
 // Returns the lookups that two of the group's files could answer, and that have no binding.

@@ -31,28 +31,36 @@ test "a binding is crossed if it misses its asker's own copy for another in the 
   expect outcome_of(bound(2, 1)) == [:own_copy(1)]
   expect outcome_of(bound(2, 0)) == [:crossed(0, 1)]
   expect outcome_of(bound(0, 1)) == [:crossed(1, 0)]
-  expect outcome_of(bound(2, 3)) == [:undecided(:file(3))]
-  expect outcome_of(bound(3, 0)) == [:undecided(:file(0))]
+  expect outcome_of(bound(2, 3)) == [:outside(:file(3))]
+  expect outcome_of(bound(3, 0)) == [:undecided(0)]
 }
 
 test "a file that wasn't read has no own copy, and is in no group" {
   lost = Place.unread("./lost.so")
-  expect outcome_of(Binding { ..bound(2, 0), asker: lost }) == [:undecided(:file(0))]
-  expect outcome_of(Binding { ..bound(2, 0), target: lost }) == [:undecided(lost)]
+  expect outcome_of(Binding { ..bound(2, 0), asker: lost }) == [:undecided(0)]
+  expect outcome_of(Binding { ..bound(2, 0), target: lost }) == [:outside(lost)]
 }
 
 test "only a file that could answer the tag is an own copy" {
   expect outcome_of(bound(2, 0, "V1"), ["f", "f@V1"]) == [:crossed(0, 1)]
-  expect outcome_of(bound(2, 0, "V2"), ["f", "f@V1"]) == [:undecided(:file(0))]
+  expect outcome_of(bound(2, 0, "V2"), ["f", "f@V1"]) == [:undecided(0)]
 }
 
 test "a binding of a name that tags keep apart counts if it has no tag, or went against them" {
   expect outcome_of(bound(2, 0), ["f@V1", "f@V2"]) == [:crossed(0, 1)]
   expect outcome_of(bound(2, 1), ["f@V1", "f@V2"]) == [:own_copy(1)]
-  expect outcome_of(bound(3, 1), ["f@V1", "f@V2"]) == [:undecided(:file(1))]
+  expect outcome_of(bound(3, 1), ["f@V1", "f@V2"]) == [:undecided(1)]
   expect outcome_of(bound(2, 0, "V1"), ["f@V1", "f@V2"]) == []
   expect outcome_of(bound(2, 0, "V2"), ["f@V1", "f@V2"]) == [:crossed(0, 1)]
   expect outcome_of(bound(2, 3, "V2"), ["f@V1", "f@V2"]) == []
+}
+
+test "a tagged binding to a path that's out of date only counts if it could be a shared unique symbol" {
+  lost = Place.unread("./lost.so")
+  binding = Binding { asker: :file(2), target: lost, tag: "V2" }
+  expect outcome_of(binding, ["f@V1?", "f@V2?"]) == [:outside(lost)]
+  expect outcome_of(binding, ["f@V1", "f@V2"]) == []
+  expect outcome_of(Binding { ..binding, asker: lost }, ["f@V1?", "f@V2?"]) == []
 }
 
 test "a guess at the own copy goes with the call" {

@@ -59,7 +59,8 @@ pub type Group {
       and not @calls.is_empty()
       and every call in @calls { call.is_surely_own() })
   claim if @is_held_back { @risk is :high | :medium and not @calls.is_empty() }
-  // An accepted group is LOW, and none of its calls is crossed, missing from the log, or a guess.
+  // An accepted group is LOW, and none of its calls is crossed, outside it, missing from the log,
+  // or a guess.
   claim if @is_accepted {
     @risk is :low and every call in @calls {
       call.outcome is :own_copy(_) | :undecided(_) and not call.is_guess

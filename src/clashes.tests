@@ -218,7 +218,7 @@ test "lists aren't joined together" {
 
 // driver.so needs the second file, and its lookup of f was bound to `target`. loose.so needs
 // neither.
-test "a group isn't accepted while a binding is crossed, missing from the log, or a guess" {
+test "a group isn't accepted while a binding is crossed, outside it, missing from the log, or a guess" {
   (second, asker, target, is_guess, risk) = each(
     ("/z.so.2", 2, 0, false, Risk.crossed),
     ("/other.so", 2, 0, false, Risk.medium),
@@ -227,7 +227,7 @@ test "a group isn't accepted while a binding is crossed, missing from the log, o
     ("/z.so.2", 2, 1, true, Risk.high),
     ("/z.so.2", 2, 3, true, Risk.high),
     ("/z.so.2", 2, 1, false, Risk.bound_apart),
-    ("/z.so.2", 2, 3, false, Risk.low),
+    ("/z.so.2", 2, 3, false, Risk.high),
   )
 
   files = [

@@ -17,8 +17,9 @@ claim never uses programs
 // collide. Exits with 1 if a clash is likely, and 2 on an error. Otherwise it exits with 3 if any
 // file was left out or is unsure (too new to rule out a rewrite), and with 0 if none is.
 // NAMES is a list such as libz.so.1,libz.so.2, with each file's soname, or else its file name.
-// A group isn't accepted while LOG leaves one of its bindings crossed, missing or a guess.
-// LOG only clears a group, or lets it be accepted, if the process was started with LD_BIND_NOW=1.
+// A group isn't accepted while LOG leaves one of its bindings crossed, missing, a guess or outside
+// it. LOG only clears a group, or lets it be accepted, if the process was started with
+// LD_BIND_NOW=1.
 data Options {
   pid: process.Pid,     // the process to examine, or any of its threads
   all: Bool,            // show every name and every chain, and don't cut long lists short

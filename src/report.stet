@@ -217,9 +217,8 @@ fn Report.heading(self, call: Call, group: Group) -> Text {
   asker = @path_of(call.asker)
   match call.outcome {
     :crossed(target, own) => "{asker} => {label(target, group)} instead of {label(own, group)}"
-    :own_copy(target) => "{asker} => {label(target, group)}"
-    :undecided(:file(target)) if group.files.has(target) => "{asker} => {label(target, group)}"
-    :undecided(target) => "{asker} => {@path_of(target)}"
+    :own_copy(target) | :undecided(target) => "{asker} => {label(target, group)}"
+    :outside(target) => "{asker} => {@path_of(target)}"
     :not_logged => "{asker} not in the log"
   }
 }

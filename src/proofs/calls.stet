@@ -16,14 +16,16 @@ spec fn is_judged_rightly(
   members: [Size],
   requests: [Request],
 ) -> Bool {
-  call.is_guess or match call.outcome {
-    :own_copy(own) => binding.target == :file(own) and is_own_copy(own, binding, shared, requests)
-    :crossed(target, own) => binding.target == :file(target)
-      and members.has(target)
-      and own != target
-      and is_own_copy(own, binding, shared, requests)
-    :undecided(_) | :not_logged => true
-  }
+  is_in_group = binding.target is :file(file) and members.has(file)
+  (is_in_group or call.outcome is :outside(_))
+    and (call.is_guess or match call.outcome {
+      :own_copy(own) => binding.target == :file(own) and is_own_copy(own, binding, shared, requests)
+      :crossed(target, own) => binding.target == :file(target)
+        and members.has(target)
+        and own != target
+        and is_own_copy(own, binding, shared, requests)
+      :undecided(_) | :outside(_) | :not_logged => true
+    })
 }
 
 spec fn Tracer.has_all_lookups(
@@ -60,4 +62,6 @@ pub spec fn Tracer.bears_out(self, calls: [Call], names: [SharedName], members: 
       or every shared in names { @shows_clear(shared, members) })
     and (calls.any(call => call.outcome is :not_logged)
       or every shared in names { @shows_all_lookups(shared) })
+    and (calls.any(call => call.outcome is :outside(_))
+      or every shared in names { stays_in_group(shared, members, @bindings) })
 }
