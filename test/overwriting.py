@@ -2,6 +2,7 @@
 """Checks on live processes that an overwritten library never passes without a warning."""
 import itertools
 import os
+import shutil
 import subprocess
 from pathlib import Path
 
@@ -84,6 +85,41 @@ def test_no_history_of_forks_hides_a_rewrite():
             is_plain = not rewrite.startswith("dd") or set(fates[when:]) <= {"waits"}
             listed = listed_under("LEFT OUT" if is_plain else "UNSURE", run.stdout)
             assert run.returncode == 3 and "libcodec.so.2" in listed, (fates, when, rewrite, run)
+
+
+def with_tables(*flags):
+    """Starts a program that opens libtable.so.1, and then a driver that needs libtable.so.2."""
+    for number in 1, 2:
+        library(f"libtable.so.{number}", f"const int table[] = {{{number}}};", "-nostdlib", *flags)
+    driver = "extern const int table[]; int draw(void) { return table[0]; }"
+    library("driver.so", driver, "libtable.so.2", "-Wl,-rpath,$ORIGIN")
+    shutil.copy("libtable.so.2", "new.so")
+    let_clock_tick()
+    host = Host()
+    host.send(b"g", "libtable.so.1")
+    host.dlopen("driver.so")
+    return host
+
+
+def test_a_library_with_no_code_is_left_out_once_it_is_overwritten():
+    for rewrite in REWRITES:
+        with with_tables() as host:
+            expect_lines(host.report(1), "1. HIGH: rival versions of one library")
+            overwrite(rewrite, "libtable.so.2")
+            report = host.report(3)
+            assert "\nCompared 5 of 6 " in report and listed_under("LEFT OUT", report) == ["libtable.so.2"], report
+
+
+def test_a_file_that_is_only_mapped_for_reading_is_ignored_once_it_is_overwritten():
+    library("new.so", CODEC)
+    for rewrite in REWRITES:
+        Path("data").write_text("data " * 1000)
+        shutil.copy("new.so", "inspected.so")
+        with Host() as host:
+            for path in "data", "inspected.so":
+                host.map(path, as_if_loaded=False)
+                overwrite(rewrite, path)
+            assert "\nCompared 3 of 3 " in host.report(0)
 
 
 require_tools("cc")
