@@ -87,10 +87,10 @@ def test_no_history_of_forks_hides_a_rewrite():
             assert run.returncode == 3 and "libcodec.so.2" in listed, (fates, when, rewrite, run)
 
 
-def with_tables(*flags):
+def with_tables():
     """Starts a program that opens libtable.so.1, and then a driver that needs libtable.so.2."""
     for number in 1, 2:
-        library(f"libtable.so.{number}", f"const int table[] = {{{number}}};", "-nostdlib", *flags)
+        library(f"libtable.so.{number}", f"const int table[] = {{{number}}};", "-nostdlib")
     driver = "extern const int table[]; int draw(void) { return table[0]; }"
     library("driver.so", driver, "libtable.so.2", "-Wl,-rpath,$ORIGIN")
     shutil.copy("libtable.so.2", "new.so")
@@ -120,6 +120,37 @@ def test_a_file_that_is_only_mapped_for_reading_is_ignored_once_it_is_overwritte
                 host.map(path, as_if_loaded=False)
                 overwrite(rewrite, path)
             assert "\nCompared 3 of 3 " in host.report(0)
+
+
+def test_no_library_vanishes_however_it_was_linked_and_overwritten():
+    """It may be older than the process, unpacked by it, or inherited from a parent that's gone."""
+    layouts = ["-Wl,-z,relro", "-Wl,-z,norelro", "-Wl,-z,noseparate-code", "-Wl,-z,max-page-size=0x10000"]
+    rewrites = [*REWRITES, "echo junk 1<> {}", "cp new.so {0}; rm {0}"]
+    library("new.so", "")
+    for number, (layout, code) in enumerate(itertools.product(layouts, ["", "int fN(void) { return 1; }"])):
+        source = f"const int tableN[] = {{1}}; {code}".replace("N", str(number))
+        library(f"built/lib{number}.so", source, "-nostdlib", layout)
+
+    paths = sorted(os.listdir("built"))
+    unpack = "rm -f lib*.so; cp built/* ."
+    for history, rewrite in itertools.product(["old", "unpacked", "inherited"], rewrites):
+        subprocess.run(unpack, shell=True, check=True)
+        with Host() as host:
+            if history == "unpacked":
+                let_clock_tick()
+                subprocess.run(unpack, shell=True, check=True)
+            for path in paths:
+                host.dlopen(path)
+            let_clock_tick()
+            script = "; ".join(rewrite.format(path) for path in paths)
+            subprocess.run(f"{script}; cat new.so lib*.so", shell=True, capture_output=True)
+            if history == "inherited":
+                host.fork("exits")
+            run = host.examine()
+
+        listed = listed_under("LEFT OUT", run.stdout) + listed_under("UNSURE", run.stdout)
+        assert run.returncode == 3, (history, rewrite, run)
+        assert sorted(name.split()[0] for name in listed) == paths, (history, rewrite, listed)
 
 
 require_tools("cc")
