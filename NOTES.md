@@ -36,7 +36,9 @@
 - A file counts as loaded if it has a private mapping that's executable or has been written to. One
   that's only mapped for reading, or isn't a little-endian ELF program or library, is ignored. But a
   deleted or changed file isn't looked into, so it's listed as left out even if it only held data.
-  So is a file that would be UNSURE, if it's mapped as code and isn't ELF.
+  So is a file that would be UNSURE, if it's mapped as code or in segments, and isn't ELF.
+- A file is mapped in segments if one private mapping of it is or was writable, and another never was. If
+  such a file is deleted or changed, it's left out even if it has no code or written pages.
 - A file is known by the device and inode in the map. So two btrfs subvolumes' files with the same
   inode number count as one.
 - Where `stat` gives another device than the map, the file is only trusted if its mount has the map's

@@ -11,6 +11,7 @@ const mapped = MappedFile {
   other_names: [],
   has_code: true,
   has_written_pages: true,
+  has_segments: true,
 }
 
 const untouched = OnDisk {

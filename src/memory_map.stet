@@ -12,6 +12,7 @@ pub data Mapping {
   name: Text,  // as the kernel prints it, so it may end with " (deleted)"
   is_executable: Bool,
   has_written_pages: Bool = false,  // the process has its own copy of a page, as after relocation
+  was_writable: Bool = false,       // even if it has been made read-only since
 }
 
 // A file, with all of its mappings taken together.
@@ -21,6 +22,7 @@ pub data MappedFile {
   other_names: List<Text>,
   has_code: Bool,
   has_written_pages: Bool,
+  has_segments: Bool,  // One part was mapped to be written and another wasn't, as a library's are.
 }
 
 pub data MalformedMap { line_number: Int }
@@ -41,6 +43,10 @@ pub fn parse(smaps: [u8]) -> List<Mapping> {
     } else if is_in_mapping and (label == "Anonymous:".bytes or label == "Swap:".bytes) {
       kilobytes = fields.next().to_u64() else fail MalformedMap { line_number }
       if kilobytes > 0 and edit mappings.last() is some(last) { last.has_written_pages = true }
+    } else if is_in_mapping and label == "VmFlags:".bytes {
+      // The kernel accounts for a private mapping that may be written, and goes on doing so.
+      is_accounted = fields.rest.words().any(flag => flag == "ac".bytes)
+      if is_accounted and edit mappings.last() is some(last) { last.was_writable = true }
     }
   }
 
@@ -83,9 +89,6 @@ pub fn parse_device(text: [u8], radix: Int) -> Int? {
   minor % 0x100 + major * 0x100 + minor / 0x100 * 0x10_0000
 }
 
-// A library that's only mapped to be read, as by a debugger, has neither code nor relocated data.
-fn Mapping.shows_loading(self) -> Bool { @is_executable or @has_written_pages }
-
 // Returns the files that a loader may have loaded, in the order of their addresses.
 pub fn loaded_files(mappings: [Mapping]) -> List<MappedFile> {
   // One file counts once, however often it's mapped and whatever it's called.
@@ -100,30 +103,50 @@ pub fn loaded_files(mappings: [Mapping]) -> List<MappedFile> {
     }
   }
 
+  // Nor is one that's mapped in segments, even if it has been truncated and has no written pages.
+  claim every writable in mappings {
+    every other in mappings {
+      if writable.id == other.id and writable.was_writable and not other.was_writable {
+        any file in result { file.id == writable.id }
+      }
+    }
+  }
+
   claim every file in result {
     any mapping in mappings { mapping.id == file.id }
   }
 
+  read_only = Set.of(mappings.filter(each => not each.was_writable).map(each => each.id))
   var files = List<MappedFile>()
   for mapping in mappings {
-    if mapping.shows_loading() and not files.any(file => file.id == mapping.id) {
-      files.push(whole_file(mapping, mappings))
+    is_segment = mapping.was_writable and read_only.has(mapping.id)
+    shows_loading = mapping.is_executable or mapping.has_written_pages or is_segment
+    if shows_loading and not files.any(file => file.id == mapping.id) {
+      files.push(whole_file(mapping, mappings, read_only.has(mapping.id)))
     }
   }
 
   files
 }
 
-fn whole_file(first: Mapping, mappings: [Mapping]) -> MappedFile {
-  var other_names = List<Text>(), has_code = false, has_written_pages = false
+fn whole_file(first: Mapping, mappings: [Mapping], has_read_only_part: Bool) -> MappedFile {
+  var other_names = List<Text>(), has_code = false, has_written_pages = false, has_segments = false
   for mapping in mappings {
     if mapping.id != first.id { continue }
     if mapping.name != first.name { other_names.push_unique(mapping.name) }
     if mapping.is_executable { has_code = true }
     if mapping.has_written_pages { has_written_pages = true }
+    if mapping.was_writable and has_read_only_part { has_segments = true }
   }
 
-  MappedFile { id: first.id, name: first.name, other_names, has_code, has_written_pages }
+  MappedFile {
+    id: first.id,
+    name: first.name,
+    other_names,
+    has_code,
+    has_written_pages,
+    has_segments,
+  }
 }
 
 // Returns every path that the file's names could stand for. The kernel writes a line break as \012

@@ -5,7 +5,7 @@ const sample = """
   3000-4000 rw-p 00002000 fe:00 7          /opt/my app/libz.so.1
   Anonymous:             0 kB
   Swap:                  4 kB
-  VmFlags: rd wr mr mw me
+  VmFlags: rd wr mr mw me ac
   4000-5000 r-xp 00001000 fe:00 7          /opt/link.so (deleted)
   5000-6000 r-xp 00000000 103:1a2 7        /mnt/libz.so.1
   6000-7000 rw-p 00000000 00:00 0
@@ -23,6 +23,7 @@ test "a file is known by its device and inode, and only loaded files count" {
       other_names: ["/opt/link.so (deleted)"],
       has_code: true,
       has_written_pages: true,
+      has_segments: true,
     },
     MappedFile {
       id: FileId { device: 0x1103a2, inode: 7 },
@@ -30,12 +31,21 @@ test "a file is known by its device and inode, and only loaded files count" {
       other_names: [],
       has_code: true,
       has_written_pages: false,
+      has_segments: false,
     },
   ]
 }
 
 test "a library with data but no code counts" {
   expect loaded_files(parse("1-2 rw-p 0 08:01 5 /libdata.so\nAnonymous: 4 kB\n")).size == 1
+}
+
+test "a library with no code still counts once it has lost its written pages" {
+  header = "1-2 r--p 0 08:01 5 /libdata.so\nVmFlags: rd mr mw me \n"
+  relocated = "2-3 r--p 1000 08:01 5 /libdata.so\nAnonymous: 0 kB\nVmFlags: rd mr mw me ac \n"
+  expect loaded_files(parse(header + relocated)).map(file => file.has_segments) == [true]
+  expect loaded_files(parse(each(header, relocated).repeat(2))).is_empty()
+  expect loaded_files(parse(header + relocated.replace(" 5 ", " 6 "))).is_empty()
 }
 
 test "a name may be meant as it's printed, or not" {

@@ -278,6 +278,12 @@ fn Target.examine(self, mapped: MappedFile) -> LoadedFile? {
   }
 
   Reading { id, contents, is_unsure } = @find_and_read(mapped) catch NotElf {} { return none }
+
+  // A library that's only mapped to be read, as by a debugger, has neither code nor relocated
+  // pages. But one with no code loses those when it's overwritten.
+  is_in_use = mapped.has_code or mapped.has_written_pages
+  if not is_in_use and contents is not :left_out(:deleted | :doubted(_)) { return none }
+
   LoadedFile { id, path: mapped.name, other_paths: mapped.other_names, contents, is_unsure }
 }
 
@@ -356,7 +362,7 @@ fn Target.judge_and_read(self, file: io.File, mapped: MappedFile) -> Reading {
   is_unsure = evidence.is_unsure(disk, @start)
   contents = parsed else {
     // A library whose header has been written over mustn't pass for data.
-    if not (is_unsure and mapped.has_code) { fail NotElf {} }
+    if not (is_unsure and (mapped.has_code or mapped.has_segments)) { fail NotElf {} }
     Contents.left_out(:doubted(:modified))
   }
 

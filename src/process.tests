@@ -57,6 +57,16 @@ test "a damaged library is reported, and a file that's no library is ignored" {
   expect library_contents() == [:library(codec), :left_out(:damaged(:truncated))]
 }
 
+test "a file in segments, with no code or written pages, is only listed if it's no longer the same" {
+  start()
+  write("/lib/idle.so", sample_elf.build(codec))
+  part = mapping_of("/lib/idle.so").replace("r-xp", "r--p").replace("4 kB", "0 kB")
+  add_to_map("{part}{part}VmFlags: rd ac\n")
+  expect library_contents() == [:library(codec)]
+  io.remove("/lib/idle.so")
+  expect library_contents() == [:left_out(:deleted), :library(codec)]
+}
+
 test "a file that can't be opened isn't called deleted" {
   start()
   file_details.chmod(system.any_path(codec_path), 0)

@@ -150,7 +150,10 @@ def test_no_library_vanishes_however_it_was_linked_and_overwritten():
 
         listed = listed_under("LEFT OUT", run.stdout) + listed_under("UNSURE", run.stdout)
         assert run.returncode == 3, (history, rewrite, run)
-        assert sorted(name.split()[0] for name in listed) == paths, (history, rewrite, listed)
+        names = sorted(name.split()[0] for name in listed)
+        if history == "inherited":  # Any other file that's newer than the machine's start is unsure too.
+            names = [name for name in names if name in paths]
+        assert names == paths, (history, rewrite, listed)
 
 
 require_tools("cc")
