@@ -7,6 +7,8 @@
 - Should a tagged binding count if it landed in a loaded file outside the group, when tags keep its name
   apart? Today it doesn't, as the ticket says. So if the program has its own copy of a unique symbol, both
   rivals use that one, and they can still be BOUND APART or accepted.
+- Should LD_PROFILE hold a group back? The loader then binds lazily in spite of LD_BIND_NOW. Today it doesn't,
+  since the ticket asks for one rule, and README.md gives the limit.
 
 ## Rules that always hold
 1. A file is never its own rival, however many times it's mapped and under however many names.

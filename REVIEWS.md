@@ -1,4 +1,6 @@
 # Reviews
+Bugs 1 to 5 have since been fixed, as has the first point for the owner, as far as `--accept` goes. The owner
+chose to keep the rest as it is.
 
 ## 2027-01-08, at 0c986c4
 Tried on live processes, with glibc 2.36 on ext4: `--accept` with odd lists and with a third copy that's
