@@ -1,63 +1,50 @@
 # Notes
 
-## Open questions
-- Should a tagged binding count if its path leads to no file that was read? The ticket's rule only counts one
-  that landed in the group's files, but then a `chdir` turns a CROSSED unique symbol into BOUND APART, against
-  rule 14. So today it counts, if an export of the name is weak or unique, and the file wasn't bound to itself.
-- Should a tagged binding count if it landed in a loaded file outside the group, when tags keep its name
-  apart? Today it doesn't, as the ticket says. So if the program has its own copy of a unique symbol, both
-  rivals use that one, and they can still be BOUND APART or accepted.
-- Should LD_PROFILE hold a group back? The loader then binds lazily in spite of LD_BIND_NOW. Today it doesn't,
-  since the ticket asks for one rule, and README.md gives the limit.
-
 ## Rules that always hold
 1. A file is never its own rival, however many times it's mapped and under however many names.
 2. Two exports with different explicit version tags are never called a collision, and any other
    name that two files export always is.
 3. If the file on disk isn't the one that's mapped, none of its symbols is used, and I'm told so.
+   Forking never makes such a file pass without a warning.
 4. Every step of a chain is something that a file really asks for, and a guess is marked as one.
 5. A likelier clash is never listed below a less likely one.
-6. Looking does no harm: nothing is written, the process isn't stopped, and a damaged library
-   doesn't cost me the rest of the report.
-7. The report never needs to read the process's memory. The tool may do that only where the system
-   allows it without stopping or tracing the process.
-8. Exit code 0 means that no clash is likely, no file was left out, and none is unsure.
-9. A name is only called looked up if some loaded file's lookup could be answered by two of the
+6. Looking does no harm: nothing is written, the process isn't stopped or traced, and a damaged
+   library doesn't cost me the rest of the report. The report never needs the process's memory, which
+   the tool may only read where the system allows that without stopping or tracing it.
+7. Exit code 0 means that no clash is likely, no file was left out, and none is unsure.
+8. A name is only called looked up if some loaded file's lookup could be answered by two of the
    group's files.
-10. A group is CROSSED only if this process's log shows a binding that missed its asker's own copy.
-11. No clash is cleared while any of its bindings is crossed, missing from the log, or a guess.
-    Accepting a group counts as clearing it.
-12. A group is only accepted if one list names every one of its files, so a further copy is never
-    hidden.
-13. Accepting a group changes no other group's rank, and takes no group out of the report.
-14. A log never clears a group while one of its calls is still to be bound, or isn't known to have
-    landed in the group.
-15. Forking never makes an overwritten library pass without a warning.
+9. A group is CROSSED only if this process's log shows a binding that missed its asker's own copy.
+10. With a log, no group is cleared while a binding that counts is crossed, is a guess, is missing from
+    the log, is still to be bound, or isn't known to have landed in the group. Accepting a group counts
+    as clearing it.
+11. A group is only accepted if one list names every one of its files, so a further copy is never
+    hidden. Accepting it changes no other group's rank, and takes no group out of the report.
 
 ## Other rules
-- A file counts as loaded if it has a private mapping that's executable or has been written to. One
-  that's only mapped for reading, or isn't a little-endian ELF program or library, is ignored. But a
-  deleted or changed file isn't looked into, so it's listed as left out even if it only held data.
-  So is a file that would be UNSURE, if it's mapped as code or in segments, and isn't ELF.
-- A file is mapped in segments if one private mapping of it is or was writable, and another never was. If
-  such a file is deleted or changed, it's left out even if it has no code or written pages.
+
+### Which files are read
+- A file counts as loaded if it's a little-endian ELF program or library, and has a private mapping
+  that's executable or has been written to.
+- A file is mapped in segments if one private mapping of it is or was writable, and another never was.
+  A file that would be UNSURE is left out if it's mapped as code or in segments, and isn't ELF.
 - A file is known by the device and inode in the map. So two btrfs subvolumes' files with the same
   inode number count as one.
 - Where `stat` gives another device than the map, the file is only trusted if its mount has the map's
   device (btrfs), or is an overlay.
-- A file with the right inode is still left out if it has changed in any way since the process
-  started. The exception is one that was created since then, has been read since its last change,
-  still has relocated pages in the process, and isn't on an overlay.
-- A change within a clock tick (10 ms) of the start only leaves a file out if the process has no
-  relocated pages of it. Otherwise the file is UNSURE, unless it has been read since.
+- A file that has changed since the process started is always left out if the process has no relocated
+  pages of it. A change within a clock tick (10 ms) of the start only leaves a file out in that case.
+  Otherwise that file is UNSURE, unless it has been read since.
 - A forked process's parent is taken for the one that forked it if both have their code and stack at the
-  same addresses. One that has started another program since, or that we may not look at, counts as gone.
-  The fork that counts is then that of the oldest forebear that's left.
+  same addresses. One that we may not look at counts as gone. The fork that counts is then that of the
+  oldest forebear that's left.
 - A file that changes or is unloaded while the tool reads it is left out, and isn't read again.
 - A file counts as damaged if its symbols' names add up to over 32 times the size of its symbol and
   string tables.
 - A left-out file's name may still be used, for a guess in a chain or a hint of a rival. A request for
   any version of that name is a guess.
+
+### Groups
 - Exports are the visible definitions in the dynamic symbol table, without the linker's own names
   (`_init`, `_end`), version markers, or a program's copies of its libraries' variables (`stdout`).
 - Two files are rivals if they share an export and have the same name apart from its version. They
@@ -66,6 +53,8 @@
 - A name's version is what follows `.so`, and a number after a hyphen before that. Unless the name
   begins with `lib`, that number needs a dot, so UTF-16.so isn't a version of UTF-32.so.
 - Within a rank, more looked-up collisions come first, and then more collisions.
+
+### The program and the chains
 - A file is a program if it has a fixed address, is marked as a position-independent program, or, for
   older linkers, has DT_DEBUG and no soname.
 - The file that the kernel ran is the loader if it's a library with no interpreter. If it's left out, it's
@@ -76,7 +65,8 @@
   a guess if another loaded file has that name as a soname or a file name, or is found by it on any
   loaded file's search path.
 - A chain with no guess is preferred, then one from the program, then the shortest.
-- A line of the log in which two threads' or processes' writes are mixed isn't whole, and is skipped.
+
+### The log
 - In the log, the program's name is the first word of its command line. After a start through the
   loader it's the loader's `--argv0`, or else the word that named the program. That name means the
   program even if it's also a path to another file.
@@ -87,10 +77,11 @@
   is crossed.
 - Where one needed name may be either of two copies, that's a tie. The line is never crossed, and it's
   marked as a guess.
-- The id that a process logs in another PID namespace doesn't count.
+- A tagged binding of a name that tags keep apart doesn't count if the log gives one path for both of its
+  files, and that path leads to no file that was read.
 - LD_BIND_NOW is read from the environment that the process was started with, and if it's there twice the
   last one counts. Linking with `-z now` or opening with RTLD_NOW doesn't take its place.
-- `--accept` goes by the rank that a group has after the log, so a CROSSED or BOUND APART group stays
-  as it is.
+
+### Accepting
 - For `--accept`, the last part of a path is as the report gives it, without ` (deleted)`. A file's
   other paths don't count. Spaces in a list are part of a name, and a name with a comma can't be given.
