@@ -64,7 +64,7 @@ def test_another_clash_still_counts_until_it_is_accepted_too():
 
 def test_a_crossed_group_is_never_accepted():
     with viewer(env={"LD_DEBUG": "bindings", "LD_DEBUG_OUTPUT": "run"}) as host:
-        report = host.report(1, "--bindings", f"run.{host.process.pid}", "--accept", CODECS)
+        report = host.report(1, "--bindings", f"run.{host.pid}", "--accept", CODECS)
         expect_rivals(report, "1 likely clash", f"CROSSED: {RIVALS}")
 
 

@@ -1,7 +1,7 @@
 #!/usr/bin/env python3
 """Tries --bindings on live processes, with the logs that the real loader writes for them."""
 import os
-import subprocess
+from os import RTLD_DEEPBIND, RTLD_GLOBAL, RTLD_LAZY, RTLD_NOW
 from pathlib import Path
 
 from harness import LOADER, Host, expect_lines, expect_paragraph, library, require_tools, run_tests
@@ -9,7 +9,7 @@ from harness import LOADER, Host, expect_lines, expect_paragraph, library, requi
 CODEC = "int f(void) { return 1; } int g(void) { return 2; }"
 CALLER = "int f(void), g(void); int call_f(void) { return f(); } int call_g(void) { return g(); }"
 BUNDLED, SYSTEM = "app/libcodec.so.1", "sys/libcodec.so.2"
-NOW, DEEP, NAMESPACE, LAZY, CALL, CALL_IN_CHILD = b"o", b"d", b"n", b"l", b"x", b"f"
+DEEP = RTLD_NOW | RTLD_DEEPBIND
 BIND_NOW = {"LD_BIND_NOW": "1"}
 CROSSED, APART = "driver.so => [1] instead of [2] (2): f, g", "driver.so => [2] (2): f, g"
 
@@ -27,7 +27,7 @@ def viewer(*flags, system=SYSTEM, source=CODEC, tag=None, env={}, **start):
 
 
 def log_of(host):
-    return f"run.{host.process.pid}"
+    return f"run.{host.pid}"
 
 
 def expect_bindings(host, exit_code, rank, *lines):
@@ -40,15 +40,17 @@ def expect_bindings(host, exit_code, rank, *lines):
 
 
 def test_deep_binding_or_a_namespace_clears_a_crossed_driver():
-    for ways, exit_code, rank, lines in [
-        ([NOW], 1, "CROSSED", [CROSSED]),
-        ([DEEP], 0, "BOUND APART", [APART]),
-        ([NAMESPACE], 0, "BOUND APART", [APART]),
-        ([NOW, NAMESPACE], 1, "CROSSED", [CROSSED, APART]),
+    for mode, is_in_namespace, exit_code, rank, lines in [
+        (RTLD_NOW, False, 1, "CROSSED", [CROSSED]),
+        (DEEP, False, 0, "BOUND APART", [APART]),
+        (None, True, 0, "BOUND APART", [APART]),
+        (RTLD_NOW, True, 1, "CROSSED", [CROSSED, APART]),
     ]:
         with viewer(env=BIND_NOW) as host:
-            for way in ways:
-                host.send_as_spelled(way, "./driver.so")
+            if mode:
+                host.dlopen("./driver.so", mode)
+            if is_in_namespace:
+                host.dlmopen("./driver.so")
             report = expect_bindings(host, exit_code, rank, *lines)
             expect_lines(report, "needs libcodec.so.2 => this file")
             plain = host.report(1)
@@ -57,10 +59,10 @@ def test_deep_binding_or_a_namespace_clears_a_crossed_driver():
 
 def test_a_lazy_call_only_counts_once_this_process_has_made_it():
     with viewer() as host:
-        host.send_as_spelled(LAZY, "./driver.so")
+        driver = host.dlopen("./driver.so", RTLD_LAZY | RTLD_GLOBAL)
         expect_bindings(host, 1, "HIGH", "driver.so not in the log (2): f, g")
-        host.send_as_spelled(CALL, "call_f")
-        host.send_as_spelled(CALL_IN_CHILD, "call_g")
+        host.call(driver, "call_f")
+        host.call_in_child(driver, "call_g")
         assert "symbol `g'" in Path(log_of(host)).read_text()
         lines = "driver.so => [1] instead of [2] (1): f", "driver.so not in the log (1): g"
         expect_bindings(host, 1, "CROSSED", *lines)
@@ -72,20 +74,20 @@ def test_a_lazy_call_only_counts_once_this_process_has_made_it():
 
 def test_an_asker_with_no_own_copy_keeps_a_group_from_being_cleared():
     with viewer() as host:
-        host.send_as_spelled(DEEP, "./driver.so")
-        host.send_as_spelled(NOW, "./loose.so")
+        host.dlopen("./driver.so", DEEP)
+        host.dlopen("./loose.so")
         expect_bindings(host, 1, "HIGH", APART, "loose.so => [1] (2): f, g")
 
 
 def test_a_copy_can_miss_itself():
     with viewer(source=CODEC.replace("return 2", "return f()")) as host:
-        host.send_as_spelled(NOW, SYSTEM)
+        host.dlopen(f"./{SYSTEM}")
         expect_bindings(host, 1, "CROSSED", f"{SYSTEM} => [1] instead of [2] (1): f")
 
 
 def test_a_deleted_asker_keeps_the_logs_spelling():
     with viewer() as host:
-        host.send_as_spelled(NOW, "./driver.so")
+        host.dlopen("./driver.so")
         os.remove("driver.so")
         report = expect_bindings(host, 1, "MEDIUM", "./driver.so => [1] (2): f, g")
         assert "driver.so (deleted)" in report.split("\nLEFT OUT: ")[1]
@@ -93,13 +95,13 @@ def test_a_deleted_asker_keeps_the_logs_spelling():
 
 def test_copies_with_one_name_leave_a_guess():
     with viewer(system="sys/libcodec.so.1") as host:
-        host.send_as_spelled(NAMESPACE, "./driver.so")
+        host.dlmopen("./driver.so")
         expect_bindings(host, 1, "HIGH", f"{APART} (a guess)")
 
 
 def test_the_logs_tags_are_those_of_the_lookups():
     with viewer(tag="V1", env=BIND_NOW) as host:
-        host.send_as_spelled(DEEP, "./driver.so")
+        host.dlopen("./driver.so", DEEP)
         expect_bindings(host, 0, "BOUND APART", APART)
 
 
@@ -112,7 +114,7 @@ def test_a_driver_from_before_the_tags_can_miss_a_name_that_they_keep_apart():
 
     env = {"LD_DEBUG": "bindings", "LD_DEBUG_OUTPUT": "run", "LD_BIND_NOW": "1"}
     with Host(BUNDLED, "-Wl,-rpath,app", env=env) as host:
-        host.send_as_spelled(NOW, "./driver.so")
+        host.dlopen("./driver.so")
         lines = "driver.so => [1] instead of [2] (1): g", f"{BUNDLED} => [1] (1): f"
         report = expect_bindings(host, 1, "CROSSED", *lines)
         expect_lines(report, "Kept apart by version tags (1):", "g in [1]@V1 [2]@V2")
@@ -133,19 +135,16 @@ def test_the_program_under_any_name():
 
 def test_a_path_through_the_processs_own_folder():
     with viewer() as host:
-        host.send_as_spelled(NOW, "/proc/self/cwd/driver.so")
+        host.dlopen("/proc/self/cwd/driver.so")
         os.mkdir("elsewhere")
-        command = [os.environ["PROGRAM"], "--bindings", f"../{log_of(host)}", str(host.process.pid)]
-        run = subprocess.run(command, cwd="elsewhere", capture_output=True, text=True)
+        run = host.examine("--bindings", f"../{log_of(host)}", cwd="elsewhere")
         expect_lines(run.stdout, "Bindings:", f"{os.getcwd()}/{CROSSED}")
 
 
 def test_the_log_may_be_a_pipe():
     with viewer() as host:
-        host.send_as_spelled(NOW, "./driver.so")
-        command = [os.environ["PROGRAM"], "--bindings", "/dev/stdin", str(host.process.pid)]
-        log = Path(log_of(host)).read_text()
-        run = subprocess.run(command, input=log, capture_output=True, text=True)
+        host.dlopen("./driver.so")
+        run = host.examine("--bindings", "/dev/stdin", input=Path(log_of(host)).read_text())
         expect_lines(run.stdout, "Bindings:", f"{os.getcwd()}/{CROSSED}")
 
 

@@ -3,6 +3,7 @@
 import itertools
 import os
 import subprocess
+from os import RTLD_DEEPBIND, RTLD_GLOBAL, RTLD_LAZY, RTLD_NOW
 from pathlib import Path
 
 from harness import Host, expect_lines, expect_paragraph, library, require_tools, run_tests
@@ -12,8 +13,7 @@ DRIVER = "int f(void); int draw(void) { return f(); }"
 LIST = "--accept", "libcodec.so.1,libcodec.so.2"
 LOG = {"LD_DEBUG": "bindings", "LD_DEBUG_OUTPUT": "run", "LD_LIBRARY_PATH": "r1"}
 BIND_NOW = {**LOG, "LD_BIND_NOW": "1"}
-NOW, DEEP, NAMESPACE, LAZY, GLOBAL, DLSYM, CLOSE = b"o", b"d", b"n", b"z", b"g", b"s", b"u"
-CHDIR = b"c"
+DEEP = RTLD_NOW | RTLD_DEEPBIND
 NOT_CLEARED = "not cleared: start the process with LD_BIND_NOW=1"
 
 
@@ -25,7 +25,7 @@ def build(codec="int f(void) { return N; }", driver=DRIVER):
 
 
 def with_log(host):
-    return "--bindings", f"run.{host.process.pid}"
+    return "--bindings", f"run.{host.pid}"
 
 
 def expect_group(host, exit_code, rank, *lines):
@@ -36,24 +36,28 @@ def expect_group(host, exit_code, rank, *lines):
     assert host.report(exit_code, *with_log(host), *LIST) == report
 
 
+def log_another_f(host, driver, by):
+    """Puts a binding of f in the log that isn't the driver's own call, unless `by` is None."""
+    if by == "dlsym":
+        host.dlsym(driver, "f")
+    if by == "dlmopen":
+        host.dlmopen("./driver.so")
+
+
 def test_only_ld_bind_now_shows_that_no_call_is_still_to_be_bound():
     build()
-    asked = [(LAZY, "./driver.so"), (DLSYM, "f")]
-    twice = [(LAZY, "./driver.so"), (NAMESPACE, "./driver.so")]
-    deep = [(DEEP, "./driver.so")]
     own, crossed = "driver.so => [2] (1): f", "driver.so => [1] instead of [2] (1): f"
-    for env, steps, *expected in [
-        (LOG, asked, 1, "HIGH", own, NOT_CLEARED),
-        ({**LOG, "LD_BIND_NOW": ""}, asked, 1, "HIGH", own, NOT_CLEARED),
-        (LOG, twice, 1, "HIGH", own, NOT_CLEARED),
-        (LOG, deep, 1, "HIGH", own, NOT_CLEARED),
-        (BIND_NOW, deep, 0, "BOUND APART", own),
-        (BIND_NOW, asked, 1, "CROSSED", crossed, own),
-        (LOG, asked[:1], 1, "HIGH", "driver.so not in the log (1): f"),
+    for env, mode, then, *expected in [
+        (LOG, RTLD_LAZY, "dlsym", 1, "HIGH", own, NOT_CLEARED),
+        ({**LOG, "LD_BIND_NOW": ""}, RTLD_LAZY, "dlsym", 1, "HIGH", own, NOT_CLEARED),
+        (LOG, RTLD_LAZY, "dlmopen", 1, "HIGH", own, NOT_CLEARED),
+        (LOG, DEEP, None, 1, "HIGH", own, NOT_CLEARED),
+        (BIND_NOW, DEEP, None, 0, "BOUND APART", own),
+        (BIND_NOW, RTLD_LAZY, "dlsym", 1, "CROSSED", crossed, own),
+        (LOG, RTLD_LAZY, None, 1, "HIGH", "driver.so not in the log (1): f"),
     ]:
         with Host(BUNDLED, env=env) as host:
-            for step in steps:
-                host.send_as_spelled(*step)
+            log_another_f(host, host.dlopen("./driver.so", mode), by=then)
             expect_group(host, *expected)
 
 
@@ -65,25 +69,27 @@ def is_cleared(host):
 
 def test_after_an_all_clear_nothing_is_left_to_bind_and_the_driver_gets_its_own_copy():
     """The process itself says what's right, by making the call."""
-    earlier = [[], [(NOW, "./driver.so"), (CLOSE, "")]]
-    later = [[], [(DLSYM, "f")], [(NAMESPACE, "./driver.so")]]
+    either = [False, True]
     cleared = 0
     for table in "", "int (*ops[])(void) = {f};":
         build(driver=DRIVER + table)
-        for env, before, way, after, rival_at in itertools.product(
-            [LOG, BIND_NOW], earlier, [LAZY, DEEP], later, [0, 1]
-        ):
-            parts = [before, [(way, "./driver.so")], after]
-            parts[rival_at] = parts[rival_at] + [(GLOBAL, BUNDLED)]
+        for case in itertools.product([LOG, BIND_NOW], either, either, [RTLD_LAZY, DEEP], [None, "dlsym", "dlmopen"]):
+            env, was_open_before, is_rival_first, mode, then = case
             with Host(env=env) as host:
-                for step in itertools.chain(*parts):
-                    host.send_as_spelled(*step)
+                if was_open_before:
+                    host.dlclose(host.dlopen("./driver.so"))
+                if is_rival_first:
+                    host.dlopen(f"./{BUNDLED}", RTLD_NOW | RTLD_GLOBAL)
+                driver = host.dlopen("./driver.so", mode)
+                if not is_rival_first:
+                    host.dlopen(f"./{BUNDLED}", RTLD_NOW | RTLD_GLOBAL)
+                log_another_f(host, driver, by=then)
                 if is_cleared(host):
                     cleared += 1
                     log = Path(with_log(host)[1])
                     bound = log.read_text().count("`f'")
-                    assert host.call("draw") == 2, (env, table, parts)
-                    assert log.read_text().count("`f'") == bound, (env, table, parts)
+                    assert host.call(driver, "draw") == 2, (table, case)
+                    assert log.read_text().count("`f'") == bound, (table, case)
     assert cleared >= 24, cleared  # Deep binding with LD_BIND_NOW is always safe.
 
 
@@ -112,8 +118,8 @@ def test_a_unique_symbol_is_shared_whatever_its_tags():
     ]:
         build_with_a_static(*flags)
         with Host(BUNDLED, env=BIND_NOW) as host:
-            host.send(DEEP, "driver.so")
-            assert host.call("draw") == value
+            driver = host.dlopen("driver.so", DEEP)
+            assert host.call(driver, "draw") == value
             expect_group(host, *expected)
 
 
@@ -127,7 +133,7 @@ def test_a_crossed_group_is_not_accepted_after_a_chdir():
     with Host(BUNDLED, env=BIND_NOW) as host:
         host.dlopen("driver.so")
         expect_group(host, 1, "CROSSED", "driver.so => [1] instead of [2] (1): f")
-        host.send(CHDIR, "/")
+        host.chdir("/")
         expect_only_accepted_without_the_log(host, "driver.so => r1/libcodec.so.1 (1): f")
 
 
@@ -146,8 +152,8 @@ def test_a_group_is_not_accepted_while_the_program_has_a_copy_of_its_variable():
     build("int level = N;", "extern int level; int draw(void) { return level; }")
     Path("use.c").write_text("extern int level; int use(void) { return level; }")
     with Host("use.c", BUNDLED, "-no-pie", "-fno-pic", env=BIND_NOW) as host:
-        host.dlopen("driver.so")
-        assert host.call("draw") == 1
+        driver = host.dlopen("driver.so")
+        assert host.call(driver, "draw") == 1
         expect_only_accepted_without_the_log(host, "driver.so => host (1): level", "host => [1] (1): level")
 
 
@@ -156,8 +162,8 @@ def test_a_chdir_does_not_hide_a_shared_unique_symbol():
     for flags, *expected in [([], 1, "HIGH", own, lost), (["-fno-gnu-unique"], 0, "BOUND APART", own)]:
         build_with_a_static(*flags)
         with Host(BUNDLED, env=BIND_NOW) as host:
-            host.send(DEEP, "driver.so")
-            host.send(CHDIR, "/")
+            host.dlopen("driver.so", DEEP)
+            host.chdir("/")
             expect_group(host, *expected)
 
 

@@ -6,6 +6,7 @@ import shutil
 import subprocess
 import sys
 import time
+from os import RTLD_NOW
 from pathlib import Path
 
 HOST_SOURCE = os.path.join(os.path.dirname(os.path.abspath(__file__)), "host.c")
@@ -47,86 +48,115 @@ def library(path, source, *flags, soname=True, tag=None):
     subprocess.run(command + list(flags), input=source, text=True, check=True)
 
 
+def examine(id, *options, **how):
+    """Runs the tool on the id of a process or a thread. `how` goes to subprocess.run."""
+    how = {"stdout": subprocess.PIPE, "stderr": subprocess.PIPE, **how}
+    return subprocess.run([os.environ["PROGRAM"], *options, str(id)], text=True, timeout=120, **how)
+
+
+def spell(path):
+    """The host is given a path in full, unless it begins with ./, which then shows in the log."""
+    return path if path.startswith("./") else os.path.abspath(path)
+
+
 class Host:
-    """A running host.c, linked with the given flags, and started by the command line `argv`."""
+    """A running host.c, linked with the given flags, and started by the command line `argv`.
+    `pid` is the process that takes the commands and is examined, which after a fork is the child."""
 
     def __init__(self, *flags, env=None, argv=("./host",), executable=None):
         command = ["cc", "-Wl,--no-as-needed", "-o", "host", HOST_SOURCE, *flags, "-ldl", "-pthread"]
         subprocess.run(command, check=True)
         if not can_trust_new_files():
             let_clock_tick()  # The files that were just built would be unsure.
-        self.process = subprocess.Popen(
+        self._first = subprocess.Popen(
             argv, stdin=subprocess.PIPE, stdout=subprocess.PIPE, bufsize=0, env=env, executable=executable
         )
-        assert self.process.stdout.readline() == b"ok\n"
-        self.pid = self.process.pid  # of the process that takes the commands
+        assert self._first.stdout.readline() == b"ok\n"
+        self.pid = self._first.pid
 
     def __enter__(self):
         return self
 
     def __exit__(self, *_):
-        self.process.stdin.close()  # This ends any process that it forked.
-        self.process.kill()
-        self.process.wait()
+        self._first.stdin.close()  # This ends any process that it forked.
+        self.end_first_process()
 
-    def send(self, command, path):
-        self.send_as_spelled(command, os.path.abspath(path))
+    def end_first_process(self):
+        """Kills the process that was started, and leaves any that it forked."""
+        self._first.kill()
+        self._first.wait()
 
-    def send_as_spelled(self, command, text):
-        self.process.stdin.write(command + os.fsencode(text) + b"\0")
-        answer = self.process.stdout.readline()
-        assert answer == b"ok\n", answer
+    def _ask(self, word, text="", number=0):
+        self._first.stdin.write(os.fsencode(f"{word} {number:d} {text}\0"))
+        return os.fsdecode(self._first.stdout.readline()).strip()
 
-    def dlopen(self, path):
-        self.send(b"o", path)
+    def _do(self, word, text="", number=0):
+        answer = self._ask(word, text, number)
+        assert answer == "ok", answer
+
+    def dlopen(self, path, mode=RTLD_NOW):
+        """Returns the handle that the methods below take as `file`."""
+        return int(self._ask("dlopen", spell(path), mode))
 
     def dlmopen(self, path):
-        self.send(b"n", path)
+        return int(self._ask("dlmopen", spell(path)))
 
-    def map(self, path, as_if_loaded):
-        self.send(b"w" if as_if_loaded else b"r", path)
+    def dlsym(self, file, name):
+        return int(self._ask("dlsym", name, file))
 
-    def call(self, name):
-        """Returns the value of a function in the file that was last opened."""
-        self.process.stdin.write(b"v" + name.encode() + b"\0")
-        return int(self.process.stdout.readline())
+    def dlclose(self, file):
+        self._do("dlclose", number=file)
 
-    def fork(self, fate="waits"):
-        """Returns the id of a child that's clearly younger than any change so far. Its parent
-        waits, exits or restarts."""
-        let_clock_tick()
-        self.process.stdin.write(b"k" + fate.encode() + b"\0")
-        self.pid = int(self.process.stdout.readline())
-        return self.pid
+    def call(self, file, name):
+        """Returns the function's value."""
+        return int(self._ask("call", name, file))
+
+    def call_in_child(self, file, name):
+        """The child exits at once, and the later commands still go to its parent."""
+        self._do("call_in_child", name, file)
 
     def answer_to(self, name):
         """Returns the file that the loader gave for a name. It keeps to its first answer."""
-        self.process.stdin.write(b"q" + os.fsencode(name) + b"\0")
-        return os.path.relpath(os.path.realpath(self.process.stdout.readline().decode().strip()))
+        return os.path.relpath(os.path.realpath(self._ask("answer_to", name)))
 
-    def mapped(self, paths):
-        """Returns those of the paths that are in the memory map."""
-        with open(f"/proc/{self.pid}/maps") as lines:
-            return {os.path.relpath(line.split()[-1]) for line in lines} & set(paths)
+    def map(self, path, as_if_loaded):
+        self._do("map", spell(path), as_if_loaded)
+
+    def chdir(self, path):
+        self._do("chdir", spell(path))
+
+    def wipe_environment(self):
+        self._do("wipe_environment")
 
     def start_thread(self):
         """Returns the id of a thread that's clearly younger than any change so far."""
         folder = f"/proc/{self.pid}/task"
         earlier = set(os.listdir(folder))
         let_clock_tick()
-        self.send(b"t", "")
+        self._do("start_thread")
         return (set(os.listdir(folder)) - earlier).pop()
 
-    def examine(self, *options, thread=None):
-        command = [os.environ["PROGRAM"], *options, str(thread or self.pid)]
-        return subprocess.run(command, capture_output=True, text=True, timeout=120)
+    def fork(self, fate="waits"):
+        """Returns the id of a child that's clearly younger than any change so far. Its parent
+        waits, exits or restarts."""
+        let_clock_tick()
+        self.pid = int(self._ask("fork", fate))
+        return self.pid
+
+    def mapped(self, paths):
+        """Returns those of the paths that are in the memory map."""
+        with open(f"/proc/{self.pid}/maps") as lines:
+            return {os.path.relpath(line.split()[-1]) for line in lines} & set(paths)
+
+    def examine(self, *options, **how):
+        return examine(self.pid, *options, **how)
 
     def report(self, exit_code, *options):
         """Returns the tool's report, with paths relative to the working folder. It has to be the
         same whichever thread the process is named by."""
         run = self.examine(*options)
         assert (run.returncode, run.stderr) == (exit_code, ""), run
-        by_thread = self.examine(*options, thread=self.start_thread())
+        by_thread = examine(self.start_thread(), *options)
         assert (by_thread.returncode, by_thread.stdout) == (exit_code, run.stdout), by_thread
         return run.stdout.replace(os.getcwd() + "/", "")
 

@@ -1,5 +1,6 @@
-// A process for the tool to examine. It loads the files that standard input names, until that ends.
-// Each command is a letter, a path and a zero byte.
+// A process for the tool to examine. It obeys the commands on standard input, until that ends.
+// Each command is `WORD NUMBER TEXT` and a zero byte, and its answer is one line. The class Host in
+// harness.py has a method for each.
 #define _GNU_SOURCE
 #include <dlfcn.h>
 #include <fcntl.h>
@@ -12,19 +13,63 @@
 #include <sys/wait.h>
 #include <unistd.h>
 
+static const char *decimal(long number) {
+  static char digits[24];
+  sprintf(digits, "%ld", number);
+  return digits;
+}
+
+static const char *address_or_error(void *address) {
+  return address ? decimal((long)address) : dlerror();
+}
+
+static const char *call(void *file, const char *name) {
+  int (*function)(void) = dlsym(file, name);
+  return function ? decimal(function()) : dlerror();
+}
+
+static const char *call_in_child(void *file, const char *name) {
+  int (*function)(void) = dlsym(file, name);
+  if (!function) return dlerror();
+  if (fork() == 0) _exit(function());
+  wait(NULL);
+  return "ok";
+}
+
+// Asks which loaded file the loader gives for a name, and loads nothing.
+static const char *answer_to(const char *name) {
+  struct link_map *file = NULL;
+  void *handle = dlopen(name, RTLD_NOW | RTLD_NOLOAD);
+  return handle && dlinfo(handle, RTLD_DI_LINKMAP, &file) == 0 ? file->l_name : "nothing";
+}
+
+// Maps a file as a debugger would. A page that's written to looks relocated.
+static const char *map(const char *path, int is_written) {
+  int file = open(path, O_RDONLY);
+  char *page = mmap(NULL, 4096, PROT_READ | PROT_WRITE, MAP_PRIVATE, file, 0);
+  close(file);
+  if (page == MAP_FAILED) return "mmap failed";
+  if (is_written) page[0] = 0;
+  return "ok";
+}
+
+// A process does this to make room for a title.
+static const char *wipe_environment(void) {
+  for (char **entry = environ; *entry; entry++) memset(*entry, 0, strlen(*entry));
+  return "ok";
+}
+
 static void *idle(void *unused) {
   for (;;) pause();
 }
 
-static void *plugin;  // the file that was last opened with 'o', 'd', 'l' or 'z'
-
-static const char *open_plugin(const char *path, int flags) {
-  return (plugin = dlopen(path, flags)) ? "ok" : dlerror();
+static const char *start_thread(void) {
+  pthread_t thread;
+  return pthread_create(&thread, NULL, idle, NULL) ? "no thread" : "ok";
 }
 
 // Forks. The child takes the later commands, and gives its id once the parent has met its fate.
 static const char *hand_over(const char *fate) {
-  static char id[16];
   int ends[2];
   if (pipe2(ends, O_CLOEXEC)) return "no pipe";
   if (fork() != 0) {
@@ -34,67 +79,27 @@ static const char *hand_over(const char *fate) {
     _exit(wait(NULL) < 0);
   }
 
+  char unused;
   close(ends[1]);
-  read(ends[0], id, 1);
-  sprintf(id, "%d", getpid());
-  return id;
+  read(ends[0], &unused, 1);
+  return decimal(getpid());
 }
 
-static const char *load(char command, const char *path) {
-  if (command == 'o') return open_plugin(path, RTLD_NOW);
-  if (command == 'n') return dlmopen(LM_ID_NEWLM, path, RTLD_NOW) ? "ok" : dlerror();
-  if (command == 'd') return open_plugin(path, RTLD_NOW | RTLD_DEEPBIND);
-  if (command == 'l') return open_plugin(path, RTLD_LAZY | RTLD_GLOBAL);
-  if (command == 'z') return open_plugin(path, RTLD_LAZY);
-  if (command == 'g') return dlopen(path, RTLD_NOW | RTLD_GLOBAL) ? "ok" : dlerror();
-  if (command == 's') return dlsym(plugin, path) ? "ok" : dlerror();
-  if (command == 'u') return dlclose(plugin) ? dlerror() : "ok";
-  if (command == 'c') return chdir(path) ? "no folder" : "ok";
-
-  // 'e' writes over the environment, as a process does to make room for a title.
-  if (command == 'e') {
-    for (char **entry = environ; *entry; entry++) memset(*entry, 0, strlen(*entry));
-    return "ok";
-  }
-
-  // 't' starts a thread.
-  pthread_t thread;
-  if (command == 't') return pthread_create(&thread, NULL, idle, NULL) ? "no thread" : "ok";
-
-  // 'x' calls a function of a file that 'l' opened, and 'f' does so in a forked child.
-  if (command == 'x' || command == 'f') {
-    int (*function)(void) = dlsym(RTLD_DEFAULT, path);
-    if (!function) return dlerror();
-    if (command == 'x') function();
-    else if (fork() == 0) _exit(function());
-    else wait(NULL);
-    return "ok";
-  }
-
-  // 'v' gives the value that a function of the plug-in returns.
-  if (command == 'v') {
-    static char value[16];
-    int (*function)(void) = dlsym(plugin, path);
-    sprintf(value, "%d", function());
-    return value;
-  }
-
-  if (command == 'k') return hand_over(path);
-
-  // 'q' asks which loaded file the loader gives for a name, and loads nothing.
-  if (command == 'q') {
-    struct link_map *file = NULL;
-    void *handle = dlopen(path, RTLD_NOW | RTLD_NOLOAD);
-    return handle && dlinfo(handle, RTLD_DI_LINKMAP, &file) == 0 ? file->l_name : "nothing";
-  }
-
-  // 'r' maps a file as a debugger would. 'w' also writes to a page, so that it looks relocated.
-  int file = open(path, O_RDONLY);
-  char *map = mmap(NULL, 4096, PROT_READ | PROT_WRITE, MAP_PRIVATE, file, 0);
-  close(file);
-  if (map == MAP_FAILED) return "mmap failed";
-  if (command == 'w') map[0] = 0;
-  return "ok";
+static const char *obey(const char *word, long number, const char *text) {
+  void *file = (void *)number;  // as dlopen gave it
+  if (!strcmp(word, "dlopen")) return address_or_error(dlopen(text, number));
+  if (!strcmp(word, "dlmopen")) return address_or_error(dlmopen(LM_ID_NEWLM, text, RTLD_NOW));
+  if (!strcmp(word, "dlsym")) return address_or_error(dlsym(file, text));
+  if (!strcmp(word, "dlclose")) return dlclose(file) ? dlerror() : "ok";
+  if (!strcmp(word, "call")) return call(file, text);
+  if (!strcmp(word, "call_in_child")) return call_in_child(file, text);
+  if (!strcmp(word, "answer_to")) return answer_to(text);
+  if (!strcmp(word, "map")) return map(text, number);
+  if (!strcmp(word, "chdir")) return chdir(text) ? "no folder" : "ok";
+  if (!strcmp(word, "wipe_environment")) return wipe_environment();
+  if (!strcmp(word, "start_thread")) return start_thread();
+  if (!strcmp(word, "fork")) return hand_over(text);
+  return "no such command";
 }
 
 static void *serve(void *unused) {
@@ -102,7 +107,13 @@ static void *serve(void *unused) {
   size_t capacity = 0;
   setlinebuf(stdout);
   puts("ok");
-  while (getdelim(&command, &capacity, 0, stdin) > 0) puts(load(command[0], command + 1));
+  while (getdelim(&command, &capacity, 0, stdin) > 0) {
+    char *rest = command;
+    char *word = strsep(&rest, " ");
+    long number = atol(strsep(&rest, " "));
+    puts(obey(word, number, rest));
+  }
+
   _exit(0);
 }
 

@@ -22,7 +22,7 @@ with Host() as host:
         for number in range(1_000_000):
             asker = paths[1] if number < 200_000 else paths[2 + number // 1000]
             name = f"a_long_name_as_a_cpp_template_has_{number % 200_000}"
-            log.write(f"{host.process.pid:10}:\tbinding file ./{asker} [0] to ./{paths[0]} [0]: ")
+            log.write(f"{host.pid:10}:\tbinding file ./{asker} [0] to ./{paths[0]} [0]: ")
             log.write(f"normal symbol `{name}'\n")
     logged = host.report(1, "--bindings", "run.log")
 

@@ -102,7 +102,7 @@ def test_one_file_under_several_names_counts_once():
     with Host() as host:
         host.dlopen(BUNDLED)
         host.dlmopen("libcodec.so.9")  # This loads the C library again too.
-        assert "libcodec.so.9" in Path(f"/proc/{host.process.pid}/maps").read_text()
+        assert "libcodec.so.9" in Path(f"/proc/{host.pid}/maps").read_text()
         assert "codec_open" not in host.report(0)
 
 
@@ -325,7 +325,7 @@ def test_a_program_that_is_started_through_the_loader():
         with Host(BUNDLED, "-fPIE", flag, argv=[LOADER, "--library-path", "app", "./host"]) as host:
             host.dlopen("sys/driver.so")
             report = host.report(1)
-        expect_lines(report, f"Process {host.process.pid}: host")
+        expect_lines(report, f"Process {host.pid}: host")
         expect_lines(
             report,
             "1. HIGH: rival versions of one library",
@@ -361,27 +361,27 @@ def test_only_the_loaders_own_library_path_counts():
 def test_a_bundled_loader_may_have_any_name_or_be_deleted():
     shutil.copy(LOADER, "starter")
     with Host(argv=["./starter", "./host"]) as host:
-        expect_lines(host.report(0), f"Process {host.process.pid}: host")
+        expect_lines(host.report(0), f"Process {host.pid}: host")
         os.remove("starter")
-        expect_lines(host.report(3), f"Process {host.process.pid}: host")
+        expect_lines(host.report(3), f"Process {host.pid}: host")
 
 
 def test_a_second_program_is_never_taken_for_the_first():
     with Host(argv=[LOADER, "./host"]) as host:
         host.map("/bin/true", as_if_loaded=True)
-        expect_lines(host.report(0), f"Process {host.process.pid}: {os.path.realpath(LOADER)}")
+        expect_lines(host.report(0), f"Process {host.pid}: {os.path.realpath(LOADER)}")
     with Host() as host:
         host.map("/bin/true", as_if_loaded=True)
-        expect_lines(host.report(0), f"Process {host.process.pid}: host")
+        expect_lines(host.report(0), f"Process {host.pid}: host")
         os.remove("host")
-        expect_lines(host.report(3), f"Process {host.process.pid}: host (deleted)")
+        expect_lines(host.report(3), f"Process {host.pid}: host (deleted)")
 
 
 def test_a_process_whose_main_thread_has_exited():
     with Host("-DEXIT_MAIN_THREAD") as host:
-        while "zombie" not in Path(f"/proc/{host.process.pid}/status").read_text():
+        while "zombie" not in Path(f"/proc/{host.pid}/status").read_text():
             time.sleep(0.01)
-        expect_lines(host.report(0), f"Process {host.process.pid}: host")
+        expect_lines(host.report(0), f"Process {host.pid}: host")
 
 
 require_tools("cc")

@@ -153,8 +153,8 @@ def compare(layout, host, at_startup):
     aliases = {name for name, file in answers.items() if not layout.goes_by(file, name)}
     folder = layout.draw.choice(FOLDERS)
     changes = [
-        lambda: host.send(b"c", "/"),
-        lambda: host.send(b"e", ""),
+        lambda: host.chdir("/"),
+        host.wipe_environment,
         lambda: os.rename(folder, f"{folder}.moved"),
     ]
     for change in layout.draw.sample(changes, len(changes)):
@@ -167,7 +167,7 @@ def load_plugins_and_report(layout, host):
     for plugin in layout.plugins:
         host.dlopen(plugin)
     run = host.examine("--all")
-    return f"exit code {run.returncode}\n" + run.stdout.replace(f"Process {host.process.pid}:", "")
+    return f"exit code {run.returncode}\n" + run.stdout.replace(f"Process {host.pid}:", "")
 
 
 def check(layout):

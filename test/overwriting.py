@@ -4,9 +4,10 @@ import itertools
 import os
 import shutil
 import subprocess
+from os import RTLD_GLOBAL, RTLD_NOW
 from pathlib import Path
 
-from harness import Host, expect_lines, let_clock_tick, library, require_tools, run_tests
+from harness import Host, examine, expect_lines, let_clock_tick, library, require_tools, run_tests
 
 CODEC = "int f(void) { return 1; } int g(void) { return f(); }"
 REWRITES = ["cp new.so {}", "dd if=new.so of={} conv=notrunc status=none", ": > {}"]
@@ -35,20 +36,15 @@ def listed_under(title, report):
     return [os.path.basename(line.strip()) for line in lines if line and line[2] != " "]
 
 
-def end_parent(host):
-    host.process.kill()
-    host.process.wait()
-
-
 def test_a_forked_worker_leaves_out_what_its_parent_does():
     for rewrite in REWRITES:
         with viewer() as host:
             overwrite(rewrite, "libcodec.so.2")
             for pid in host.pid, host.fork(), host.fork():
-                run = host.examine(thread=pid)
+                run = examine(pid)
                 assert (run.returncode, listed_under("LEFT OUT", run.stdout)) == (3, ["libcodec.so.2"]), run
 
-            end_parent(host)
+            host.end_first_process()
             title = "UNSURE" if rewrite.startswith("dd") else "LEFT OUT"
             assert "libcodec.so.2" in listed_under(title, host.report(3))
 
@@ -60,7 +56,7 @@ def test_a_forked_worker_is_only_unsure_of_untouched_files_once_its_parent_is_go
         expect_lines(report, "1. HIGH: rival versions of one library")
         assert "unsure" not in report.lower() and "LEFT OUT" not in report, report
 
-        end_parent(host)
+        host.end_first_process()
         report = host.report(1)
         expect_lines(report, "1. HIGH: rival versions of one library", "[1] libcodec.so.1 (unsure)")
         assert "LEFT OUT" not in report, report
@@ -96,7 +92,7 @@ def with_tables():
     shutil.copy("libtable.so.2", "new.so")
     let_clock_tick()
     host = Host()
-    host.send(b"g", "libtable.so.1")
+    host.dlopen("libtable.so.1", RTLD_NOW | RTLD_GLOBAL)
     host.dlopen("driver.so")
     return host
 
