@@ -3,22 +3,9 @@
 import re
 
 from harness import Host, expect_lines, library, require_tools, run_tests
+from world import BOTH_COPIES, CODEC, DRIVER, RIVALS, build, log_of, logged_viewer, viewer
 
-CODEC = "int f(void) { return 1; } int g(void) { return 2; }"
-BUNDLED, SYSTEM = "app/libcodec.so.1", "sys/libcodec.so.2"
-CODECS, ZIPS = "libcodec.so.1,libcodec.so.2", "libzip.so.1,libzip.so.2"
-RIVALS = "rival versions of one library"
-
-
-def viewer(env=None):
-    """Starts a program that needs [1], and opens a driver that needs [2] and looks up its names."""
-    library(BUNDLED, CODEC)
-    library(SYSTEM, CODEC)
-    driver = "int f(void), g(void); int draw(void) { return f() + g(); }"
-    library("driver.so", driver, SYSTEM, "-Wl,-rpath,$ORIGIN/sys")
-    host = Host(BUNDLED, "-Wl,-rpath,$ORIGIN/app", env=env)
-    host.dlopen("driver.so")
-    return host
+ZIPS = "libzip.so.1,libzip.so.2"
 
 
 def expect_rivals(report, found, *titles):
@@ -28,10 +15,11 @@ def expect_rivals(report, found, *titles):
 
 
 def test_one_list_has_to_name_both_copies():
-    with viewer() as host:
+    build()
+    with viewer(opens=DRIVER) as host:
         plain = host.report(1)
         expect_rivals(plain, "1 likely clash", f"HIGH: {RIVALS}")
-        accepted = host.report(0, "--accept", CODECS)
+        accepted = host.report(0, "--accept", BOTH_COPIES)
         expect_rivals(accepted, "0 likely clashes (1 accepted)", f"LOW: {RIVALS} (accepted)")
         assert host.report(0, "--accept", "libx.so,libcodec.so.2,libcodec.so.1") == accepted
         halves = "--accept", "libcodec.so.1,libx.so", "--accept", "libcodec.so.2,libx.so"
@@ -39,32 +27,35 @@ def test_one_list_has_to_name_both_copies():
 
 
 def test_a_third_copy_is_never_hidden():
+    build()
     for third in ["other/libcodec.so.3", "other/libcodec.so.1"]:
         library(third, CODEC)
-        with viewer() as host:
+        with viewer(opens=DRIVER) as host:
             host.dlopen(third)
-            report = host.report(1, "--accept", CODECS)
+            report = host.report(1, "--accept", BOTH_COPIES)
             expect_rivals(report, "1 likely clash", f"HIGH: {RIVALS}")
             assert report == host.report(1)
 
 
 def test_another_clash_still_counts_until_it_is_accepted_too():
+    build()
     for path in ZIPS.split(","):
         library(path, "int z(void) { return 0; }")
-    with viewer() as host:
+    with viewer(opens=DRIVER) as host:
         for path in ZIPS.split(","):
             host.dlopen(path)
         accepted = f"LOW: {RIVALS} (accepted)"
-        report = host.report(1, "--accept", CODECS)
+        report = host.report(1, "--accept", BOTH_COPIES)
         expect_rivals(report, "1 likely clash (1 accepted)", f"MEDIUM: {RIVALS}", accepted)
         expect_lines(report, f"1. MEDIUM: {RIVALS}", "[1] libzip.so.1")
-        report = host.report(0, "--accept", CODECS, "--accept", ZIPS)
+        report = host.report(0, "--accept", BOTH_COPIES, "--accept", ZIPS)
         expect_rivals(report, "0 likely clashes (2 accepted)", accepted, accepted)
 
 
 def test_a_crossed_group_is_never_accepted():
-    with viewer(env={"LD_DEBUG": "bindings", "LD_DEBUG_OUTPUT": "run"}) as host:
-        report = host.report(1, "--bindings", f"run.{host.pid}", "--accept", CODECS)
+    build()
+    with logged_viewer(opens=DRIVER) as host:
+        report = host.report(1, "--bindings", log_of(host), "--accept", BOTH_COPIES)
         expect_rivals(report, "1 likely clash", f"CROSSED: {RIVALS}")
 
 

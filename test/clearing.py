@@ -3,37 +3,18 @@
 import itertools
 import os
 import subprocess
-from os import RTLD_DEEPBIND, RTLD_GLOBAL, RTLD_LAZY, RTLD_NOW
+from os import RTLD_GLOBAL, RTLD_LAZY, RTLD_NOW
 from pathlib import Path
 
-from harness import Host, expect_lines, expect_paragraph, library, require_tools, run_tests
+from harness import Host, library, require_tools, run_tests
+from world import (
+    BIND_NOW, BOTH_COPIES, BUNDLED, DEEP, DRIVER, LOGGING, NOT_CLEARED, SYSTEM, build, expect_bindings, log_of,
+    logged_viewer,
+)
 
-BUNDLED, SYSTEM = "r1/libcodec.so.1", "sys/libcodec.so.2"
-DRIVER = "int f(void); int draw(void) { return f(); }"
-LIST = "--accept", "libcodec.so.1,libcodec.so.2"
-LOG = {"LD_DEBUG": "bindings", "LD_DEBUG_OUTPUT": "run", "LD_LIBRARY_PATH": "r1"}
-BIND_NOW = {**LOG, "LD_BIND_NOW": "1"}
-DEEP = RTLD_NOW | RTLD_DEEPBIND
-NOT_CLEARED = "not cleared: start the process with LD_BIND_NOW=1"
-
-
-def build(codec="int f(void) { return N; }", driver=DRIVER):
-    """N is each copy's number, and the driver needs [2]."""
-    library(BUNDLED, codec, "-DN=1")
-    library(SYSTEM, codec, "-DN=2")
-    library("driver.so", driver, SYSTEM, "-Wl,-z,lazy,-rpath,$ORIGIN/sys")
-
-
-def with_log(host):
-    return "--bindings", f"run.{host.pid}"
-
-
-def expect_group(host, exit_code, rank, *lines):
-    """Checks the rivals' rank and their whole paragraph, which the list mustn't change."""
-    report = host.report(exit_code, *with_log(host))
-    expect_lines(report, f"1. {rank}: rival versions of one library")
-    expect_paragraph(report, *lines)
-    assert host.report(exit_code, *with_log(host), *LIST) == report
+NUMBERED = "int f(void) { return N; }"  # So a call shows which copy it went to.
+DRAWS_F = "int f(void); int draw(void) { return f(); }"
+RELATIVE_PATH = {**BIND_NOW, "LD_LIBRARY_PATH": "app"}
 
 
 def log_another_f(host, driver, by):
@@ -45,24 +26,25 @@ def log_another_f(host, driver, by):
 
 
 def test_only_ld_bind_now_shows_that_no_call_is_still_to_be_bound():
-    build()
+    build(NUMBERED, DRAWS_F)
     own, crossed = "driver.so => [2] (1): f", "driver.so => [1] instead of [2] (1): f"
     for env, mode, then, *expected in [
-        (LOG, RTLD_LAZY, "dlsym", 1, "HIGH", own, NOT_CLEARED),
-        ({**LOG, "LD_BIND_NOW": ""}, RTLD_LAZY, "dlsym", 1, "HIGH", own, NOT_CLEARED),
-        (LOG, RTLD_LAZY, "dlmopen", 1, "HIGH", own, NOT_CLEARED),
-        (LOG, DEEP, None, 1, "HIGH", own, NOT_CLEARED),
+        ({}, RTLD_LAZY, "dlsym", 1, "HIGH", own, NOT_CLEARED),
+        ({"LD_BIND_NOW": ""}, RTLD_LAZY, "dlsym", 1, "HIGH", own, NOT_CLEARED),
+        ({}, RTLD_LAZY, "dlmopen", 1, "HIGH", own, NOT_CLEARED),
+        ({}, DEEP, None, 1, "HIGH", own, NOT_CLEARED),
         (BIND_NOW, DEEP, None, 0, "BOUND APART", own),
         (BIND_NOW, RTLD_LAZY, "dlsym", 1, "CROSSED", crossed, own),
-        (LOG, RTLD_LAZY, None, 1, "HIGH", "driver.so not in the log (1): f"),
+        ({}, RTLD_LAZY, None, 1, "HIGH", "driver.so not in the log (1): f"),
     ]:
-        with Host(BUNDLED, env=env) as host:
+        with logged_viewer(env=env) as host:
             log_another_f(host, host.dlopen("./driver.so", mode), by=then)
-            expect_group(host, *expected)
+            expect_bindings(host, *expected)
 
 
 def is_cleared(host):
-    codes = [host.examine(*with_log(host), *options).returncode for options in [(), LIST]]
+    lists = [(), ("--accept", BOTH_COPIES)]
+    codes = [host.examine("--bindings", log_of(host), *options).returncode for options in lists]
     assert set(codes) <= {0, 1}, codes
     return 0 in codes
 
@@ -72,10 +54,10 @@ def test_after_an_all_clear_nothing_is_left_to_bind_and_the_driver_gets_its_own_
     either = [False, True]
     cleared = 0
     for table in "", "int (*ops[])(void) = {f};":
-        build(driver=DRIVER + table)
-        for case in itertools.product([LOG, BIND_NOW], either, either, [RTLD_LAZY, DEEP], [None, "dlsym", "dlmopen"]):
+        build(NUMBERED, DRAWS_F + table)
+        for case in itertools.product([{}, BIND_NOW], either, either, [RTLD_LAZY, DEEP], [None, "dlsym", "dlmopen"]):
             env, was_open_before, is_rival_first, mode, then = case
-            with Host(env=env) as host:
+            with Host(env={**LOGGING, **env}) as host:
                 if was_open_before:
                     host.dlclose(host.dlopen("./driver.so"))
                 if is_rival_first:
@@ -86,7 +68,7 @@ def test_after_an_all_clear_nothing_is_left_to_bind_and_the_driver_gets_its_own_
                 log_another_f(host, driver, by=then)
                 if is_cleared(host):
                     cleared += 1
-                    log = Path(with_log(host)[1])
+                    log = Path(log_of(host))
                     bound = log.read_text().count("`f'")
                     assert host.call(driver, "draw") == 2, (table, case)
                     assert log.read_text().count("`f'") == bound, (table, case)
@@ -107,7 +89,7 @@ def build_with_a_static(*flags):
         command = ["g++", "-O2", "-shared", "-fPIC", f"-DN={number}", linking, *flags]
         subprocess.run([*command, "-o", path, "codec.cc"], check=True)
     driver = "int f(void), g(void); int draw(void) { return 10 * f() + g(); }"
-    library("driver.so", driver, SYSTEM, "-Wl,-rpath,$ORIGIN/sys")
+    library(DRIVER, driver, SYSTEM, "-Wl,-rpath,$ORIGIN/sys")
 
 
 def test_a_unique_symbol_is_shared_whatever_its_tags():
@@ -117,42 +99,41 @@ def test_a_unique_symbol_is_shared_whatever_its_tags():
         (["-fno-gnu-unique"], 22, 0, "BOUND APART", own),
     ]:
         build_with_a_static(*flags)
-        with Host(BUNDLED, env=BIND_NOW) as host:
-            driver = host.dlopen("driver.so", DEEP)
+        with logged_viewer(env=RELATIVE_PATH) as host:
+            driver = host.dlopen(DRIVER, DEEP)
             assert host.call(driver, "draw") == value
-            expect_group(host, *expected)
+            expect_bindings(host, *expected)
 
 
 def expect_only_accepted_without_the_log(host, *lines):
-    expect_group(host, 1, "HIGH", *lines)
-    assert "(1 accepted)" in host.report(0, *LIST)
+    expect_bindings(host, 1, "HIGH", *lines)
+    assert "(1 accepted)" in host.report(0, "--accept", BOTH_COPIES)
 
 
 def test_a_crossed_group_is_not_accepted_after_a_chdir():
-    build()
-    with Host(BUNDLED, env=BIND_NOW) as host:
-        host.dlopen("driver.so")
-        expect_group(host, 1, "CROSSED", "driver.so => [1] instead of [2] (1): f")
+    build(NUMBERED, DRAWS_F)
+    with logged_viewer(env=RELATIVE_PATH) as host:
+        host.dlopen(DRIVER)
+        expect_bindings(host, 1, "CROSSED", "driver.so => [1] instead of [2] (1): f")
         host.chdir("/")
-        expect_only_accepted_without_the_log(host, "driver.so => r1/libcodec.so.1 (1): f")
+        expect_only_accepted_without_the_log(host, "driver.so => app/libcodec.so.1 (1): f")
 
 
 def test_a_crossed_group_is_not_accepted_after_a_new_release():
-    build()
-    library("r2/libcodec.so.1", "int f(void) { return 3; }")
-    os.symlink("r1", "current")
-    with Host(BUNDLED, env={**BIND_NOW, "LD_LIBRARY_PATH": "current"}) as host:
-        host.dlopen("driver.so")
+    build(NUMBERED, DRAWS_F)
+    library("next/libcodec.so.1", "int f(void) { return 3; }")
+    with logged_viewer(env={**BIND_NOW, "LD_LIBRARY_PATH": "current"}) as host:
+        host.dlopen(DRIVER)
         os.remove("current")
-        os.symlink("r2", "current")
+        os.symlink("next", "current")
         expect_only_accepted_without_the_log(host, "driver.so => current/libcodec.so.1 (1): f")
 
 
 def test_a_group_is_not_accepted_while_the_program_has_a_copy_of_its_variable():
     build("int level = N;", "extern int level; int draw(void) { return level; }")
     Path("use.c").write_text("extern int level; int use(void) { return level; }")
-    with Host("use.c", BUNDLED, "-no-pie", "-fno-pic", env=BIND_NOW) as host:
-        driver = host.dlopen("driver.so")
+    with logged_viewer("use.c", "-no-pie", "-fno-pic", env=BIND_NOW) as host:
+        driver = host.dlopen(DRIVER)
         assert host.call(driver, "draw") == 1
         expect_only_accepted_without_the_log(host, "driver.so => host (1): level", "host => [1] (1): level")
 
@@ -161,10 +142,10 @@ def test_a_chdir_does_not_hide_a_shared_unique_symbol():
     own, lost = "driver.so => [2] (1): g", f"{SYSTEM} => {BUNDLED} (1): _ZZ7versionvE1v"
     for flags, *expected in [([], 1, "HIGH", own, lost), (["-fno-gnu-unique"], 0, "BOUND APART", own)]:
         build_with_a_static(*flags)
-        with Host(BUNDLED, env=BIND_NOW) as host:
-            host.dlopen("driver.so", DEEP)
+        with logged_viewer(env=RELATIVE_PATH) as host:
+            host.dlopen(DRIVER, DEEP)
             host.chdir("/")
-            expect_group(host, *expected)
+            expect_bindings(host, *expected)
 
 
 require_tools("cc", "g++")

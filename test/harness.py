@@ -168,12 +168,6 @@ def expect_lines(report, *lines):
     assert f"\n{wanted}" in f"\n{stripped}", f"expected:\n{wanted}\nin:\n{report[:5000]}"
 
 
-def expect_paragraph(report, *lines):
-    """Checks the whole of the first Bindings paragraph."""
-    paragraph = re.search(r"\n\n  Bindings:\n((?:      .*\n)+)", report)
-    assert paragraph and paragraph[1] == "".join(f"      {line}\n" for line in lines), report
-
-
 def run_tests(scope):
     """Runs each function whose name begins with test_, in a folder of its own."""
     for name, test in list(scope.items()):

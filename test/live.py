@@ -9,32 +9,23 @@ import time
 from pathlib import Path
 
 from harness import LOADER, Host, can_trust_new_files, expect_lines, let_clock_tick, library, require_tools, run_tests
+from world import BUNDLED, DRIVER, SELF_CALLING, SYSTEM, build, expect_no_shared_f, viewer
 
-CODEC = "int codec_open(void) { return 1; } int codec_read(void) { return codec_open(); }"
-UNRELATED = CODEC.replace("codec", "other")
+UNRELATED = "int p(void) { return 1; } int q(void) { return p(); }"
 CHANGED = "it has changed on disk since the process started"
-BUNDLED, SYSTEM = "app/libcodec.so.1", "sys/libcodec.so.2"
-
-
-def viewer(*flags, tags=(None, None)):
-    """Starts a program that bundles one version of a library, and a driver that needs another."""
-    library(BUNDLED, CODEC, *flags, tag=tags[0])
-    library(SYSTEM, CODEC, *flags, tag=tags[1])
-    library("sys/libgpu.so", "", SYSTEM, "-Wl,-rpath,$ORIGIN")
-    library("sys/driver.so", "", "sys/libgpu.so", "-Wl,-rpath,$ORIGIN")
-    host = Host(BUNDLED, "-Wl,-rpath,$ORIGIN/app")
-    host.dlopen("sys/driver.so")
-    return host
 
 
 def expect_left_out(host, name, reason):
     report = host.report(3)
     expect_lines(report, name, reason)
-    assert "codec_open" not in report, report
+    expect_no_shared_f(report)
 
 
 def test_rivals_and_their_chains():
-    with viewer() as host:
+    build(SELF_CALLING)
+    library("sys/libgpu.so", "", SYSTEM, "-Wl,-rpath,$ORIGIN")
+    library("sys/driver.so", "", "sys/libgpu.so", "-Wl,-rpath,$ORIGIN")
+    with viewer(opens="sys/driver.so") as host:
         expect_lines(
             host.report(1),
             "1. HIGH: rival versions of one library",
@@ -48,23 +39,27 @@ def test_rivals_and_their_chains():
             "needs libgpu.so => sys/libgpu.so",
             "needs libcodec.so.2 => this file",
             "Could collide (2):",
-            "codec_open in [1] [2], looked up",
-            "codec_read in [1] [2]",
+            "f in [1] [2], looked up",
+            "g in [1] [2]",
         )
 
 
 def test_libraries_that_bind_their_own_names_rank_lower():
-    with viewer("-Wl,-Bsymbolic") as host:
+    build(SELF_CALLING, driver="", flags=["-Wl,-Bsymbolic"])
+    with viewer(opens=DRIVER) as host:
         expect_lines(host.report(1), "1. MEDIUM: rival versions of one library")
 
 
 def test_version_tags():
-    with viewer(tags=("V1", "V2")) as host:
-        expect_lines(host.report(0), "Kept apart by version tags (2):", "codec_open in [1]@V1 [2]@V2")
-    with viewer(tags=("V1", "V1")) as host:
-        expect_lines(host.report(1), "Could collide (2):", "codec_open in [1]@V1 [2]@V1, looked up")
-    with viewer(tags=(None, "V2")) as host:
-        expect_lines(host.report(1), "Could collide (2):", "codec_open in [1] [2]@V2, looked up")
+    build(SELF_CALLING, driver="", tags=("V1", "V2"))
+    with viewer(opens=DRIVER) as host:
+        expect_lines(host.report(0), "Kept apart by version tags (2):", "f in [1]@V1 [2]@V2")
+    build(SELF_CALLING, driver="", tags=("V1", "V1"))
+    with viewer(opens=DRIVER) as host:
+        expect_lines(host.report(1), "Could collide (2):", "f in [1]@V1 [2]@V1, looked up")
+    build(SELF_CALLING, driver="", tags=(None, "V2"))
+    with viewer(opens=DRIVER) as host:
+        expect_lines(host.report(1), "Could collide (2):", "f in [1] [2]@V2, looked up")
 
 
 def test_a_lookup_only_counts_if_both_rivals_could_answer_it():
@@ -89,35 +84,37 @@ def test_a_lookup_only_counts_if_both_rivals_could_answer_it():
 
 
 def test_a_file_looks_up_its_own_export_by_its_tag():
-    library(BUNDLED, CODEC, "-Wl,-Bsymbolic", tag="V1")
-    library(SYSTEM, CODEC, "-Wl,-Bsymbolic", tag="V1")
-    library("libother.so", CODEC, tag="V2")
+    library(BUNDLED, SELF_CALLING, "-Wl,-Bsymbolic", tag="V1")
+    library(SYSTEM, SELF_CALLING, "-Wl,-Bsymbolic", tag="V1")
+    library("libother.so", SELF_CALLING, tag="V2")
     with Host(BUNDLED, SYSTEM, "libother.so", env={"LD_LIBRARY_PATH": "app:sys:."}) as host:
         expect_lines(host.report(1), "1. MEDIUM: rival versions of one library")
 
 
 def test_one_file_under_several_names_counts_once():
-    library(BUNDLED, CODEC)
+    library(BUNDLED, SELF_CALLING)
     os.link(BUNDLED, "libcodec.so.9")
     with Host() as host:
         host.dlopen(BUNDLED)
         host.dlmopen("libcodec.so.9")  # This loads the C library again too.
         assert "libcodec.so.9" in Path(f"/proc/{host.pid}/maps").read_text()
-        assert "codec_open" not in host.report(0)
+        expect_no_shared_f(host.report(0))
 
 
 def test_what_is_not_a_loaded_library_is_ignored():
-    library(BUNDLED, CODEC)
-    library(SYSTEM, CODEC)
+    library(BUNDLED, SELF_CALLING)
+    library(SYSTEM, SELF_CALLING)
     with Host() as host:
         host.dlopen(BUNDLED)
         host.map(SYSTEM, as_if_loaded=False)
         report = host.report(0, "--all")
-        assert "codec_open" not in report and "stdout" not in report, report
+        expect_no_shared_f(report)
+        assert "stdout" not in report, report
 
 
 def test_a_replaced_or_deleted_file_is_not_evidence():
-    with viewer() as host:
+    build(SELF_CALLING, driver="")
+    with viewer(opens=DRIVER) as host:
         shutil.copy(BUNDLED, "new")
         os.rename("new", SYSTEM)
         name = f"{SYSTEM} (deleted)"
@@ -131,7 +128,8 @@ def test_a_replaced_or_deleted_file_is_not_evidence():
 
 
 def test_a_file_that_is_copied_over_is_not_evidence():
-    with viewer() as host:
+    build(SELF_CALLING, driver="")
+    with viewer(opens=DRIVER) as host:
         shutil.copy2(BUNDLED, SYSTEM)  # This keeps the inode, and sets an old date.
         expect_left_out(host, SYSTEM, "it has been overwritten since it was loaded")
 
@@ -143,14 +141,15 @@ def patch(path, source):
 
 
 def test_a_file_that_is_patched_is_not_evidence():
-    with viewer() as host:
+    build(SELF_CALLING, driver="")
+    with viewer(opens=DRIVER) as host:
         let_clock_tick()
         patch(SYSTEM, BUNDLED)
         expect_left_out(host, SYSTEM, CHANGED)
 
 
 def test_a_file_that_is_patched_and_backdated_is_not_evidence():
-    library(BUNDLED, CODEC)
+    library(BUNDLED, SELF_CALLING)
     library(SYSTEM, UNRELATED)
     let_clock_tick()
     with Host() as host:
@@ -183,29 +182,29 @@ def expect_unsure(host):
 
 
 def test_a_rewrite_that_hides_a_clash_is_no_all_clear():
-    library(BUNDLED, CODEC)
+    library(BUNDLED, SELF_CALLING)
     library("other.so", UNRELATED)
     with Host() as host:
-        unpack_and_load(host, CODEC)
+        unpack_and_load(host, SELF_CALLING)
         patch(SYSTEM, "other.so")
         Path(SYSTEM).read_bytes()
         expect_unsure(host)
 
 
 def test_an_unpacked_library_that_loses_its_header_is_not_taken_for_data():
-    library(BUNDLED, CODEC)
+    library(BUNDLED, SELF_CALLING)
     Path("junk").write_text("junk")
     with Host() as host:
-        unpack_and_load(host, CODEC)
+        unpack_and_load(host, SELF_CALLING)
         patch(SYSTEM, "junk")
         Path(SYSTEM).read_bytes()
         expect_left_out(host, SYSTEM, CHANGED)
 
 
 def test_no_rewrite_of_an_unpacked_rival_gives_an_all_clear():
-    library(BUNDLED, CODEC)
+    library(BUNDLED, SELF_CALLING)
     with Host() as host:
-        unpack_and_load(host, CODEC)
+        unpack_and_load(host, SELF_CALLING)
         original = Path(SYSTEM).read_bytes()
         for at in [*range(64), *random.Random(0).sample(range(64, 2048), 64)]:
             Path("damaged").write_bytes(original[:at] + bytes([original[at] ^ 3]) + original[at + 1:])
@@ -224,28 +223,28 @@ def test_new_data_is_not_taken_for_a_rewritten_library():
 
 
 def test_an_unpacked_library_with_no_rival_is_no_all_clear():
-    library(BUNDLED, CODEC)
+    library(BUNDLED, SELF_CALLING)
     with Host() as host:
         unpack_and_load(host, UNRELATED)
         expect_unsure(host)
 
 
 def test_a_library_that_is_unpacked_while_the_process_runs_is_evidence():
-    library(BUNDLED, CODEC)
+    library(BUNDLED, SELF_CALLING)
     with Host() as host:
-        unpack_and_load(host, CODEC)
+        unpack_and_load(host, SELF_CALLING)
         if can_trust_new_files():
             report = host.report(1)
             expect_lines(report, "1. HIGH: rival versions of one library", f"[1] {BUNDLED}")
             expect_lines(report, f"[2] {SYSTEM} (unsure)")
-            expect_lines(report, "codec_open in [1] [2], looked up")
+            expect_lines(report, "f in [1] [2], looked up")
             assert SYSTEM in report.split("\nUNSURE: ")[1]
         else:
             expect_left_out(host, SYSTEM, CHANGED)
 
 
 def test_an_unpacked_library_that_is_patched_is_not_evidence():
-    library(BUNDLED, CODEC)
+    library(BUNDLED, SELF_CALLING)
     with Host() as host:
         unpack_and_load(host, UNRELATED)
         let_clock_tick()
@@ -266,12 +265,12 @@ def test_a_library_that_is_linked_into_the_program():
 def test_a_program_that_uses_a_tagged_label_with_no_size():
     library(BUNDLED, 'asm(".data; .globl mark; .type mark, %object; mark: .byte 0");', tag="V1")
     Path("use.c").write_text("extern char mark[]; char *use(void) { return mark; }")
-    with Host("use.c", BUNDLED, "-no-pie", "-fno-pic", "-Wl,-rpath,$ORIGIN/app") as host:
+    with viewer("use.c", "-no-pie", "-fno-pic") as host:
         assert "LEFT OUT" not in host.report(0)
 
 
 def test_odd_names_and_equal_sonames():
-    library(BUNDLED, CODEC)
+    library(BUNDLED, SELF_CALLING)
     odd = os.fsdecode(b"odd \xff\nname (deleted)")
     shutil.copy(BUNDLED, odd)
     with Host(BUNDLED, env={"LD_LIBRARY_PATH": "app"}) as host:
@@ -286,8 +285,8 @@ def test_odd_names_and_equal_sonames():
 
 
 def test_a_preload_and_a_link_to_a_file_with_no_soname():
-    library(BUNDLED, CODEC, soname=False)
-    library(SYSTEM, CODEC)
+    library(BUNDLED, SELF_CALLING, soname=False)
+    library(SYSTEM, SELF_CALLING)
     os.symlink("libcodec.so.1", "app/libalias.so")
     with Host("-Lapp", "-lalias", "-Wl,-rpath,$ORIGIN/app", env={"LD_PRELOAD": SYSTEM}) as host:
         report = host.report(1)
@@ -297,7 +296,7 @@ def test_a_preload_and_a_link_to_a_file_with_no_soname():
 
 def test_a_new_release_is_not_said_to_have_come_with_the_program():
     for release in "old", "new":
-        library(f"{release}/libcodec.so.1", CODEC)
+        library(f"{release}/libcodec.so.1", SELF_CALLING)
     os.symlink("old", "current")
     with Host("old/libcodec.so.1", "-Wl,-rpath,$ORIGIN/current") as host:
         os.remove("current")
@@ -307,19 +306,19 @@ def test_a_new_release_is_not_said_to_have_come_with_the_program():
 
 
 def test_a_copy_in_another_namespace_may_be_the_answer():
-    library(BUNDLED, CODEC)
-    library("sys/libcodec.so.1", CODEC)
+    library(BUNDLED, SELF_CALLING)
+    library("sys/libcodec.so.1", SELF_CALLING)
     library("sys/libgpu.so", "", BUNDLED)
     library("sys/driver.so", "", "sys/libgpu.so", "-Wl,--disable-new-dtags,-rpath,$ORIGIN")
-    with Host(BUNDLED, "-Wl,-rpath,$ORIGIN/app") as host:
+    with viewer() as host:
         host.dlmopen("sys/driver.so")
         expect_lines(host.report(1), "also asked for by sys/libgpu.so (a guess)")
 
 
 def test_a_program_that_is_started_through_the_loader():
-    library(BUNDLED, CODEC)
-    library(SYSTEM, CODEC)
-    driver = "int codec_open(void); int draw(void) { return codec_open(); }"
+    library(BUNDLED, SELF_CALLING)
+    library(SYSTEM, SELF_CALLING)
+    driver = "int f(void); int draw(void) { return f(); }"
     library("sys/driver.so", driver, SYSTEM, "-Wl,-rpath,$ORIGIN")
     for flag in "-pie", "-no-pie":
         with Host(BUNDLED, "-fPIE", flag, argv=[LOADER, "--library-path", "app", "./host"]) as host:
@@ -342,7 +341,7 @@ def test_a_program_that_is_started_through_the_loader():
 
 def test_only_the_loaders_own_library_path_counts():
     for folder in "ab":
-        library(f"{folder}/libcodec.so.1", CODEC)
+        library(f"{folder}/libcodec.so.1", SELF_CALLING)
     argv = [LOADER, "--library-path", "b", "./host", "--library-path", "a"]
     with Host("a/libcodec.so.1", env={"LD_LIBRARY_PATH": "a"}, argv=argv) as host:
         host.dlopen("a/libcodec.so.1")

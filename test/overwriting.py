@@ -8,20 +8,10 @@ from os import RTLD_GLOBAL, RTLD_NOW
 from pathlib import Path
 
 from harness import Host, examine, expect_lines, let_clock_tick, library, require_tools, run_tests
+from world import BUNDLED, SELF_CALLING, SYSTEM, build, viewer
 
-CODEC = "int f(void) { return 1; } int g(void) { return f(); }"
+UNRELATED = "int p(void) { return 1; } int q(void) { return p(); }"
 REWRITES = ["cp new.so {}", "dd if=new.so of={} conv=notrunc status=none", ": > {}"]
-
-
-def viewer():
-    """Starts a program that needs libcodec.so.1, and opens libcodec.so.2."""
-    library("libcodec.so.1", CODEC)
-    library("libcodec.so.2", CODEC)
-    library("new.so", "int other(void) { return 0; }")
-    let_clock_tick()
-    host = Host("libcodec.so.1", "-Wl,-rpath,$ORIGIN")
-    host.dlopen("libcodec.so.2")
-    return host
 
 
 def overwrite(command, path):
@@ -37,9 +27,11 @@ def listed_under(title, report):
 
 
 def test_a_forked_worker_leaves_out_what_its_parent_does():
+    library("new.so", UNRELATED)
     for rewrite in REWRITES:
-        with viewer() as host:
-            overwrite(rewrite, "libcodec.so.2")
+        build(SELF_CALLING)
+        with viewer(opens=SYSTEM) as host:
+            overwrite(rewrite, SYSTEM)
             for pid in host.pid, host.fork(), host.fork():
                 run = examine(pid)
                 assert (run.returncode, listed_under("LEFT OUT", run.stdout)) == (3, ["libcodec.so.2"]), run
@@ -50,7 +42,8 @@ def test_a_forked_worker_leaves_out_what_its_parent_does():
 
 
 def test_a_forked_worker_is_only_unsure_of_untouched_files_once_its_parent_is_gone():
-    with viewer() as host:
+    build(SELF_CALLING)
+    with viewer(opens=SYSTEM) as host:
         host.fork()
         report = host.report(1)
         expect_lines(report, "1. HIGH: rival versions of one library")
@@ -58,22 +51,24 @@ def test_a_forked_worker_is_only_unsure_of_untouched_files_once_its_parent_is_go
 
         host.end_first_process()
         report = host.report(1)
-        expect_lines(report, "1. HIGH: rival versions of one library", "[1] libcodec.so.1 (unsure)")
+        expect_lines(report, "1. HIGH: rival versions of one library", f"[1] {BUNDLED} (unsure)")
         assert "LEFT OUT" not in report, report
 
 
 def test_no_history_of_forks_hides_a_rewrite():
     """The rewrite comes before, between or after two forks, and the file is read again later."""
+    library("new.so", UNRELATED)
     rewrites = itertools.cycle(REWRITES)
     for fates in itertools.product(["waits", "exits", "restarts"], repeat=2):
         next(rewrites)  # So each kind of rewrite comes at each time.
         for when in range(3):
             rewrite = next(rewrites)
-            with viewer() as host:
+            build(SELF_CALLING)
+            with viewer(opens=SYSTEM) as host:
                 for fate in fates[:when]:
                     host.fork(fate)
-                overwrite(rewrite, "libcodec.so.2")
-                Path("libcodec.so.2").read_bytes()
+                overwrite(rewrite, SYSTEM)
+                Path(SYSTEM).read_bytes()
                 for fate in fates[when:]:
                     host.fork(fate)
                 run = host.examine()
@@ -107,7 +102,7 @@ def test_a_library_with_no_code_is_left_out_once_it_is_overwritten():
 
 
 def test_a_file_that_is_only_mapped_for_reading_is_ignored_once_it_is_overwritten():
-    library("new.so", CODEC)
+    library("new.so", SELF_CALLING)
     for rewrite in REWRITES:
         Path("data").write_text("data " * 1000)
         shutil.copy("new.so", "inspected.so")
