@@ -1,5 +1,5 @@
 #!/usr/bin/env python3
-"""Tries --accept on live processes."""
+"""Tries --accept on live processes. clearing.py tries the ways in which a log holds a group back."""
 import re
 
 from harness import Host, expect_lines, library, require_tools, run_tests

@@ -48,15 +48,6 @@ def test_a_lazy_call_only_counts_once_this_process_has_made_it():
         assert (run.returncode, run.stdout) == (2, "") and log_of(host) in run.stderr, run
 
 
-def test_an_asker_with_no_own_copy_keeps_a_group_from_being_cleared():
-    build()
-    library("loose.so", CALLER)
-    with logged_viewer() as host:
-        host.dlopen("./driver.so", DEEP)
-        host.dlopen("./loose.so")
-        expect_bindings(host, 1, "HIGH", APART, "loose.so => [1] (2): f, g", is_held_back_if_listed=True)
-
-
 def test_a_copy_can_miss_itself():
     build()
     library(SYSTEM, SELF_CALLING)

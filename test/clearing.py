@@ -1,5 +1,6 @@
 #!/usr/bin/env python3
-"""Checks on live processes that a log only clears a group whose calls are all known to be safe."""
+"""Checks on live processes that a log only clears a group, or lets it be accepted, if its calls are
+all known to be safe."""
 import itertools
 import os
 import subprocess
@@ -8,8 +9,8 @@ from pathlib import Path
 
 from harness import Host, library, require_tools, run_tests
 from world import (
-    BIND_NOW, BOTH_COPIES, BUNDLED, DEEP, DRIVER, LOGGING, NOT_CLEARED, SYSTEM, build, expect_bindings, log_of,
-    logged_viewer,
+    BIND_NOW, BOTH_COPIES, BUNDLED, CALLER, DEEP, DRIVER, LOGGING, NOT_CLEARED, SYSTEM, build, expect_bindings,
+    log_of, logged_viewer,
 )
 
 NUMBERED = "int f(void) { return N; }"  # So a call shows which copy it went to.
@@ -75,6 +76,16 @@ def test_after_an_all_clear_nothing_is_left_to_bind_and_the_driver_gets_its_own_
     assert cleared >= 24, cleared  # Deep binding with LD_BIND_NOW is always safe.
 
 
+def test_an_asker_with_no_own_copy_keeps_a_group_from_being_cleared():
+    build()
+    library("loose.so", CALLER)
+    with logged_viewer() as host:
+        host.dlopen("./driver.so", DEEP)
+        host.dlopen("./loose.so")
+        lines = "driver.so => [2] (2): f, g", "loose.so => [1] (2): f, g"
+        expect_bindings(host, 1, "HIGH", *lines, is_held_back_if_listed=True)
+
+
 def build_with_a_static(*flags):
     """Only g has no tag."""
     Path("codec.cc").write_text("""
@@ -102,6 +113,16 @@ def test_a_unique_symbol_is_shared_whatever_its_tags():
         with logged_viewer(env=RELATIVE_PATH) as host:
             driver = host.dlopen(DRIVER, DEEP)
             assert host.call(driver, "draw") == value
+            expect_bindings(host, *expected)
+
+
+def test_a_chdir_does_not_hide_a_shared_unique_symbol():
+    own, lost = "driver.so => [2] (1): g", f"{SYSTEM} => {BUNDLED} (1): _ZZ7versionvE1v"
+    for flags, *expected in [([], 1, "HIGH", own, lost), (["-fno-gnu-unique"], 0, "BOUND APART", own)]:
+        build_with_a_static(*flags)
+        with logged_viewer(env=RELATIVE_PATH) as host:
+            host.dlopen(DRIVER, DEEP)
+            host.chdir("/")
             expect_bindings(host, *expected)
 
 
@@ -136,16 +157,6 @@ def test_a_group_is_not_accepted_while_the_program_has_a_copy_of_its_variable():
         driver = host.dlopen(DRIVER)
         assert host.call(driver, "draw") == 1
         expect_only_accepted_without_the_log(host, "driver.so => host (1): level", "host => [1] (1): level")
-
-
-def test_a_chdir_does_not_hide_a_shared_unique_symbol():
-    own, lost = "driver.so => [2] (1): g", f"{SYSTEM} => {BUNDLED} (1): _ZZ7versionvE1v"
-    for flags, *expected in [([], 1, "HIGH", own, lost), (["-fno-gnu-unique"], 0, "BOUND APART", own)]:
-        build_with_a_static(*flags)
-        with logged_viewer(env=RELATIVE_PATH) as host:
-            host.dlopen(DRIVER, DEEP)
-            host.chdir("/")
-            expect_bindings(host, *expected)
 
 
 require_tools("cc", "g++")
