@@ -3,7 +3,7 @@
 import os
 import shutil
 
-from harness import Host, expect_lines, library, require_tools, run_tests
+from harness import LOADER, Host, expect_lines, library, require_tools, run_tests
 from world import BUNDLED, SELF_CALLING, SYSTEM, build, viewer
 
 
@@ -28,6 +28,34 @@ def test_rivals_and_their_chains():
             "f in [1] [2], looked up",
             "g in [1] [2]",
         )
+
+
+def test_only_three_other_askers_are_shown_unless_all_is_given():
+    build("int f(void) { return N; }", driver="")
+    plugins = [f"{letter}.so" for letter in "abcdef"]
+    for number, path in enumerate(plugins):
+        library(path, f"int f(void); int draw{number}(void) {{ return f(); }}", SYSTEM, "-Wl,-rpath,$ORIGIN/sys")
+
+    chain = ["from a.so (probably opened with dlopen)", "needs libcodec.so.2 => this file"]
+    others = [f"also asked for by {path}" for path in plugins[1:]]
+    with viewer() as host:
+        for path in plugins:
+            host.dlopen(path)
+        report = host.report(1)
+        expect_lines(report, "1. HIGH: rival versions of one library")
+        expect_lines(report, *chain, *others[:3], "... and 2 more, which --all lists", "Could collide (1):")
+        whole = host.report(1, "-a")
+        expect_lines(whole, *chain, *others, "Could collide (1):")
+        assert whole == host.report(1, "--all")
+
+
+def test_the_loader_is_there_to_start_the_program():
+    library("libprofile.so", "int _dl_mcount;")  # The loader exports that too, so they make a group.
+    with Host(f"-Wl,--dynamic-linker={LOADER}") as host:
+        host.dlopen("libprofile.so")
+        report = host.report(0, "--all")
+        entry = report.partition(f"] {os.path.realpath(LOADER)}\n")[2].partition("\n\n")[0]
+        expect_lines(entry, "from host (the program)", f"is started by {LOADER} => this file")
 
 
 def test_odd_names_and_equal_sonames():

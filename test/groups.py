@@ -65,6 +65,20 @@ def test_one_file_under_several_names_counts_once():
         expect_no_shared_f(host.report(0))
 
 
+def test_a_rival_under_two_names_is_listed_once_with_both():
+    build("int f(void) { return N; }", driver="int f(void); int draw(void) { return f(); }")
+    os.link(BUNDLED, "alias.so")
+    with viewer(opens=DRIVER) as host:
+        host.dlmopen("alias.so")
+        report = host.report(1)
+
+    expect_lines(report, "1. HIGH: rival versions of one library")
+    first, second = re.findall(r"\n  \[\d+\] (.*)", report.partition("Could collide")[0])
+    [other] = {BUNDLED, "alias.so"} - {first}
+    assert second == SYSTEM, report
+    expect_lines(report, f"[1] {first}", "soname libcodec.so.1, 1 export", f"also mapped as {other}")
+
+
 def test_what_is_not_a_loaded_library_is_ignored():
     library(BUNDLED, SELF_CALLING)
     library(SYSTEM, SELF_CALLING)
