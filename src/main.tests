@@ -102,35 +102,52 @@ test "a name can't control the terminal" with scenarios {
   })
 }
 
-test "mistakes exit with 2" with scenarios {
+test "a process that doesn't exist is an error of one line" with scenarios {
   with_rivals(() => {
     expect run_command("43")
       == CommandResult { exit_code: 2, stderr: "twocopies: process 43: there's no such process\n" }
-    for arguments in ["", "0", "viewer", "42 43"] { expect run_command(arguments).exit_code == 2 }
   })
 }
 
+// Process 99999999 doesn't exist, so a row that names something else also shows what's checked
+// first.
 test "an error names what was wrong, and prints no report" with scenarios {
-  (arguments, named) =
-    each(("", "PID"), ("0", "PID"), ("99999999", "99999999"), ("--all 99999999", "99999999"))
-  with_rivals(() => {
-    run = run_command(arguments)
-    expect run.exit_code == 2 and run.stdout == "" and run.stderr.contains(named)
-  })
-}
-
-test "a mistake with --bindings names what was wrong, and prints no report" with scenarios {
+  list = "libcodec.so.1,libcodec.so.2"
   (arguments, named) = each(
+    ("", "PID"),
+    ("0", "PID"),
+    ("viewer", "PID"),
+    ("42 43", "too many arguments"),
+    ("99999999", "99999999"),
+    ("--all 99999999", "99999999"),
+    ("-a 99999999", "99999999"),
+    ("--verbose 99999999", "--verbose"),
     ("--bindings missing.log 99999999", "missing.log"),
     ("--bindings /app 99999999", "/app"),
     ("--bindings run.log 99999999", "99999999"),
     ("--bindings run.log", "PID"),
     ("99999999 --bindings", "--bindings"),
     ("--bindings run.log 42", "run.log: no line is a binding that process 42 made"),
+    ("99999999 --accept", "--accept"),
+    ("--accept libcodec.so.1 99999999", "libcodec.so.1"),
+    ("--accept libcodec.so.1,libcodec.so.1 99999999", "libcodec.so.1,libcodec.so.1"),
+    (
+      "--accept libzip.so.1,libzip.so.2 --accept libcodec.so.1,,libcodec.so.2 99999999",
+      "libcodec.so.1,,libcodec.so.2",
+    ),
+    ("--accept '' 99999999", `--accept "": a name is empty`),
+    ("--accept {list} --accept libzip.so.1,libzip.so.2 99999999", "99999999"),
+    ("--accept {list} --bindings missing.log 99999999", "missing.log"),
+    ("--bindings missing.log --accept libcodec.so.1 99999999", "libcodec.so.1"),
+    ("--bindings run.log --accept {list}, 99999999", "{list},"),
+    ("--accept {list} --bindings run.log 99999999", "99999999"),
+    ("--bindings run.log --accept {list}", "PID"),
   )
 
+  log = log_line("./driver.so", "/app/libcodec.so.1", "f", 99999999)
+    + log_line("/usr/libcodec.so.2", "r1/libcodec.so.1", "_ZZ7versionvE1v@V2", 99999999)
   with_rivals(() => {
-    scenarios.write_file("run.log", log_line("./driver.so", "/app/libcodec.so.1", "f", 99999999))
+    scenarios.write_file("run.log", log)
     run = run_command(arguments)
     expect run.exit_code == 2 and run.stdout == "" and run.stderr.contains(named)
   })
@@ -359,24 +376,6 @@ test "the summary and the exit code follow the log" with scenarios {
   expect run.exit_code == exit_code and run.stdout.contains(verdict)
 }
 
-test "a mistake with --accept gives the list, before the process is looked at" with scenarios {
-  (arguments, named) = each(
-    ("--accept libcodec.so.1", "libcodec.so.1"),
-    ("--accept libcodec.so.1,libcodec.so.1", "libcodec.so.1,libcodec.so.1"),
-    (
-      "--accept libzip.so.1,libzip.so.2 --accept libcodec.so.1,,libcodec.so.2",
-      "libcodec.so.1,,libcodec.so.2",
-    ),
-    ("--accept ''", `--accept "": a name is empty`),
-    ("--accept libcodec.so.1,libcodec.so.2 --accept libzip.so.1,libzip.so.2", "99999999"),
-  )
-
-  with_rivals(() => {
-    run = run_command("{arguments} 99999999")
-    expect run.exit_code == 2 and run.stdout == "" and run.stderr.contains(named)
-  })
-}
-
 test "the whole report on two accepted rivals" with scenarios {
   with_rivals(() => {
     stdout = """
@@ -451,21 +450,4 @@ test "accepting only needs LD_BIND_NOW if the group has a line" with scenarios {
   log = bound("./gone.so", "/app/libcodec.so.1", name)
   run = report_on([], "f", "", log, "--accept libcodec.so.1,libcodec.so.2", environ: "")
   expect run.exit_code == exit_code and binding_lines(run) == lines
-}
-
-test "with both options, a mistake names what was wrong, and prints no report" with scenarios {
-  list = "libcodec.so.1,libcodec.so.2"
-  (arguments, named) = each(
-    ("--accept {list} --bindings missing.log 99999999", "missing.log"),
-    ("--bindings run.log --accept {list}, 99999999", "{list},"),
-    ("--accept {list} --bindings run.log 99999999", "99999999"),
-    ("--bindings run.log --accept {list}", "PID"),
-  )
-
-  with_rivals(() => {
-    line = log_line("/usr/libcodec.so.2", "r1/libcodec.so.1", "_ZZ7versionvE1v@V2", 99999999)
-    scenarios.write_file("run.log", line)
-    run = run_command(arguments)
-    expect run.exit_code == 2 and run.stdout == "" and run.stderr.contains(named)
-  })
 }
