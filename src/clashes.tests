@@ -1,6 +1,7 @@
 import ./accept_list
 import ./binding_log { Binding }
 import ./sample_files { exporting }
+import ./sample_rivals { Rivals, bound, driver, first, loose, second }
 
 fn summary(files: [LoadedFile]) -> List<Text> {
   find(files).map(group => {
@@ -131,10 +132,10 @@ test "a log moves groups to the new ranks, and only those that were likely" {
   ]
 
   var files = List<LoadedFile>(), bindings = Bindings()
-  for (first, second, word, target) in pairs {
+  for (one, other, word, target) in pairs {
     name = word.trim_suffix("?")
-    bindings[name] = [Binding { asker: :file(files.size), target: :file(target) }]
-    files += [exporting(first, word, lookups: name), exporting(second, word)]
+    bindings[name] = [bound(files.size, target)]
+    files += [exporting(one, word, lookups: name), exporting(other, word)]
   }
 
   expect find(files, [], bindings, binds_now: true)
@@ -148,28 +149,28 @@ test "a log moves groups to the new ranks, and only those that were likely" {
     ]
 }
 
+// `logged` has one binding for each name, and the process has LD_BIND_NOW.
+fn groups_after(rivals: Rivals, logged: [(Text, Binding)], lists: [Str] = []) -> List<Group> {
+  bindings: Bindings = Map.of(logged, ((name, binding)) => (name, List.filled(1, binding)))
+  parsed = lists.map(list => accept_list.parse(list))
+  find(rivals.files(), rivals.requests(), bindings, parsed, binds_now: true)
+}
+
 test "a guess neither shows a clash nor clears one" {
-  files = [exporting("/z.so.1", "f"), exporting("/z.so.2", "f"), exporting("/driver.so", "", "f")]
-  requests = [Request { asker: 2, answer: 1, name: "z.so.2", manner: :needed, is_guess: true }]
-  bindings: Bindings =
-    Map.of_pairs([("f", [Binding { asker: :file(2), target: :file(each(0, 1)) }])])
-  expect find(files, requests, bindings, binds_now: true).map(group => group.risk) == [:high]
+  groups = groups_after(Rivals { is_guess: true }, [("f", bound(driver, each(first, second)))])
+  expect groups.map(group => group.risk) == [:high]
 }
 
 test "an untagged binding of a name that tags keep apart counts, unless all of the names are" {
-  (shared, target, risk, call_count) =
-    each(("f", 0, Risk.crossed, 1), ("f", 1, Risk.bound_apart, 1), ("", 0, Risk.kept_apart, 0))
-  files = [
-    exporting("/z.so.1", "g@V1 {shared}"),
-    exporting("/z.so.2", "g@V2 {shared}"),
-    exporting("/driver.so", "", "g"),
-  ]
+  (shared, target, risk, call_count) = each(
+    ("f", first, Risk.crossed, 1),
+    ("f", second, Risk.bound_apart, 1),
+    ("", first, Risk.kept_apart, 0),
+  )
 
-  requests = [Request { asker: 2, answer: 1, name: "z.so.2", manner: :needed, is_guess: false }]
-  bindings: Bindings = Map.of_pairs([("g", [Binding { asker: :file(2), target: :file(target) }])])
-  expect find(files, requests, bindings, binds_now: true)
-      .map(group => (group.risk, group.calls.size))
-    == [(risk, call_count)]
+  rivals = Rivals { exported: ["g@V1 {shared}", "g@V2 {shared}"], lookups: "g" }
+  groups = groups_after(rivals, [("g", bound(driver, target))])
+  expect groups.map(group => (group.risk, group.calls.size)) == [(risk, call_count)]
 }
 
 fn ranks_with(lists: [Str], files: [LoadedFile]) -> List<Text> {
@@ -216,58 +217,40 @@ test "lists aren't joined together" {
     == ["medium [0, 1, 2]"]
 }
 
-// driver.so needs the second file, and its lookup of f was bound to `target`. loose.so needs
-// neither.
 test "a group isn't accepted while a binding is crossed, outside it, missing from the log, or a guess" {
-  (second, asker, target, is_guess, risk) = each(
-    ("/z.so.2", 2, 0, false, Risk.crossed),
-    ("/other.so", 2, 0, false, Risk.medium),
-    ("/z.so.2", 3, 0, false, Risk.high),
-    ("/z.so.2", 2, 0, true, Risk.high),
-    ("/z.so.2", 2, 1, true, Risk.high),
-    ("/z.so.2", 2, 3, true, Risk.high),
-    ("/z.so.2", 2, 1, false, Risk.bound_apart),
-    ("/z.so.2", 2, 3, false, Risk.high),
+  (rivals, binding, risk) = each(
+    (Rivals {}, bound(driver, first), Risk.crossed),
+    (Rivals { second_path: "/other.so" }, bound(driver, first), Risk.medium),
+    (Rivals {}, bound(loose, first), Risk.high),
+    (Rivals { is_guess: true }, bound(driver, first), Risk.high),
+    (Rivals { is_guess: true }, bound(driver, second), Risk.high),
+    (Rivals { is_guess: true }, bound(driver, loose), Risk.high),
+    (Rivals {}, bound(driver, second), Risk.bound_apart),
+    (Rivals {}, bound(driver, loose), Risk.high),
   )
 
-  files = [
-    exporting("/z.so.1", "f"),
-    exporting(second, "f"),
-    exporting("/driver.so", "", "f"),
-    exporting("/loose.so", ""),
-  ]
-
-  requests = [Request { asker: 2, answer: 1, name: "it", manner: :needed, is_guess }]
-  bindings: Bindings =
-    Map.of_pairs([("f", [Binding { asker: :file(asker), target: :file(target) }])])
-  groups =
-    find(files, requests, bindings, [accept_list.parse("z.so.1,z.so.2,other.so")], binds_now: true)
-  expect groups.map(group => (group.risk, group.is_accepted)) == [(risk, risk is :low)]
+  groups = groups_after(rivals, [("f", binding)], ["z.so.1,z.so.2,other.so"])
+  expect groups.map(group => (group.risk, group.is_accepted)) == [(risk, false)]
 }
 
-// The rivals collide over g, which is bound as it should be. driver.so needs the second.
-// `line` is the log's one binding of f.
-fn risk_after(exported: [Str; 2], line: Binding, lists: [Str]) -> Risk {
-  files = [
-    exporting("/z.so.1", "g {exported[0]}"),
-    exporting("/z.so.2", "g {exported[1]}"),
-    exporting("/driver.so", "", "g"),
-    exporting("/app", ""),
-  ]
+test "a group is accepted if a binding landed in it, though its asker has no own copy" {
+  logged: List<(Text, Binding)> = [("f", bound(loose, first))]
+  groups = groups_after(Rivals { lookups: "" }, logged, ["z.so.1,z.so.2"])
+  expect groups.map(group => (group.risk, group.is_accepted)) == [(:low, true)]
+}
 
-  requests = [Request { asker: 2, answer: 1, name: "z.so.2", manner: :needed, is_guess: false }]
-  bindings: Bindings =
-    Map.of_pairs([("f", [line]), ("g", [Binding { asker: :file(2), target: :file(1) }])])
-  parsed = lists.map(list => accept_list.parse(list) catch _ { panic("a bad list") })
-  find(files, requests, bindings, parsed, binds_now: true)[0].risk
+// The rivals collide over g, which is bound as it should be. `line` is the log's one binding of f.
+fn risk_after(exported: [Str; 2], line: Binding, lists: [Str]) -> Risk {
+  rivals = Rivals { exported: ["g {exported[0]}", "g {exported[1]}"], lookups: "g" }
+  groups_after(rivals, [("f", line), ("g", bound(driver, second))], lists)[0].risk
 }
 
 test "a binding that missed its own copy is never cleared, whatever its tags or its path" {
-  first = each("f?", "f@V1?", "f@V2?", "f@V1? f@V2?")
-  (second, tag) = each(("f?", none), ("f?", some("V2")), ("f@V2?", none), ("f@V2?", some("V2")))
-  line = Binding { asker: :file(each(1, 2)), target: :file(0), tag: tag.map(it => "{it}") }
+  wrong = each("f?", "f@V1?", "f@V2?", "f@V1? f@V2?")
+  (own, tag) = each(("f?", none), ("f?", some("V2")), ("f@V2?", none), ("f@V2?", some("V2")))
+  line = bound(each(second, driver), first, tag.map(it => "{it}"))
   lists = ["z.so.1,z.so.2"][..each(0, 1)]
-  expect risk_after([first, second], line, lists) == :crossed
-  expect risk_after([first, second], Binding { ..line, target: :unread("z.so.1") }, lists) == :high
-  expect risk_after([first, second], Binding { ..line, target: :file(1) }, lists) == :bound_apart
+  expect risk_after([wrong, own], line, lists) == :crossed
+  expect risk_after([wrong, own], Binding { ..line, target: :unread("z.so.1") }, lists) == :high
+  expect risk_after([wrong, own], Binding { ..line, target: :file(second) }, lists) == :bound_apart
 }
