@@ -17,11 +17,21 @@ pub fn mapping_of(path: Str) -> Text {
   "1000-2000 r-xp 00000000 {device} {stat.inode}    {path}\nAnonymous:  4 kB\n"
 }
 
+// The fields of /proc/PID/stat that the tool reads. `stack` is 0 where the kernel hides it.
+pub data Stat { ticks: Int, parent: Int = 0, is_forked: Bool = false, stack: Int = 0 }
+
+// `folder` is such as `42` or `42/task/43`.
+pub fn write_stat(folder: Str, stat: Stat) {
+  flags = if stat.is_forked { 64 } else { 0 }
+  head = "1 (a) b) S {stat.parent} 0 0 0 0 {flags}{" 0".repeat(12)}"
+  write("/proc/{folder}/stat", "{head} {stat.ticks} 0 0 0 1 2 {stat.stack}\n")
+}
+
 // The first file is the program. The process starts long after any time on the disk.
 pub fn start(files: [(Str, Library)]) {
   for (path, library) in files { write(path, sample_elf.build(library)) }
   write("/proc/42/smaps", files.map(((path, _)) => mapping_of(path)).join(""))
-  write("/proc/42/stat", "42 (a) b) S{" 0".repeat(18)} 900000000000 0\n")
+  write_stat("42", Stat { ticks: 900_000_000_000 })
   write("/proc/42/status", "Name:\tTgid: 7\nTgid:\t42\n")
   write("/proc/42/mountinfo", "")
   write("/proc/42/environ", "")

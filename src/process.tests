@@ -3,7 +3,7 @@ import tasks
 import unix { FakeProcess }
 import ./elf { Export, Library }
 import ./binding_log { Binding }
-import ./fake_process { add_to_map, log_line, mapping_of, write }
+import ./fake_process { Stat, add_to_map, log_line, mapping_of, write, write_stat }
 import ./sample_elf
 
 with Fs, Disk, FileInfo, FileControl = FakeDisk.new(), Process = FakeProcess.new()
@@ -114,15 +114,8 @@ test "a file that was overwritten before a thread began is left out, given that 
   }
 
   write("/proc/43/smaps", mapping_of(codec_path).replace("4 kB", "0 kB"))
-  write("/proc/42/stat", "42 (app) S{" 0".repeat(20)}\n")
+  write_stat("42", Stat { ticks: 0 })
   expect take_snapshot(43).files.map(file => file.contents) == [:left_out(:doubted(:overwritten))]
-}
-
-// `stack` is 0 where the kernel hides it.
-fn write_stat(folder: Str, parent: Int, is_forked: Bool, ticks: Int, stack: Int) {
-  flags = if is_forked { 64 } else { 0 }
-  line = "1 (app) S {parent} 0 0 0 0 {flags}{" 0".repeat(12)} {ticks} 0 0 0 1 2 {stack}\n"
-  write("/proc/{folder}/stat", line)
 }
 
 table Parent       | is_seen: Bool {
@@ -140,10 +133,16 @@ test "a forked process is judged from its oldest forebear that still runs its pr
   for (pid, state) in [(40, grandparent), (41, parent), (42, Parent.alive)] {
     if state is :gone { continue }
     stack = if state is :hidden { 0 } else if state is :runs_other { 8 } else { 7 }
-    main_stack = if state is :lost_main_thread { 0 } else { stack }
-    write_stat("{pid}", pid - 1, pid > has_started_program, pid * 100, main_stack)
-    write_stat("{pid}/task/{pid}", pid - 1, pid > has_started_program, pid * 100, main_stack)
-    write_stat("{pid}/task/99", pid - 1, true, 9900, stack)
+    main_thread = Stat {
+      ticks: pid * 100,
+      parent: pid - 1,
+      is_forked: pid > has_started_program,
+      stack: if state is :lost_main_thread { 0 } else { stack },
+    }
+
+    write_stat("{pid}", main_thread)
+    write_stat("{pid}/task/{pid}", main_thread)
+    write_stat("{pid}/task/99", Stat { ticks: 9900, parent: pid - 1, is_forked: true, stack })
   }
 
   oldest = max(
