@@ -41,8 +41,6 @@ pub spec fn AcceptList.names_each(self, members: [Size], files: [LoadedFile]) ->
 pub fn AcceptList.covers(self, members: [Size], files: [LoadedFile]) -> Bool {
   claim result == @names_each(members, files)
 
-  members.all(member => @names.has(name_of(files[member])))
-    and Set.of(members.map(member => name_of(files[member]))).size == members.size
+  members.all(member => @names.has(files[member].soname_or_name()))
+    and Set.of(members.map(member => files[member].soname_or_name())).size == members.size
 }
-
-fn name_of(file: LoadedFile) -> Str { file.library()?.soname else file.name() }

@@ -60,7 +60,7 @@ fn overlap_like_rivals(shared: Int, a_size: Size, b_size: Size) -> Bool {
 
 const version_chars = ascii_set("0123456789.")
 
-pub fn stem(file: LoadedFile) -> Text { without_version(file.library()?.soname else file.name()) }
+pub fn stem(file: LoadedFile) -> Text { without_version(file.soname_or_name()) }
 
 // libfoo.so.2, libfoo-2.so and libfoo-1.4.so all give libfoo. A plug-in's number, as in UTF-16.so,
 // is only taken for a version if it has a dot.

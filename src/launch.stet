@@ -3,7 +3,7 @@
 must only panic explicitly
 
 import system
-import ./snapshot { LoadedFile }
+import ./snapshot { LoadedFile, last_part }
 
 // Returns none if `executable`, which the kernel ran, isn't the loader, or if there isn't exactly
 // one program among the files that were read.
@@ -47,7 +47,7 @@ fn is_loader(files: [LoadedFile], executable: Size, program: LoadedFile) -> Bool
 
   // It's left out, as after an upgrade. Had it been a program, the loader would be another file.
   path = program.library()?.interpreter else return false
-  name = path.cut_last('/').1 else path
+  name = last_part(path)
   for index, file in files {
     if index != executable and (file.name() == name or file.library()?.soname == name) {
       return false

@@ -94,7 +94,7 @@ fn Target.read_bindings(
   program_name = launch.program_name(io.read("/proc/{@thread}/cmdline"), is_through_loader)
   bindings = log.read(pid, path => {
     index = try if program_name == path { program } else { @file_at(@without_self(path), files) }
-    if files.get(index)?.library() is none { none } else { index }
+    if files.get(index)?.was_read() == true { index } else { none }
   })
 
   // A long log takes a while, and no path leads anywhere once the process has exited.

@@ -11,6 +11,7 @@ import ./snapshot { LoadedFile, Snapshot }
 
 // How much of each list is shown, unless the user asks for everything.
 const names_shown = 10
+const binding_lines_shown = 10
 const files_shown = 3
 
 table risk_title(risk: Risk) -> Str {
@@ -61,7 +62,7 @@ fn Report.paragraph(edit self, first_line: Str) {
 fn Report.add_summary(edit self, groups: [Group]) {
   files = @snapshot.files
   program = @snapshot.program.map(index => ": {files[index].path}") else ""
-  compared = files.count(file => file.contents is :library(_)).with_commas()
+  compared = files.count(file => file.was_read()).with_commas()
   likely = groups.count(group => group.risk.is_likely).with_noun("likely clash", "likely clashes")
   accepted = groups.count(group => group.is_accepted)
   note = if accepted > 0 { " ({accepted.with_commas()} accepted)" } else { "" }
@@ -207,7 +208,7 @@ fn Report.add_bindings(edit self, group: Group) {
 
   @paragraph("  Bindings:")
   @add_list(crossed.sorted(), crossed.size)
-  @add_list(others.sorted(), names_shown)
+  @add_list(others.sorted(), binding_lines_shown)
   if group.is_held_back {
     @line("      not cleared: start the process with LD_BIND_NOW=1")
   }
@@ -254,7 +255,7 @@ fn Report.add_left_out(edit self) {
 
   @paragraph("LEFT OUT: these files' symbols weren't used, so a clash with one would be missed")
   for index, file in @snapshot.files {
-    if file.contents is :library(_) { continue }
+    if file.was_read() { continue }
     @paragraph("  {file.path}")
     @add_details(index)
     namesakes = @snapshot.files

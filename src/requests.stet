@@ -2,7 +2,7 @@
 // no record of that, so this replays the loader's rules, and admits it where there was a choice.
 import ./families
 import ./search { Environment, Opened }
-import ./snapshot { LoadedFile }
+import ./snapshot { LoadedFile, last_part }
 
 pub type Manner = needed | interpreter | preloaded
 
@@ -232,7 +232,7 @@ fn Replay.choose(self, name: Str, found: Size?, is_startup: Bool) -> (List<Size>
   }
 
   // The soname of a file that's left out is unknown, but libfoo.so.1.2 was probably libfoo.so.1.
-  left_out = @files_where(file => file.library() is none and is_called(file, name))
+  left_out = @files_where(file => not file.was_read() and is_called(file, name))
   for file in left_out { answers.push_unique(file) }
   (answers, answers.size > 1)
 }
@@ -273,7 +273,5 @@ fn is_called(file: LoadedFile, name: Str) -> Bool {
 
 // A file that's left out may have had any version in its soname: libcuda.so.535 is libcuda.so.1.
 fn may_hide_soname(file: LoadedFile, name: Str) -> Bool {
-  file.library() is none and families.stem(file) == families.without_version(last_part(name))
+  not file.was_read() and families.stem(file) == families.without_version(last_part(name))
 }
-
-fn last_part(path: Str) -> Str { path.cut_last('/').1 else path }

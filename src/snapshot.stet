@@ -17,7 +17,7 @@ pub data Snapshot {
   binds_now: Bool = false,     // The process has LD_BIND_NOW, so no call is still to be bound.
 }
 
-pub fn Snapshot.is_complete(self) -> Bool { @files.all(file => file.contents is :library(_)) }
+pub fn Snapshot.is_complete(self) -> Bool { @files.all(file => file.was_read()) }
 
 pub data LoadedFile {
   id: FileId,  // as `stat` gives it, or as the map does if the file wasn't found
@@ -47,6 +47,9 @@ pub fn Exclusion.message(self) -> Text {
   }
 }
 
+// Otherwise it's left out.
+pub fn LoadedFile.was_read(self) -> Bool { @contents is :library(_) }
+
 pub fn LoadedFile.library(self) -> read Library? {
   if @contents is :library(library) { library } else { none }
 }
@@ -55,5 +58,8 @@ pub fn LoadedFile.exports(self) -> [Export] {
   if @contents is :library(library) { library.exports } else { [] }
 }
 
-// The last part of the file's path.
-pub fn LoadedFile.name(self) -> Str { @path.trim_suffix(" (deleted)").cut_last('/').1 else @path }
+pub fn LoadedFile.name(self) -> Str { last_part(@path.trim_suffix(" (deleted)")) }
+
+pub fn LoadedFile.soname_or_name(self) -> Str { @library()?.soname else @name() }
+
+pub fn last_part(path: Str) -> Str { path.cut_last('/').1 else path }
