@@ -160,39 +160,42 @@ fn Tracer.calls_of(self, shared: SharedName, members: [Size]) -> List<Call> {
   }
 
   logged = @bindings.get(shared.name) else []
-  missing = @missing_from(shared, logged)
-  if shared.collides() { return @judge_all(shared, logged, members) + missing }
-  @judge_all(shared, logged.filter(binding => may_escape_tags(binding, shared, members)), members)
-    + missing
+  @judge_all(shared, logged, members) + @missing_from(shared, logged)
 }
 
-fn may_escape_tags(binding: Binding, shared: SharedName, members: [Size]) -> Bool {
-  if binding.tag is none { return true }
-  if binding.target is :file(target) {
-    return not shared.is_answered_by(target, binding.tag) and members.has(target)
+// Which bindings count: all but those where tags can be trusted to have chosen the copy.
+fn should_count(binding: Binding, shared: SharedName, members: [Size]) -> Bool {
+  claim result == counts(binding, shared, members)
+
+  // Tags decide nothing if they don't keep the name apart, or if the lookup didn't ask for one.
+  if shared.collides() or binding.tag is none { return true }
+
+  // Only a unique symbol goes against its tags, since the loader shares those by name alone.
+  match binding.target {
+    :file(target) => not shared.is_answered_by(target, binding.tag) and members.has(target)
+    :unread(_) => {
+      // A file that was bound to itself got its own export, wherever its path once led.
+      if binding.asker == binding.target { return false }
+
+      // Any other path that's out of date may be the wrong copy's. That matters if the name may be
+      // unique, and those are among the weak ones.
+      shared.kept_apart.any(each => each.is_weak)
+    }
   }
-
-  // A path that's out of date may be the wrong copy's. Unique symbols are among the weak ones.
-  binding.asker != binding.target and shared.kept_apart.any(each => each.is_weak)
 }
 
+// Returns a call for each binding that counts.
 fn Tracer.judge_all(self, shared: SharedName, logged: [Binding], members: [Size]) -> List<Call> {
-  claim result.size == logged.size
-  claim every at, call in result {
-    is_judged_rightly(call, logged[at], shared, members, @needs.requests)
-  }
+  claim @are_calls_for(result, logged, shared, members)
 
   var calls = List<Call>(), copies_by_tag = Map<Text?, Set<Size>>()
   for at, binding in logged {
-    invariant calls.size == at
-    invariant every done, call in calls {
-      is_judged_rightly(call, logged[done], shared, members, @needs.requests)
-    }
-
+    invariant @are_calls_for(calls, logged[..at], shared, members)
     invariant every tag, copies in copies_by_tag {
       every file: Size { copies.has(file) == shared.could_answer(file, tag) }
     }
 
+    if not should_count(binding, shared, members) { continue }
     if not copies_by_tag.has(binding.tag) {
       copies_by_tag[binding.tag] = shared.answers_to(binding.tag)
     }

@@ -28,6 +28,20 @@ spec fn is_judged_rightly(
     })
 }
 
+// Each binding that counts has its call, and there's no other.
+spec fn Tracer.are_calls_for(
+  self,
+  calls: [Call],
+  logged: [Binding],
+  shared: SharedName,
+  members: [Size],
+) -> Bool {
+  counted = logged.filter(binding => counts(binding, shared, members))
+  calls.size == counted.size and every at, call in calls {
+    is_judged_rightly(call, counted[at], shared, members, @needs.requests)
+  }
+}
+
 spec fn Tracer.has_all_lookups(
   self,
   found: [(Size, Text?)],
