@@ -2,7 +2,8 @@
 // The groups themselves are taken from a report with no log and no accepted group.
 import ./accept_list
 import ./binding_log { Binding, Bindings, Place }
-import ./clashes { Group }
+import ./clashes
+import ./ranking { Group }
 import ./report
 import ./requests { Request }
 import ./sample_files { exporting }
@@ -173,7 +174,7 @@ fn World.argument(self, listed: Listed) -> Text {
 
 // Returns a group's rank and then its paragraph's lines.
 fn World.verdict(self, group: Group, lists: [Listed]) -> List<Text> {
-  rank = group.risk.name.upper_ascii().replace("_", " ")
+  rank = group.risk().name.upper_ascii().replace("_", " ")
   rows = if rank == "HIGH" or rank == "MEDIUM" { @rows(group) } else { [] }
   lines = Set.of(rows.map(row => {
     alike = rows.filter(other => other.heading == row.heading)

@@ -110,10 +110,6 @@ spec fn has_binding(logged: [Binding], asker: Size, tag: Text?) -> Bool {
 pub fn Call.is_surely_crossed(self) -> Bool { @outcome is :crossed(_, _) and not @is_guess }
 pub fn Call.is_surely_own(self) -> Bool { @outcome is :own_copy(_) and not @is_guess }
 
-pub fn Call.forbids_clearing(self) -> Bool {
-  @outcome is :crossed(_, _) | :outside(_) | :not_logged or @is_guess
-}
-
 pub type Tracer {
   pub readonly files: [LoadedFile],
   pub readonly bindings: read Bindings,

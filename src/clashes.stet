@@ -1,71 +1,19 @@
-// Gathers shared names into groups of files, and ranks the groups by how likely they are to clash.
+// Gathers shared names into groups of files, and puts the groups in order of rank.
 part proofs/clashes
 
 import ./accept_list { AcceptList }
 import ./binding_log { Bindings }
 import ./calls {
-  Call, Tracer, is_bound_apart, is_crossed, is_fully_logged, keeps_to_tags, stays_in_group,
+  Tracer, is_bound_apart, is_crossed, is_fully_logged, keeps_to_tags, stays_in_group,
 }
 import ./collisions {
   Definition, SharedName, are_tagged_apart, defines, files_of, has_two_answers, is_asked_for,
   is_in_two_files,
 }
 import ./families
+import ./ranking { Group, Kinship, Ranker, heeds_lazy_binding, is_kept, is_traced }
 import ./requests { Request }
 import ./snapshot { LoadedFile }
-
-pub table Risk | rank: Int | is_likely: Bool {
-  crossed      | 0         | true
-  high         | 1         | true
-  medium       | 2         | true
-  bound_apart  | 3         | false
-  low          | 4         | false
-  kept_apart   | 5         | false
-}
-
-// Rivals look like versions of one library. Strangers only have some names in common.
-pub type Kinship = rivals | strangers
-
-pub type Group {
-  pub readonly kinship: Kinship,
-  pub readonly risk: Risk,
-  pub readonly files: List<Size>,
-  pub readonly names: List<SharedName>,
-  pub readonly calls: List<Call>,  // empty unless there's a log, and the names make a clash likely
-  pub readonly is_accepted: Bool = false,  // It would be HIGH or MEDIUM, but the user knows of it.
-  pub readonly is_held_back: Bool,  // With LD_BIND_NOW, it would be BOUND APART or accepted.
-}
-  // A group is called safe exactly when none of its names collides.
-  claim (@risk is :kept_apart) == every name in @names { name.colliding.is_empty() }
-  // It lists each file that defines one of its names, just once, and no other file.
-  claim every i in 1..@files.size { @files[i - 1] < @files[i] }
-  claim every name in @names {
-    every each in name.colliding + name.kept_apart { @files.has(each.file) }
-  }
-  claim every file in @files {
-    any name in @names {
-      any each in name.colliding + name.kept_apart { each.file == file }
-    }
-  }
-  // Rivals that collide are always a likely clash, unless a log clears them or they're accepted.
-  claim @kinship is :strangers
-    or @is_accepted
-    or @risk is :kept_apart | :crossed | :high | :medium | :bound_apart
-  // The log's ranks are given exactly when the calls that the group lists call for them.
-  claim (@risk is :crossed)
-    == (@kinship is :rivals and any call in @calls { call.is_surely_crossed() })
-  claim (@risk is :bound_apart)
-    == (not @is_held_back
-      and not @calls.is_empty()
-      and every call in @calls { call.is_surely_own() })
-  claim if @is_held_back { @risk is :high | :medium and not @calls.is_empty() }
-  // An accepted group is LOW, and none of its calls is crossed, outside it, missing from the log,
-  // or a guess.
-  claim if @is_accepted {
-    @risk is :low and every call in @calls {
-      call.outcome is :own_copy(_) | :undecided(_) and not call.is_guess
-    }
-  }
 
 // A group shows the two definitions together, and as a collision unless their tags differ.
 spec fn is_reported(groups: [Group], name: Text, a: Definition, b: Definition) -> Bool {
@@ -86,20 +34,6 @@ spec fn is_contested(shared: SharedName, files: [LoadedFile]) -> Bool {
   }
 }
 
-// It's the same group with the same rank, unless it was HIGH or MEDIUM and has been accepted.
-spec fn is_kept(before: Group, after: Group) -> Bool {
-  after.kinship == before.kinship
-    and after.files == before.files
-    and after.names == before.names
-    and after.calls == before.calls
-    and if after.is_accepted { before.risk is :high | :medium } else { after.risk == before.risk }
-}
-
-// A line of the log may be from `dlsym` or another load, while the call is still to be bound.
-spec fn heeds_lazy_binding(group: Group, binds_now: Bool) -> Bool {
-  if binds_now { not group.is_held_back } else { group.calls.is_empty() or group.risk.is_likely }
-}
-
 pub fn find(
   files: [LoadedFile],
   requests: [Request] = [],
@@ -108,7 +42,7 @@ pub fn find(
   binds_now: Bool = false,
 ) -> List<Group> {
   // A group is never listed below one with a lower risk.
-  claim every i in 1..result.size { result[i - 1].risk.rank <= result[i].risk.rank }
+  claim every i in 1..result.size { result[i - 1].risk().rank <= result[i].risk().rank }
 
   // Whenever two files export one name, that's reported.
   claim every name: Text {
@@ -133,7 +67,7 @@ pub fn find(
 
   // A group is only CROSSED if the log shows a binding that missed its asker's own copy.
   claim every group in result {
-    if group.risk is :crossed {
+    if group.risk() is :crossed {
       bindings is some(log)
         and any shared in group.names { is_crossed(shared, group.files, requests, log) }
     }
@@ -141,7 +75,7 @@ pub fn find(
 
   // No clash is cleared while any of its bindings is crossed, missing from the log, or a guess.
   claim every group in result {
-    if group.risk is :bound_apart {
+    if group.risk() is :bound_apart {
       bindings is some(log) and every shared in group.names {
         is_fully_logged(shared, files, log) and is_bound_apart(shared, group.files, requests, log)
       }
@@ -150,21 +84,21 @@ pub fn find(
 
   // Tags are only trusted to keep a group's files apart if no line of the log says otherwise.
   claim every group in result {
-    if group.risk is :bound_apart and bindings is some(log) {
+    if group.risk() is :bound_apart and bindings is some(log) {
       every shared in group.names { keeps_to_tags(shared, group.files, log) }
     }
   }
 
   // No group is accepted while a lookup is missing from the log.
   claim every group in result {
-    if group.is_accepted and bindings is some(log) {
+    if group.verdict is :accepted and bindings is some(log) {
       every shared in group.names { is_fully_logged(shared, files, log) }
     }
   }
 
   // Nor while a binding landed outside it, or at a path that leads to no file that was read.
   claim every group in result {
-    if group.is_accepted and bindings is some(log) {
+    if group.verdict is :accepted and bindings is some(log) {
       every shared in group.names { stays_in_group(shared, group.files, log) }
     }
   }
@@ -174,25 +108,39 @@ pub fn find(
 
   // A group is only accepted if one list names every one of its files.
   claim every group in result {
-    if group.is_accepted {
+    if group.verdict is :accepted {
       any list in lists { list.names_each(group.files, files) }
     }
   }
 
-  // Groups are ranked without the lists. None is then lost, and only an accepted one changes rank.
-  claim any gather(_, _, _, _) returned ranked {
-    result.size == ranked.size and every before in ranked {
-      any after in result { is_kept(before, after) }
+  // The lists lose no group, and only one that's accepted has another rank than without them.
+  claim any Ranker.new(_, _, _, _) returned ranker {
+    any gather(_, _) returned gathered {
+      result.size == gathered.size and every home, shared in gathered {
+        if ranker.rank(home.kinship(), shared, lists: []) returns unlisted {
+          any group in result { is_kept(unlisted, group) }
+        }
+      }
     }
   }
 
   names = collisions.shared_names(files)
+  family_of = families.label(files, names)
   tracer = if bindings is some(logged) { some(Tracer(files, requests, logged)) } else { none }
-  var groups = gather(names, families.label(files, names), tracer, binds_now)
-  accept_known(edit groups, lists, files, binds_now)
+  ranker = Ranker(files, family_of, tracer, binds_now)
+  by_home = gather(names, family_of)
+  var groups = by_home.map((home, shared) => ranker.rank(home.kinship(), shared, lists))
+  prove every home, shared in by_home {
+    if ranker.rank(home.kinship(), shared, lists: []) returns unlisted {
+      any group in groups { is_kept(unlisted, group) }
+    }
+  } by {
+    ranking.lists_only_accept(ranker, home.kinship(), shared, lists)
+  }
+
   groups.sort_by(
     group => (
-      group.risk.rank,
+      group.risk().rank,
       -group.names.count(name => name.collides() and name.is_looked_up),
       -group.names.count(name => name.collides()),
       group.kinship is :strangers,
@@ -204,22 +152,20 @@ pub fn find(
   }
 
   prove every group in groups { are_parts_of(group.names, names) }
-  prove every group in groups { is_traced(group, tracer) }
+  prove every group in groups { is_traced(group, ranker.tracer) }
   proof lookups_are_judged_rightly(groups, files)
   groups
 }
 
 // A family's group has the names that its members share. A name that's exported by several families
 // also goes in a group for all of its owners.
-fn gather(names: [SharedName], family_of: [Size], tracer: Tracer?, binds_now: Bool) -> List<Group> {
+fn gather(names: [SharedName], family_of: [Size]) -> Map<Home, List<SharedName>> {
   proved require every name in names { is_in_two_files(name.colliding + name.kept_apart) }
   claim every name in names {
-    any group in result { has_all_of(group.names, name) }
+    any _, shared in result { has_all_of(shared, name) }
   }
 
-  claim every group in result { are_parts_of(group.names, names) }
-  claim every group in result { is_traced(group, tracer) and not group.is_accepted }
-  claim every group in result { heeds_lazy_binding(group, binds_now) }
+  claim every _, shared in result { are_parts_of(shared, names) }
 
   var by_home = Map<Home, List<SharedName>>()
   for at, name in names {
@@ -244,7 +190,7 @@ fn gather(names: [SharedName], family_of: [Size], tracer: Tracer?, binds_now: Bo
     }
   }
 
-  by_home.map((home, shared) => new_group(home.kinship(), shared, family_of, tracer, binds_now))
+  by_home
 }
 
 // Which group a name goes in.
@@ -276,112 +222,4 @@ fn split(name: SharedName, family_of: [Size]) -> List<(Home, SharedName)> {
   }
 
   pieces
-}
-
-fn new_group(
-  kinship: Kinship,
-  names: [SharedName],
-  family_of: [Size],
-  tracer: Tracer?,
-  binds_now: Bool,
-) -> Group {
-  claim result.names == names and is_traced(result, tracer) and not result.is_accepted
-  claim heeds_lazy_binding(result, binds_now)
-
-  risk = match kinship {
-    :rivals => rivals_risk(names)
-    :strangers => strangers_risk(names, family_of)
-  }
-
-  files = files_of(all_definitions(names))
-  calls = if risk.is_likely and tracer is some(log) { log.calls(names, files) } else { [] }
-  logged = logged_risk(kinship, calls) else risk
-  is_held_back = logged is :bound_apart and not binds_now
-  Group {
-    kinship,
-    risk: if is_held_back { risk } else { logged },
-    files,
-    names,
-    calls,
-    is_held_back,
-  }
-}
-
-// Returns none if the log doesn't settle the matter.
-fn logged_risk(kinship: Kinship, calls: [Call]) -> Risk? {
-  if kinship is :rivals and calls.any(call => call.is_surely_crossed()) { return :crossed }
-
-  is_clear = calls.all(call => call.is_surely_own())
-  if is_clear and not calls.is_empty() { :bound_apart } else { none }
-}
-
-fn accept_known(
-  edit groups: List<Group>,
-  lists: [AcceptList],
-  files: [LoadedFile],
-  binds_now: Bool,
-) {
-  proved require every group in groups {
-    not group.is_accepted and heeds_lazy_binding(group, binds_now)
-  }
-
-  claim every group in groups { heeds_lazy_binding(group, binds_now) }
-  claim groups.size == (old groups).size
-  claim every at, group in groups {
-    is_kept((old groups)[at], group)
-      and (not group.is_accepted or any list in lists { list.names_each(group.files, files) })
-  }
-
-  for edit group in groups { group.accept_if_known(lists, files, binds_now) }
-}
-
-// Accepting a group clears it, so it mustn't hide what the log says against that.
-fn Group.accept_if_known(edit self, lists: [AcceptList], files: [LoadedFile], binds_now: Bool) {
-  if @risk is not :high | :medium or @is_held_back { return }
-  if @calls.any(call => call.forbids_clearing()) { return }
-  if not lists.any(list => list.covers(@files, files)) { return }
-
-  @is_held_back = not binds_now and not @calls.is_empty()
-  if @is_held_back { return }
-
-  @risk = :low
-  @is_accepted = true
-}
-
-fn all_definitions(names: [SharedName]) -> List<Definition> {
-  claim every each: Definition {
-    result.has(each) == any name in names { name.has(each) }
-  }
-
-  var definitions = List<Definition>()
-  for name in names { definitions += name.definitions() }
-
-  definitions
-}
-
-fn rivals_risk(names: [SharedName]) -> Risk {
-  // Rivals are called safe exactly when no name collides, and are a likely clash otherwise.
-  claim (result is :kept_apart) == every name in names { name.colliding.is_empty() }
-  claim result is :kept_apart | :high | :medium
-
-  if names.any(name => name.collides() and name.is_looked_up) { return :high }
-  if names.any(name => name.collides()) { :medium } else { :kept_apart }
-}
-
-fn strangers_risk(names: [SharedName], family_of: [Size]) -> Risk {
-  claim (result is :kept_apart) == every name in names { name.colliding.is_empty() }
-
-  if not names.any(name => name.collides()) { return :kept_apart }
-  if names.any(name => name.is_looked_up and looks_accidental(name, family_of)) {
-    :medium
-  } else {
-    :low
-  }
-}
-
-// A weak definition is meant to give way. Different libraries that use the same tag, as libc and
-// libm do, come from one project.
-fn looks_accidental(name: SharedName, family_of: [Size]) -> Bool {
-  strong = name.colliding.filter(definition => not definition.is_weak)
-  strong.any(a => a.tag is none and strong.any(b => family_of[a.file] != family_of[b.file]))
 }

@@ -1,12 +1,13 @@
 import ./accept_list
 import ./binding_log { Binding }
+import ./ranking { Risk }
 import ./sample_files { exporting }
 import ./sample_rivals { Rivals, bound, driver, first, loose, second }
 
 fn summary(files: [LoadedFile]) -> List<Text> {
   find(files).map(group => {
     names = group.names.map(each => each.name).join(" ")
-    "{group.risk.name} {group.kinship.name} {group.files} {names}"
+    "{group.risk().name} {group.kinship.name} {group.files} {names}"
   })
 }
 
@@ -116,7 +117,7 @@ test "a name is looked up where two of a group's files could answer one lookup" 
       .filter_map(file => file.asked)
       .any(tag => offers.count(tags => tag == 0 or tags.has(0) or tags.has(tag)) >= 2)
     expect group.names.map(name => name.is_looked_up) == [is_contested]
-    expect (group.risk is :high)
+    expect (group.risk() is :high)
       == (group.kinship is :rivals and is_contested and group.names[0].collides())
   }
 }
@@ -139,7 +140,7 @@ test "a log moves groups to the new ranks, and only those that were likely" {
   }
 
   expect find(files, [], bindings, binds_now: true)
-      .map(group => "{group.risk.name} {group.files} {group.calls.size}")
+      .map(group => "{group.risk().name} {group.files} {group.calls.size}")
     == [
       "crossed [8, 9] 1",
       "high [6, 7] 1",
@@ -158,7 +159,7 @@ fn groups_after(rivals: Rivals, logged: [(Text, Binding)], lists: [Str] = []) ->
 
 test "a guess neither shows a clash nor clears one" {
   groups = groups_after(Rivals { is_guess: true }, [("f", bound(driver, each(first, second)))])
-  expect groups.map(group => group.risk) == [:high]
+  expect groups.map(group => group.risk()) == [:high]
 }
 
 test "an untagged binding of a name that tags keep apart counts, unless all of the names are" {
@@ -170,12 +171,12 @@ test "an untagged binding of a name that tags keep apart counts, unless all of t
 
   rivals = Rivals { exported: ["g@V1 {shared}", "g@V2 {shared}"], lookups: "g" }
   groups = groups_after(rivals, [("g", bound(driver, target))])
-  expect groups.map(group => (group.risk, group.calls.size)) == [(risk, call_count)]
+  expect groups.map(group => (group.risk(), group.calls.size)) == [(risk, call_count)]
 }
 
 fn ranks_with(lists: [Str], files: [LoadedFile]) -> List<Text> {
   find(files, lists: lists.map(list => accept_list.parse(list))).map(group => {
-    "{group.risk.name} {group.files}{if group.is_accepted { " accepted" } else { "" }}"
+    "{group.risk().name} {group.files}{if group.verdict is :accepted { " accepted" } else { "" }}"
   })
 }
 
@@ -230,19 +231,19 @@ test "a group isn't accepted while a binding is crossed, outside it, missing fro
   )
 
   groups = groups_after(rivals, [("f", binding)], ["z.so.1,z.so.2,other.so"])
-  expect groups.map(group => (group.risk, group.is_accepted)) == [(risk, false)]
+  expect groups.map(group => (group.risk(), group.verdict is :accepted)) == [(risk, false)]
 }
 
 test "a group is accepted if a binding landed in it, though its asker has no own copy" {
   logged: List<(Text, Binding)> = [("f", bound(loose, first))]
   groups = groups_after(Rivals { lookups: "" }, logged, ["z.so.1,z.so.2"])
-  expect groups.map(group => (group.risk, group.is_accepted)) == [(:low, true)]
+  expect groups.map(group => (group.risk(), group.verdict is :accepted)) == [(:low, true)]
 }
 
 // The rivals collide over g, which is bound as it should be. `line` is the log's one binding of f.
 fn risk_after(exported: [Str; 2], line: Binding, lists: [Str]) -> Risk {
   rivals = Rivals { exported: ["g {exported[0]}", "g {exported[1]}"], lookups: "g" }
-  groups_after(rivals, [("f", line), ("g", bound(driver, second))], lists)[0].risk
+  groups_after(rivals, [("f", line), ("g", bound(driver, second))], lists)[0].risk()
 }
 
 test "a binding that missed its own copy is never cleared, whatever its tags or its path" {

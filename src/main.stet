@@ -4,8 +4,9 @@ import io
 import system
 import ./accept_list
 import ./binding_log
-import ./clashes { Group }
+import ./clashes
 import ./process
+import ./ranking { Group }
 import ./report
 import ./snapshot { Snapshot }
 
@@ -34,7 +35,7 @@ Options is cli.Cli {
 fn report_error(message: Str) -> u8 { io.report(2, "twocopies: {system.unquoted_line(message)}") }
 
 fn exit_code(snapshot: Snapshot, groups: [Group]) -> u8 {
-  claim (result == 1) == any group in groups { group.risk is :crossed | :high | :medium }
+  claim (result == 1) == any group in groups { group.risk() is :crossed | :high | :medium }
 
   // The all-clear is only given if every file's symbols are known to be the ones that were loaded.
   claim if result != 1 {
@@ -46,7 +47,7 @@ fn exit_code(snapshot: Snapshot, groups: [Group]) -> u8 {
       }
   }
 
-  if groups.any(group => group.risk.is_likely) { return 1 }
+  if groups.any(group => group.risk().is_likely) { return 1 }
   if snapshot.is_complete() and not snapshot.files.any(file => file.is_unsure) { 0 } else { 3 }
 }
 

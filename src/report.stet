@@ -3,9 +3,9 @@ import printf
 import ./binding_log { Place }
 import ./calls { Call }
 import ./chains { Chains }
-import ./clashes { Group, Kinship, Risk }
 import ./collisions { Definition, SharedName }
 import ./families
+import ./ranking { Group, Kinship, Risk }
 import ./requests { Manner }
 import ./snapshot { LoadedFile, Snapshot }
 
@@ -63,8 +63,8 @@ fn Report.add_summary(edit self, groups: [Group]) {
   files = @snapshot.files
   program = @snapshot.program.map(index => ": {files[index].path}") else ""
   compared = files.count(file => file.was_read()).with_commas()
-  likely = groups.count(group => group.risk.is_likely).with_noun("likely clash", "likely clashes")
-  accepted = groups.count(group => group.is_accepted)
+  likely = groups.count(group => group.risk().is_likely).with_noun("likely clash", "likely clashes")
+  accepted = groups.count(group => group.verdict is :accepted)
   note = if accepted > 0 { " ({accepted.with_commas()} accepted)" } else { "" }
   @line("Process {@snapshot.pid}{program}")
   @line(
@@ -73,11 +73,11 @@ fn Report.add_summary(edit self, groups: [Group]) {
 }
 
 fn Report.add_group(edit self, number: Int, group: Group) {
-  note = if group.is_accepted { " (accepted)" } else { "" }
-  @paragraph("{number}. {risk_title(group.risk)}: {kinship_title(group.kinship)}{note}")
+  note = if group.verdict is :accepted { " (accepted)" } else { "" }
+  @paragraph("{number}. {risk_title(group.risk())}: {kinship_title(group.kinship)}{note}")
 
   // Nearly every process has a few harmless overlaps, which shouldn't bury the rest.
-  is_detailed = @shows_all or match group.risk {
+  is_detailed = @shows_all or match group.risk() {
     :crossed | :high | :medium | :bound_apart => true
     :low => false
     :kept_apart => group.kinship is :rivals
@@ -190,7 +190,7 @@ fn label(file: Size, group: Group) -> Text {
 type CallLine { is_crossed: Bool, is_guess: Bool = false, names: List<Str> = [] }
 
 fn Report.add_bindings(edit self, group: Group) {
-  if group.calls.is_empty() or group.is_accepted { return }
+  if group.calls.is_empty() or group.verdict is :accepted { return }
 
   var lines = Map<Text, CallLine>()
   for call in group.calls {
@@ -209,7 +209,7 @@ fn Report.add_bindings(edit self, group: Group) {
   @paragraph("  Bindings:")
   @add_list(crossed.sorted(), crossed.size)
   @add_list(others.sorted(), binding_lines_shown)
-  if group.is_held_back {
+  if group.verdict is :held_back(_) {
     @line("      not cleared: start the process with LD_BIND_NOW=1")
   }
 }

@@ -1,4 +1,5 @@
 import ./binding_log { Binding, Bindings }
+import ./clashes
 import ./requests { Request }
 import ./sample_files { exporting }
 

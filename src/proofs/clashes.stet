@@ -49,9 +49,3 @@ proof fn lookup_is_judged_rightly(shared: SharedName, files: [LoadedFile]) {
   require shared.has_lookups_of(files)
   claim shared.is_looked_up == is_contested(shared, files)
 }
-
-spec fn is_traced(group: Group, tracer: Tracer?) -> Bool {
-  log = tracer else return group.calls.is_empty()
-  (group.risk is :low | :kept_apart and not group.is_accepted)
-    or log.bears_out(group.calls, group.names, group.files)
-}
