@@ -13,6 +13,9 @@ pub data Binding { asker: Place, target: Place, tag: Text? = none }
 // One process's bindings, by name.
 pub type Bindings = Map<Text, List<Binding>>
 
+// `binds_now` is whether the process has LD_BIND_NOW, so that no call is still to be bound.
+pub data BindingLog { bindings: Bindings, binds_now: Bool }
+
 pub type Problem = unreadable(io.Error) | has_no_binding(path: Text, pid: Int)
 
 pub fn Problem.message(self) -> Text {
@@ -22,20 +25,20 @@ pub fn Problem.message(self) -> Text {
   }
 }
 
-pub type BindingLog { reader: io.Reader }
+pub type LogFile { reader: io.Reader }
 
-pub fn open(path: Path) -> BindingLog {
+pub fn open(path: Path) -> LogFile {
   {
     var reader = io.reader(path)
     _ = reader.fill(1)  // A folder can be opened, and only fails now.
-    BindingLog { reader }
+    LogFile { reader }
   } catch e {
     fail Problem.unreadable(e)
   }
 }
 
 // `file_at` returns the file that a path in the log leads to, if that file was read.
-pub fn BindingLog.read(take self, pid: Int, file_at: fn(Str) -> Size?) -> Bindings {
+pub fn LogFile.read(take self, pid: Int, file_at: fn(Str) -> Size?) -> Bindings {
   var reader = take @reader, bindings = Bindings(), places = Map<List<u8>, Place>()
   while next_whole_line(edit reader) is some(bytes) {
     line = parse_line(bytes) else continue

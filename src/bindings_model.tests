@@ -1,7 +1,7 @@
 // Compares the report's ranks and Bindings paragraphs with a slow, plain reading of their rules.
 // The groups themselves are taken from a report with no log and no accepted group.
 import ./accept_list
-import ./binding_log { Binding, Bindings, Place }
+import ./binding_log { Binding, BindingLog, Bindings, Place }
 import ./clashes
 import ./ranking { Group }
 import ./report
@@ -73,7 +73,13 @@ fn World.snapshot(self) -> Snapshot {
     bindings.get_or_insert(line.word.symbol, []).push(binding)
   }
 
-  Snapshot { pid: 42, files, program: none, requests, bindings, binds_now: @binds_now }
+  Snapshot {
+    pid: 42,
+    files,
+    program: none,
+    requests,
+    log: BindingLog { bindings, binds_now: @binds_now },
+  }
 }
 
 fn World.answers(self, group: Group, asked: Word) -> List<Size> {
@@ -225,7 +231,7 @@ test "the ranks and the paragraphs are those of the plain rules" (
     taken = world.snapshot()
     lists = drawn_lists.filter_map(listed => listed)
     parsed = lists.map(listed => accept_list.parse(world.argument(listed)))
-    groups = clashes.find(taken.files, taken.requests, taken.bindings, parsed, taken.binds_now)
+    groups = clashes.find(taken.files, taken.requests, taken.log, parsed)
     printed = printed_verdicts(report.render(taken, groups, shows_all: true))
     expect printed.sorted()
       == clashes.find(taken.files).map(group => world.verdict(group, lists)).sorted()

@@ -1,7 +1,7 @@
 // Says where each call of a group's names went, going by the loader's log.
 part proofs/calls
 
-import ./binding_log { Binding, Bindings, Place }
+import ./binding_log { Binding, BindingLog, Bindings, Place }
 import ./collisions { SharedName, has_two_answers }
 import ./elf { Lookup }
 import ./own_copies { Needs, OwnCopy, is_surely_nearer }
@@ -112,17 +112,17 @@ pub fn Call.is_surely_own(self) -> Bool { @outcome is :own_copy(_) and not @is_g
 
 pub type Tracer {
   pub readonly files: [LoadedFile],
-  pub readonly bindings: read Bindings,
+  pub readonly log: read BindingLog,
   pub readonly needs: Needs,
   askers: Map<Lookup, List<Size>>,
 }
   claim lists_askers(@askers, @files)
 
-pub fn Tracer.new(files: [LoadedFile], requests: [Request], bindings: Bindings) -> Tracer {
-  claim identical(result.files, files) and identical(result.bindings, bindings)
+pub fn Tracer.new(files: [LoadedFile], requests: [Request], log: BindingLog) -> Tracer {
+  claim identical(result.files, files) and identical(result.log, log)
   claim result.needs.requests == requests
 
-  Tracer { files, bindings, needs: Needs(files.size, requests), askers: askers_by_lookup(files) }
+  Tracer { files, log, needs: Needs(files.size, requests), askers: askers_by_lookup(files) }
 }
 
 fn askers_by_lookup(files: [LoadedFile]) -> Map<Lookup, List<Size>> {
@@ -152,10 +152,10 @@ fn Tracer.calls_of(self, shared: SharedName, members: [Size]) -> List<Call> {
   claim if every call in result { call.is_surely_own() } { @shows_clear(shared, members) }
   claim if every call in result { call.outcome is not :not_logged } { @shows_all_lookups(shared) }
   claim if every call in result { call.outcome is not :outside(_) } {
-    stays_in_group(shared, members, @bindings)
+    stays_in_group(shared, members, @log.bindings)
   }
 
-  logged = @bindings.get(shared.name) else []
+  logged = @log.bindings.get(shared.name) else []
   @judge_all(shared, logged, members) + @missing_from(shared, logged)
 }
 

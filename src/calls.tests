@@ -3,8 +3,8 @@ import ./sample_rivals { Rivals, bound, driver, first, loose, second }
 // `logged` has the log's bindings of f.
 fn calls_in(rivals: Rivals, logged: [Binding]) -> List<Call> {
   files = rivals.files()
-  bindings: Bindings = Map.of_pairs([("f", copy logged)])
-  Tracer(files, rivals.requests(), bindings).calls(collisions.shared_names(files), [first, second])
+  log = BindingLog { bindings: Map.of_pairs([("f", copy logged)]), binds_now: false }
+  Tracer(files, rivals.requests(), log).calls(collisions.shared_names(files), [first, second])
 }
 
 fn outcome_of(binding: Binding, exported: [Str; 2] = ["f", "f"]) -> List<Outcome> {

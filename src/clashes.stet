@@ -2,7 +2,7 @@
 part proofs/clashes
 
 import ./accept_list { AcceptList }
-import ./binding_log { Bindings }
+import ./binding_log { BindingLog }
 import ./calls {
   Tracer, is_bound_apart, is_crossed, is_fully_logged, keeps_to_tags, stays_in_group,
 }
@@ -37,9 +37,8 @@ spec fn is_contested(shared: SharedName, files: [LoadedFile]) -> Bool {
 pub fn find(
   files: [LoadedFile],
   requests: [Request] = [],
-  bindings: Bindings? = none,
+  log: BindingLog? = none,
   lists: [AcceptList] = [],
-  binds_now: Bool = false,
 ) -> List<Group> {
   // A group is never listed below one with a lower risk.
   claim every i in 1..result.size { result[i - 1].risk().rank <= result[i].risk().rank }
@@ -68,43 +67,44 @@ pub fn find(
   // A group is only CROSSED if the log shows a binding that missed its asker's own copy.
   claim every group in result {
     if group.risk() is :crossed {
-      bindings is some(log)
-        and any shared in group.names { is_crossed(shared, group.files, requests, log) }
+      log is some(given)
+        and any shared in group.names { is_crossed(shared, group.files, requests, given.bindings) }
     }
   }
 
   // No clash is cleared while any of its bindings is crossed, missing from the log, or a guess.
   claim every group in result {
     if group.risk() is :bound_apart {
-      bindings is some(log) and every shared in group.names {
-        is_fully_logged(shared, files, log) and is_bound_apart(shared, group.files, requests, log)
+      log is some(given) and every shared in group.names {
+        is_fully_logged(shared, files, given.bindings)
+          and is_bound_apart(shared, group.files, requests, given.bindings)
       }
     }
   }
 
   // Tags are only trusted to keep a group's files apart if no line of the log says otherwise.
   claim every group in result {
-    if group.risk() is :bound_apart and bindings is some(log) {
-      every shared in group.names { keeps_to_tags(shared, group.files, log) }
+    if group.risk() is :bound_apart and log is some(given) {
+      every shared in group.names { keeps_to_tags(shared, group.files, given.bindings) }
     }
   }
 
   // No group is accepted while a lookup is missing from the log.
   claim every group in result {
-    if group.verdict is :accepted and bindings is some(log) {
-      every shared in group.names { is_fully_logged(shared, files, log) }
+    if group.verdict is :accepted and log is some(given) {
+      every shared in group.names { is_fully_logged(shared, files, given.bindings) }
     }
   }
 
   // Nor while a binding landed outside it, or at a path that leads to no file that was read.
   claim every group in result {
-    if group.verdict is :accepted and bindings is some(log) {
-      every shared in group.names { stays_in_group(shared, group.files, log) }
+    if group.verdict is :accepted and log is some(given) {
+      every shared in group.names { stays_in_group(shared, group.files, given.bindings) }
     }
   }
 
   // No group with a line of bindings is cleared without LD_BIND_NOW, and none is held back with it.
-  claim every group in result { heeds_lazy_binding(group, binds_now) }
+  claim every group in result { heeds_lazy_binding(group, log?.binds_now == true) }
 
   // A group is only accepted if one list names every one of its files.
   claim every group in result {
@@ -114,7 +114,7 @@ pub fn find(
   }
 
   // The lists lose no group, and only one that's accepted has another rank than without them.
-  claim any Ranker.new(_, _, _, _) returned ranker {
+  claim any Ranker.new(_, _, _) returned ranker {
     any gather(_, _) returned gathered {
       result.size == gathered.size and every home, shared in gathered {
         if ranker.rank(home.kinship(), shared, lists: []) returns unlisted {
@@ -126,8 +126,8 @@ pub fn find(
 
   names = collisions.shared_names(files)
   family_of = families.label(files, names)
-  tracer = if bindings is some(logged) { some(Tracer(files, requests, logged)) } else { none }
-  ranker = Ranker(files, family_of, tracer, binds_now)
+  tracer = if log is some(given) { some(Tracer(files, requests, given)) } else { none }
+  ranker = Ranker(files, family_of, tracer)
   by_home = gather(names, family_of)
   var groups = by_home.map((home, shared) => ranker.rank(home.kinship(), shared, lists))
   prove every home, shared in by_home {

@@ -1,8 +1,8 @@
 import ./accept_list
-import ./binding_log { Binding }
+import ./binding_log { Binding, Bindings }
 import ./ranking { Risk }
 import ./sample_files { exporting }
-import ./sample_rivals { Rivals, bound, driver, first, loose, second }
+import ./sample_rivals { Rivals, bound, driver, first, log_of, loose, second }
 
 fn summary(files: [LoadedFile]) -> List<Text> {
   find(files).map(group => {
@@ -139,7 +139,7 @@ test "a log moves groups to the new ranks, and only those that were likely" {
     files += [exporting(one, word, lookups: name), exporting(other, word)]
   }
 
-  expect find(files, [], bindings, binds_now: true)
+  expect find(files, [], BindingLog { bindings, binds_now: true })
       .map(group => "{group.risk().name} {group.files} {group.calls.size}")
     == [
       "crossed [8, 9] 1",
@@ -150,11 +150,9 @@ test "a log moves groups to the new ranks, and only those that were likely" {
     ]
 }
 
-// `logged` has one binding for each name, and the process has LD_BIND_NOW.
-fn groups_after(rivals: Rivals, logged: [(Text, Binding)], lists: [Str] = []) -> List<Group> {
-  bindings: Bindings = Map.of(logged, ((name, binding)) => (name, List.filled(1, binding)))
+fn groups_after(rivals: Rivals, logged: [(Str, Binding)], lists: [Str] = []) -> List<Group> {
   parsed = lists.map(list => accept_list.parse(list))
-  find(rivals.files(), rivals.requests(), bindings, parsed, binds_now: true)
+  find(rivals.files(), rivals.requests(), log_of(logged), parsed)
 }
 
 test "a guess neither shows a clash nor clears one" {
@@ -235,7 +233,7 @@ test "a group isn't accepted while a binding is crossed, outside it, missing fro
 }
 
 test "a group is accepted if a binding landed in it, though its asker has no own copy" {
-  logged: List<(Text, Binding)> = [("f", bound(loose, first))]
+  logged: List<(Str, Binding)> = [("f", bound(loose, first))]
   groups = groups_after(Rivals { lookups: "" }, logged, ["z.so.1,z.so.2"])
   expect groups.map(group => (group.risk(), group.verdict is :accepted)) == [(:low, true)]
 }

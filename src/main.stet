@@ -55,11 +55,10 @@ fn main() -> u8 {
   // Unless there's an error, the report and the exit code both come from all of the snapshot's
   // groups.
   claim result == 2 or any process.take_snapshot(_, _) returned taken {
-    any clashes.find(files, requests, bindings, _, binds_now) returned found {
+    any clashes.find(files, requests, log, _) returned found {
       identical(files, taken.files)
         and identical(requests, taken.requests)
-        and identical(bindings, taken.bindings)
-        and binds_now == taken.binds_now
+        and identical(log, taken.log)
         and result == exit_code(taken, found)
         and any report.render(shown, listed, _) returned text {
           identical(shown, taken)
@@ -75,8 +74,8 @@ fn main() -> u8 {
   }
 
   snapshot = {
-    log = options.bindings.map(file => binding_log.open(file.path()))
-    process.take_snapshot(options.pid, log)
+    log_file = options.bindings.map(file => binding_log.open(file.path()))
+    process.take_snapshot(options.pid, log_file)
   } catch e {
     return match e {
       binding_log.Problem(problem) => report_error(problem.message())
@@ -85,8 +84,7 @@ fn main() -> u8 {
     }
   }
 
-  groups =
-    clashes.find(snapshot.files, snapshot.requests, snapshot.bindings, lists, snapshot.binds_now)
+  groups = clashes.find(snapshot.files, snapshot.requests, snapshot.log, lists)
   io.write_stdout(report.render(snapshot, groups, shows_all: options.all)) catch e {
     // A reader such as `head` may leave early, and that doesn't change the verdict.
     if e.reason is not :closed { return report_error("the report is incomplete: {e}") }

@@ -5,7 +5,7 @@ import file_details
 import io
 import system { FileTime }
 import unix { FileInfo, Process }
-import ./binding_log { BindingLog, Bindings }
+import ./binding_log { BindingLog, Bindings, LogFile }
 import ./elf
 import ./elf_image { Damage, NotElf }
 import ./evidence { Mount, OnDisk, Start }
@@ -29,17 +29,17 @@ pub table Problem | message: Str {
 type Target { thread: Int, start: Start, mounts: Map<Int, Mount> }
 
 // `id` is that of the process, or of any of its threads.
-pub fn take_snapshot(id: Pid, take log: BindingLog? = none) -> Snapshot {
+pub fn take_snapshot(id: Pid, take log_file: LogFile? = none) -> Snapshot {
   claim never uses elf.read_library except [Target.judge_and_read]
 
-  read_process(id, log) catch io.Error(e) {
+  read_process(id, log_file) catch io.Error(e) {
     if e.reason is :missing { fail Problem.no_such_process }
     if e.reason is :denied { fail Problem.denied }
     fail e
   }
 }
 
-fn read_process(id: Pid, take log: BindingLog?) -> Snapshot {
+fn read_process(id: Pid, take log_file: LogFile?) -> Snapshot {
   // The files are checked against a map that was read after all of them had been.
   claim if succeeds {
     after Target.examine(_, _) returned _ { read_map called }
@@ -75,24 +75,25 @@ fn read_process(id: Pid, take log: BindingLog?) -> Snapshot {
     folder => target.list_folder(folder),
   )
 
-  var bindings: Bindings? = none
-  if take log is some(given) {
+  var log: BindingLog? = none
+  if take log_file is some(given) {
     bindings = target.read_bindings(given, pid, files, program, is_through_loader)
+    log = BindingLog { bindings, binds_now: environment.binds_now }
   }
 
-  Snapshot { pid, files, program, requests: resolved, bindings, binds_now: environment.binds_now }
+  Snapshot { pid, files, program, requests: resolved, log }
 }
 
 fn Target.read_bindings(
   self,
-  take log: BindingLog,
+  take log_file: LogFile,
   pid: Pid,
   files: [LoadedFile],
   program: Size?,
   is_through_loader: Bool,
 ) -> Bindings {
   program_name = launch.program_name(io.read("/proc/{@thread}/cmdline"), is_through_loader)
-  bindings = log.read(pid, path => {
+  bindings = log_file.read(pid, path => {
     index = try if program_name == path { program } else { @file_at(@without_self(path), files) }
     if files.get(index)?.was_read() == true { index } else { none }
   })

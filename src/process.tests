@@ -245,7 +245,7 @@ test "a program that the loader was given by a link looks beside the link" {
 
 fn bindings_in(log: Str, id: Pid = 42) -> Bindings {
   write("/logs/run", log)
-  take_snapshot(id, binding_log.open("/logs/run")).bindings else panic("a log was given")
+  take_snapshot(id, binding_log.open("/logs/run")).log?.bindings else panic("a log was given")
 }
 
 test "only the process's own whole lines count, even given a thread's id" {

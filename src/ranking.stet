@@ -95,9 +95,9 @@ pub spec fn heeds_lazy_binding(group: Group, binds_now: Bool) -> Bool {
 
 // The group's calls are true to the log, unless its names alone made it harmless.
 pub spec fn is_traced(group: Group, tracer: Tracer?) -> Bool {
-  log = tracer else return group.calls.is_empty()
+  given = tracer else return group.calls.is_empty()
   group.verdict is :ranked(:low | :kept_apart)
-    or log.bears_out(group.calls, group.names, group.files)
+    or given.bears_out(group.calls, group.names, group.files)
 }
 
 // What's known of the process, for ranking any of its groups.
@@ -105,21 +105,15 @@ pub type Ranker {
   pub readonly files: [LoadedFile],
   family_of: [Size],
   pub readonly tracer: Tracer?,
-  pub readonly binds_now: Bool,
 }
 
-pub fn Ranker.new(
-  files: [LoadedFile],
-  family_of: [Size],
-  take tracer: Tracer?,
-  binds_now: Bool,
-) -> Ranker {
-  Ranker { files, family_of, tracer, binds_now }
+pub fn Ranker.new(files: [LoadedFile], family_of: [Size], take tracer: Tracer?) -> Ranker {
+  Ranker { files, family_of, tracer }
 }
 
 pub fn Ranker.rank(self, kinship: Kinship, names: [SharedName], lists: [AcceptList]) -> Group {
   claim result.names == names and is_traced(result, @tracer)
-  claim heeds_lazy_binding(result, @binds_now)
+  claim heeds_lazy_binding(result, @tracer?.log.binds_now == true)
   claim if result.verdict is :accepted {
     any list in lists { list.names_each(result.files, @files) }
   }
@@ -175,7 +169,7 @@ fn Ranker.verdict_on_likely(
   }
 
   // Without LD_BIND_NOW, a call that seems to be in the log may still be bound elsewhere.
-  if calls.is_empty() or @binds_now { cleared } else { :held_back(by_names) }
+  if calls.is_empty() or @tracer?.log.binds_now == true { cleared } else { :held_back(by_names) }
 }
 
 // A list mustn't hide what the log says against a group. Unlike BOUND APART, it does allow for an

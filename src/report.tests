@@ -1,7 +1,8 @@
-import ./binding_log { Binding, Bindings }
+import ./binding_log { Binding }
 import ./clashes
 import ./requests { Request }
 import ./sample_files { exporting }
+import ./sample_rivals { bound, log_of }
 
 test "a file that may have been rewritten is listed, even if it's in no group" {
   files = [exporting("/app", "f"), LoadedFile { ..exporting("/tmp/new.so", "g"), is_unsure: true }]
@@ -53,9 +54,9 @@ test "a guess is marked among a copy's other askers too" {
 
 test "files that are bound apart keep their chains, even if they aren't rivals" {
   files = [exporting("/app", "f", "f"), exporting("/other.so", "f")]
-  bindings: Bindings = Map.of_pairs([("f", [Binding { asker: :file(0), target: :file(0) }])])
-  snapshot = Snapshot { pid: 42, files, program: 0, requests: [], bindings }
-  text = render(snapshot, clashes.find(files, [], bindings, binds_now: true), shows_all: false)
+  log = log_of([("f", bound(0, 0))])
+  snapshot = Snapshot { pid: 42, files, program: 0, requests: [], log }
+  text = render(snapshot, clashes.find(files, [], log), shows_all: false)
   expect text.contains("1. BOUND APART: files with") and text.contains("\n      the program\n")
 }
 
@@ -68,9 +69,9 @@ test "a line is a guess if any of its names' own copies is" {
   ]
 
   requests = [Request { asker: 3, answer: 1, name: "z.so.2", manner: :needed, is_guess: true }]
-  lost: List<Binding> = [Binding { asker: :file(3), target: :unread("lost.so") }]
-  bindings: Bindings = Map.of_pairs([("f", lost), ("g", lost)])
-  snapshot = Snapshot { pid: 42, files, program: none, requests, bindings }
-  expect render(snapshot, clashes.find(files, requests, bindings), shows_all: false)
+  lost = Binding { asker: :file(3), target: :unread("lost.so") }
+  log = log_of([("f", lost), ("g", lost)], binds_now: false)
+  snapshot = Snapshot { pid: 42, files, program: none, requests, log }
+  expect render(snapshot, clashes.find(files, requests, log), shows_all: false)
     .ends_with("Bindings:\n      /driver.so => lost.so (2): f, g (a guess)\n")
 }

@@ -1,5 +1,5 @@
 // Two copies of a library, a driver that needs the second, and a file that needs neither.
-import ./binding_log { Binding }
+import ./binding_log { Binding, BindingLog, Bindings }
 import ./requests { Request }
 import ./sample_files { exporting }
 import ./snapshot { LoadedFile }
@@ -32,4 +32,11 @@ pub fn Rivals.requests(self) -> List<Request> {
 
 pub fn bound(asker: Size, target: Size, tag: Text? = none) -> Binding {
   Binding { asker: :file(asker), target: :file(target), tag }
+}
+
+// Takes each binding with its name.
+pub fn log_of(lines: [(Str, Binding)], binds_now: Bool = true) -> BindingLog {
+  var bindings = Bindings()
+  for (name, binding) in lines { bindings.get_or_insert(name, []).push(binding) }
+  BindingLog { bindings, binds_now }
 }

@@ -1,6 +1,6 @@
 // What was learned about a process. All of the analysis works on this, and touches no file.
 import system { FsError }
-import ./binding_log { Bindings }
+import ./binding_log { BindingLog }
 import ./elf { Export, Library }
 import ./elf_image { Damage }
 import ./evidence { Doubt }
@@ -13,8 +13,7 @@ pub data Snapshot {
   files: List<LoadedFile>,
   program: Size?,
   requests: List<Request>,
-  bindings: Bindings? = none,  // none unless a log was given
-  binds_now: Bool = false,     // The process has LD_BIND_NOW, so no call is still to be bound.
+  log: BindingLog? = none,
 }
 
 pub fn Snapshot.is_complete(self) -> Bool { @files.all(file => file.was_read()) }

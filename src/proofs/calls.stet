@@ -57,15 +57,15 @@ spec fn Tracer.has_all_lookups(
 }
 
 spec fn Tracer.shows_crossed(self, shared: SharedName, members: [Size]) -> Bool {
-  is_crossed(shared, members, @needs.requests, @bindings)
+  is_crossed(shared, members, @needs.requests, @log.bindings)
 }
 
 spec fn Tracer.shows_clear(self, shared: SharedName, members: [Size]) -> Bool {
-  is_bound_apart(shared, members, @needs.requests, @bindings) and @shows_all_lookups(shared)
+  is_bound_apart(shared, members, @needs.requests, @log.bindings) and @shows_all_lookups(shared)
 }
 
 spec fn Tracer.shows_all_lookups(self, shared: SharedName) -> Bool {
-  not shared.has_lookups_of(@files) or is_fully_logged(shared, @files, @bindings)
+  not shared.has_lookups_of(@files) or is_fully_logged(shared, @files, @log.bindings)
 }
 
 // What the ranks conclude from these calls is true of the log.
@@ -77,5 +77,5 @@ pub spec fn Tracer.bears_out(self, calls: [Call], names: [SharedName], members: 
     and (calls.any(call => call.outcome is :not_logged)
       or every shared in names { @shows_all_lookups(shared) })
     and (calls.any(call => call.outcome is :outside(_))
-      or every shared in names { stays_in_group(shared, members, @bindings) })
+      or every shared in names { stays_in_group(shared, members, @log.bindings) })
 }
