@@ -28,10 +28,13 @@ pub fn OnDisk.is_same_version(self, later: OnDisk) -> Bool {
 pub data Start { earliest: FileTime, latest: FileTime, is_known: Bool = true }
   where earliest <= latest
 
+const changed_message = "it has changed on disk since the process started"
+
 pub table Doubt | message: Str {
   replaced      | "another file has taken its place on disk"
   overwritten   | "it has been overwritten since it was loaded"
-  modified      | "it has changed on disk since the process started"
+  modified      | changed_message
+  lost_header   | changed_message
 }
 
 // Returns none if the file's symbols may be used as evidence.
@@ -55,13 +58,15 @@ pub fn doubt(mapped: MappedFile, disk: OnDisk, start: Start) -> Doubt? {
   }
 
   // Nor is one that may have been truncated under the process.
-  claim if result is none and disk.changed >= start.earliest { mapped.has_written_pages }
+  claim if result is none and disk.changed >= start.earliest { mapped.signs.has_written_pages }
 
   // The mapped file is always trusted if nobody has touched it.
   claim if disk.id == mapped.id and disk.changed < start.earliest { result is none }
 
   // So is one that was unpacked and then loaded.
-  claim if disk.id == mapped.id and mapped.has_written_pages and disk.mount?.is_overlay != true {
+  claim if disk.id == mapped.id
+      and mapped.signs.has_written_pages
+      and disk.mount?.is_overlay != true {
     if disk.created is some(created) and start.latest < created and disk.changed <= disk.accessed {
       result is none
     }
@@ -71,7 +76,7 @@ pub fn doubt(mapped: MappedFile, disk: OnDisk, start: Start) -> Doubt? {
 
   // `cp` keeps the inode but truncates it, and the kernel then discards even the pages that the
   // loader relocated.
-  if disk.changed >= start.earliest and not mapped.has_written_pages { return :overwritten }
+  if disk.changed >= start.earliest and not mapped.signs.has_written_pages { return :overwritten }
   if may_differ_from_loaded(disk, start) { :modified } else { none }
 }
 
@@ -108,6 +113,12 @@ pub fn is_unsure(disk: OnDisk, start: Start) -> Bool {
 
   if disk.changed < start.earliest { return false }
   disk.changed > start.latest or not start.is_known or disk.accessed < disk.changed
+}
+
+// Takes a file that `doubt` trusts, but that isn't ELF. Returns none if it's surely just data. One
+// that may have been rewritten could be a library whose header has been written over.
+pub fn doubt_of_data(disk: OnDisk, start: Start) -> Doubt? {
+  if is_unsure(disk, start) { :lost_header } else { none }
 }
 
 fn OnDisk.is_overlay(self) -> Bool { @mount is some(mount) and mount.is_overlay }

@@ -1,3 +1,5 @@
+import ./loading { Signs }
+
 const before = FileTime.from_seconds(10)
 const around = FileTime.from_seconds(50)
 const after = FileTime.from_seconds(90)
@@ -9,10 +11,10 @@ const mapped = MappedFile {
   id,
   name: "/libz.so",
   other_names: [],
-  has_code: true,
-  has_written_pages: true,
-  has_segments: true,
+  signs: Signs { has_code: true, has_written_pages: true, has_segments: true },
 }
+
+const truncated = MappedFile { ..mapped, signs: Signs { has_code: true, has_segments: true } }
 
 const untouched = OnDisk {
   id,
@@ -64,14 +66,14 @@ test "where the start isn't known, a change before the fork is unsure even if it
   unknown = Start { ..start, earliest: FileTime.from_seconds(20), is_known: false }
   disk = OnDisk { ..untouched, changed: each(unknown.earliest, unknown.latest), accessed: after }
   expect doubt(mapped, disk, unknown) is none and is_unsure(disk, unknown)
-  expect doubt(MappedFile { ..mapped, has_written_pages: false }, disk, unknown) == :overwritten
+  expect doubt(truncated, disk, unknown) == :overwritten
   expect doubt(mapped, OnDisk { ..disk, changed: after }, unknown) == :modified
   expect doubt(mapped, untouched, unknown) is none and not is_unsure(untouched, unknown)
 }
 
 test "a copy over the file is noticed, even if it keeps the old date" {
   disk = OnDisk { ..untouched, changed: each(around, after) }
-  expect doubt(MappedFile { ..mapped, has_written_pages: false }, disk, start) == :overwritten
+  expect doubt(truncated, disk, start) == :overwritten
 }
 
 test "a file that's newer than the process is trusted until it's changed, except on an overlay" {
@@ -86,6 +88,11 @@ test "a file that's newer than the process is trusted until it's changed, except
   expect judge(unpacked) is none and is_unsure(unpacked, start)
   expect judge(OnDisk { ..unpacked, changed: FileTime.from_seconds(91) }) == :modified
   expect judge(OnDisk { ..unpacked, mount: overlay }) == :modified
+}
+
+test "a file that isn't ELF only passes for data if it can't have been rewritten" {
+  expect doubt_of_data(untouched, start) is none
+  expect doubt_of_data(OnDisk { ..untouched, changed: after }, start) == :lost_header
 }
 
 test "mounts are found by their ids" {

@@ -1,7 +1,8 @@
-// Reads /proc/PID/smaps, and works out which files the process has loaded.
+// Reads /proc/PID/smaps, and works out which files the process may have loaded.
 must only panic explicitly
 
 import system
+import ./loading { Signs }
 
 // Identifies a file whatever it's called. The device is encoded as `stat` gives it.
 pub data FileId { device: Int, inode: Int }
@@ -16,14 +17,7 @@ pub data Mapping {
 }
 
 // A file, with all of its mappings taken together.
-pub data MappedFile {
-  id: FileId,
-  name: Text,
-  other_names: List<Text>,
-  has_code: Bool,
-  has_written_pages: Bool,
-  has_segments: Bool,  // One part was mapped to be written and another wasn't, as a library's are.
-}
+pub data MappedFile { id: FileId, name: Text, other_names: List<Text>, signs: Signs }
 
 pub data MalformedMap { line_number: Int }
 
@@ -119,34 +113,32 @@ pub fn loaded_files(mappings: [Mapping]) -> List<MappedFile> {
   read_only = Set.of(mappings.filter(each => not each.was_writable).map(each => each.id))
   var files = List<MappedFile>()
   for mapping in mappings {
-    is_segment = mapping.was_writable and read_only.has(mapping.id)
-    shows_loading = mapping.is_executable or mapping.has_written_pages or is_segment
-    if shows_loading and not files.any(file => file.id == mapping.id) {
-      files.push(whole_file(mapping, mappings, read_only.has(mapping.id)))
+    if signs_of(mapping, read_only).has_any() and not files.any(file => file.id == mapping.id) {
+      files.push(whole_file(mapping, mappings, read_only))
     }
   }
 
   files
 }
 
-fn whole_file(first: Mapping, mappings: [Mapping], has_read_only_part: Bool) -> MappedFile {
-  var other_names = List<Text>(), has_code = false, has_written_pages = false, has_segments = false
+// `read_only` has the files of which some mapping was never writable.
+fn signs_of(mapping: Mapping, read_only: Set<FileId>) -> Signs {
+  Signs {
+    has_code: mapping.is_executable,
+    has_written_pages: mapping.has_written_pages,
+    has_segments: mapping.was_writable and read_only.has(mapping.id),
+  }
+}
+
+fn whole_file(first: Mapping, mappings: [Mapping], read_only: Set<FileId>) -> MappedFile {
+  var other_names = List<Text>(), signs = Signs {}
   for mapping in mappings {
     if mapping.id != first.id { continue }
     if mapping.name != first.name { other_names.push_unique(mapping.name) }
-    if mapping.is_executable { has_code = true }
-    if mapping.has_written_pages { has_written_pages = true }
-    if mapping.was_writable and has_read_only_part { has_segments = true }
+    signs = signs.union(signs_of(mapping, read_only))
   }
 
-  MappedFile {
-    id: first.id,
-    name: first.name,
-    other_names,
-    has_code,
-    has_written_pages,
-    has_segments,
-  }
+  MappedFile { id: first.id, name: first.name, other_names, signs }
 }
 
 // Returns every path that the file's names could stand for. The kernel writes a line break as \012

@@ -21,17 +21,13 @@ test "a file is known by its device and inode, and only loaded files count" {
       id: FileId { device: 0xfe00, inode: 7 },
       name: "/opt/my app/libz.so.1",
       other_names: ["/opt/link.so (deleted)"],
-      has_code: true,
-      has_written_pages: true,
-      has_segments: true,
+      signs: Signs { has_code: true, has_written_pages: true, has_segments: true },
     },
     MappedFile {
       id: FileId { device: 0x1103a2, inode: 7 },
       name: "/mnt/libz.so.1",
       other_names: [],
-      has_code: true,
-      has_written_pages: false,
-      has_segments: false,
+      signs: Signs { has_code: true },
     },
   ]
 }
@@ -43,7 +39,7 @@ test "a library with data but no code counts" {
 test "a library with no code still counts once it has lost its written pages" {
   header = "1-2 r--p 0 08:01 5 /libdata.so\nVmFlags: rd mr mw me \n"
   relocated = "2-3 r--p 1000 08:01 5 /libdata.so\nAnonymous: 0 kB\nVmFlags: rd mr mw me ac \n"
-  expect loaded_files(parse(header + relocated)).map(file => file.has_segments) == [true]
+  expect loaded_files(parse(header + relocated)).map(file => file.signs.has_segments) == [true]
   expect loaded_files(parse(each(header, relocated).repeat(2))).is_empty()
   expect loaded_files(parse(header + relocated.replace(" 5 ", " 6 "))).is_empty()
 }

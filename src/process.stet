@@ -10,6 +10,7 @@ import ./elf
 import ./elf_image { Damage, NotElf }
 import ./evidence { Mount, OnDisk, Start }
 import ./launch { LoaderArguments }
+import ./loading
 import ./memory_map { FileId, MappedFile }
 import ./proc_stat { Addresses, Birth }
 import ./requests
@@ -144,14 +145,15 @@ fn is_intact(earlier: MappedFile, later: [MappedFile]) -> Bool {
     any file in later { file.id == earlier.id }
   }
 
-  claim if result and earlier.has_written_pages {
-    any file in later { file.id == earlier.id and file.has_written_pages }
+  claim if result and earlier.signs.has_written_pages {
+    any file in later { file.id == earlier.id and file.signs.has_written_pages }
   }
 
   claim if later.has(earlier) { result }
 
   later.any(
-    file => file.id == earlier.id and (file.has_written_pages or not earlier.has_written_pages)
+    file => file.id == earlier.id
+      and (file.signs.has_written_pages or not earlier.signs.has_written_pages)
   )
 }
 
@@ -269,7 +271,7 @@ fn Target.read_loader_settings(self, path: Str) -> List<u8> {
 
 data Reading { id: FileId, contents: Contents, is_unsure: Bool = false }
 
-// Returns none for a file that turns out to be no program or library, such as a font or a device.
+// Returns none for a file that turns out not to be loaded, such as a font or a device.
 fn Target.examine(self, mapped: MappedFile) -> LoadedFile? {
   // Its symbols come from a file that was judged to be this one.
   claim if result is some(file) and file.contents is :library(_) {
@@ -279,11 +281,7 @@ fn Target.examine(self, mapped: MappedFile) -> LoadedFile? {
   }
 
   Reading { id, contents, is_unsure } = @find_and_read(mapped) catch NotElf {} { return none }
-
-  // A library that's only mapped to be read, as by a debugger, has neither code nor relocated
-  // pages. But one with no code loses those when it's overwritten.
-  is_in_use = mapped.has_code or mapped.has_written_pages
-  if not is_in_use and contents is not :left_out(:deleted | :doubted(_)) { return none }
+  if not loading.counts_as_loaded(mapped.signs, contents) { return none }
 
   LoadedFile { id, path: mapped.name, other_paths: mapped.other_names, contents, is_unsure }
 }
@@ -360,14 +358,16 @@ fn Target.judge_and_read(self, file: io.File, mapped: MappedFile) -> Reading {
     return Reading { id: disk.id, contents: :left_out(:changed_meanwhile) }
   }
 
-  is_unsure = evidence.is_unsure(disk, @start)
   contents = parsed else {
-    // A library whose header has been written over mustn't pass for data.
-    if not (is_unsure and (mapped.has_code or mapped.has_segments)) { fail NotElf {} }
-    Contents.left_out(:doubted(:modified))
+    doubt = evidence.doubt_of_data(disk, @start) else fail NotElf {}
+    Contents.left_out(:doubted(doubt))
   }
 
-  Reading { id: disk.id, is_unsure: is_unsure and contents is :library(_), contents }
+  Reading {
+    id: disk.id,
+    is_unsure: contents is :library(_) and evidence.is_unsure(disk, @start),
+    contents,
+  }
 }
 
 // Returns none for a file that's no program or library.
