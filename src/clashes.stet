@@ -130,6 +130,14 @@ pub fn find(
   ranker = Ranker(files, family_of, tracer)
   by_home = gather(names, family_of)
   var groups = by_home.map((home, shared) => ranker.rank(home.kinship(), shared, lists))
+
+  // Ranking keeps the names that were gathered. Saying so before the sort keeps the proof quick.
+  prove every group in groups { are_parts_of(group.names, names) }
+  prove every name in names {
+    any group in groups { has_all_of(group.names, name) }
+  }
+
+  // Each group differs from its unlisted self only by being accepted.
   prove every home, shared in by_home {
     if ranker.rank(home.kinship(), shared, lists: []) returns unlisted {
       any group in groups { is_kept(unlisted, group) }
@@ -153,6 +161,7 @@ pub fn find(
 
   prove every group in groups { are_parts_of(group.names, names) }
   prove every group in groups { is_traced(group, ranker.tracer) }
+  prove every group in groups { not group.names.is_empty() }
   proof lookups_are_judged_rightly(groups, files)
   groups
 }

@@ -1,4 +1,6 @@
 // Ranks a group of files, by its names, then by the loader's log, and then by the user's lists.
+part proofs/ranking
+
 import ./accept_list { AcceptList }
 import ./calls { Call, Tracer }
 import ./collisions { SharedName, files_of }
@@ -69,35 +71,10 @@ pub type Group {
     }
   }
 
-pub fn Group.risk(self) -> Risk { @verdict.risk() }
+pub fn Group.risk(self) -> Risk {
+  claim result == @verdict.risk()
 
-// It's the same group with the same rank, unless it was HIGH or MEDIUM and has been accepted.
-pub spec fn is_kept(before: Group, after: Group) -> Bool {
-  after.kinship == before.kinship
-    and after.files == before.files
-    and after.names == before.names
-    and after.calls == before.calls
-    and if after.verdict is :accepted {
-      before.risk() is :high | :medium
-    } else {
-      after.risk() == before.risk()
-    }
-}
-
-// A line of the log may be from `dlsym` or another load, while the call is still to be bound.
-pub spec fn heeds_lazy_binding(group: Group, binds_now: Bool) -> Bool {
-  if binds_now {
-    group.verdict is not :held_back(_)
-  } else {
-    group.calls.is_empty() or group.risk().is_likely
-  }
-}
-
-// The group's calls are true to the log, unless its names alone made it harmless.
-pub spec fn is_traced(group: Group, tracer: Tracer?) -> Bool {
-  given = tracer else return group.calls.is_empty()
-  group.verdict is :ranked(:low | :kept_apart)
-    or given.bears_out(group.calls, group.names, group.files)
+  @verdict.risk()
 }
 
 // What's known of the process, for ranking any of its groups.
@@ -137,17 +114,6 @@ pub fn Ranker.rank(self, kinship: Kinship, names: [SharedName], lists: [AcceptLi
   is_listed = lists.any(list => list.covers(files, @files))
   verdict = @verdict_on_likely(kinship, by_names, calls, is_listed)
   Group { kinship, files, names, calls, verdict }
-}
-
-pub proof fn lists_only_accept(
-  ranker: Ranker,
-  kinship: Kinship,
-  names: [SharedName],
-  lists: [AcceptList],
-) {
-  claim if ranker.rank(kinship, names, []) returns before {
-    if ranker.rank(kinship, names, lists) returns after { is_kept(before, after) }
-  }
 }
 
 // The log may confirm a likely clash or clear it. Where it does neither, a list may clear it.
