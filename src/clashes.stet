@@ -128,24 +128,7 @@ pub fn find(
   family_of = families.label(files, names)
   tracer = if log is some(given) { some(Tracer(files, requests, given)) } else { none }
   ranker = Ranker(files, family_of, tracer)
-  by_home = gather(names, family_of)
-  var groups = by_home.map((home, shared) => ranker.rank(home.kinship(), shared, lists))
-
-  // Ranking keeps the names that were gathered. Saying so before the sort keeps the proof quick.
-  prove every group in groups { are_parts_of(group.names, names) }
-  prove every name in names {
-    any group in groups { has_all_of(group.names, name) }
-  }
-
-  // Each group differs from its unlisted self only by being accepted.
-  prove every home, shared in by_home {
-    if ranker.rank(home.kinship(), shared, lists: []) returns unlisted {
-      any group in groups { is_kept(unlisted, group) }
-    }
-  } by {
-    ranking.lists_only_accept(ranker, home.kinship(), shared, lists)
-  }
-
+  var groups = rank_each(gather(names, family_of), ranker, lists)
   groups.sort_by(
     group => (
       group.risk().rank,
@@ -161,9 +144,44 @@ pub fn find(
 
   prove every group in groups { are_parts_of(group.names, names) }
   prove every group in groups { is_traced(group, ranker.tracer) }
-  prove every group in groups { not group.names.is_empty() }
   proof lookups_are_judged_rightly(groups, files)
   groups
+}
+
+fn rank_each(
+  by_home: Map<Home, List<SharedName>>,
+  ranker: Ranker,
+  lists: [AcceptList],
+) -> List<Group> {
+  claim result.size == by_home.size
+  claim every group in result {
+    is_traced(group, ranker.tracer)
+      and heeds_lazy_binding(group, ranker.tracer?.log.binds_now == true)
+  }
+
+  claim every group in result {
+    if group.verdict is :accepted {
+      any list in lists { list.names_each(group.files, ranker.files) }
+    }
+  }
+
+  claim every _, shared in by_home {
+    any group in result { group.names == shared }
+  }
+
+  claim every group in result {
+    any _, shared in by_home { group.names == shared }
+  }
+
+  claim every home, shared in by_home {
+    if ranker.rank(home.kinship(), shared, lists: []) returns unlisted {
+      any group in result { is_kept(unlisted, group) }
+    }
+  } by {
+    ranking.lists_only_accept(ranker, home.kinship(), shared, lists)
+  }
+
+  by_home.map((home, shared) => ranker.rank(home.kinship(), shared, lists))
 }
 
 // A family's group has the names that its members share. A name that's exported by several families

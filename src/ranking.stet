@@ -71,11 +71,7 @@ pub type Group {
     }
   }
 
-pub fn Group.risk(self) -> Risk {
-  claim result == @verdict.risk()
-
-  @verdict.risk()
-}
+pub fn Group.risk(self) -> Risk { @verdict.risk() }
 
 // What's known of the process, for ranking any of its groups.
 pub type Ranker {
