@@ -27,17 +27,17 @@
 - A file counts as loaded if it's a little-endian ELF program or library, and has a private mapping
   that's executable or has been written to.
 - A file is mapped in segments if one private mapping of it is or was writable, and another never was.
-  A file that would be UNSURE is left out if it's mapped as code or in segments, and isn't ELF.
-- A file is known by the device and inode in the map. So two btrfs subvolumes' files with the same
-  inode number count as one.
+- A deleted or changed file is listed as left out if it has code or written pages, or is mapped in segments.
+  One that's only mapped for reading is ignored. A file that would be UNSURE, but isn't ELF, is left out
+  if it has code or is mapped in segments.
 - Where `stat` gives another device than the map, the file is only trusted if its mount has the map's
   device (btrfs), or is an overlay.
 - A file that has changed since the process started is always left out if the process has no relocated
   pages of it. A change within a clock tick (10 ms) of the start only leaves a file out in that case.
   Otherwise that file is UNSURE, unless it has been read since.
 - A forked process's parent is taken for the one that forked it if both have their code and stack at the
-  same addresses. One that we may not look at counts as gone. The fork that counts is then that of the
-  oldest forebear that's left.
+  same addresses. One that we may not look at counts as gone. That goes on back through each fork, and
+  the one that counts is that of the oldest forebear that's left.
 - A file that changes or is unloaded while the tool reads it is left out, and isn't read again.
 - A file counts as damaged if its symbols' names add up to over 32 times the size of its symbol and
   string tables.
@@ -52,36 +52,55 @@
   either a tenth of the larger's or 50 names. A rival's rival is in the same group.
 - A name's version is what follows `.so`, and a number after a hyphen before that. Unless the name
   begins with `lib`, that number needs a dot, so UTF-16.so isn't a version of UTF-32.so.
+- A lookup with a tag can be answered by an export with that tag or with none, and one with no tag by any
+  export. A file's lookup of its own tagged export asks for that tag.
 - Within a rank, more looked-up collisions come first, and then more collisions.
 
 ### The program and the chains
 - A file is a program if it has a fixed address, is marked as a position-independent program, or, for
-  older linkers, has DT_DEBUG and no soname.
+  older linkers, has DT_DEBUG and no soname. A library that can be run, such as libc, isn't one.
 - The file that the kernel ran is the loader if it's a library with no interpreter. If it's left out, it's
   taken for the loader unless another loaded file has the name of the program's interpreter.
-- Of the loader's options, only the last `--library-path` is used, even if it's empty. The program's
-  $ORIGIN is the folder that the loader was given, if that path still leads to the program.
+- A start through the loader is reported as an ordinary one. Its last `--library-path`, even if that's
+  empty, takes the place of LD_LIBRARY_PATH. The program's $ORIGIN is the folder that the loader was
+  given, if that path still leads to the program.
 - Startup is replayed in the loader's order, to find the likeliest answer to each name. Any answer is
   a guess if another loaded file has that name as a soname or a file name, or is found by it on any
   loaded file's search path.
 - A chain with no guess is preferred, then one from the program, then the shortest.
 
 ### The log
+- Only whole lines with the process's id count. A log that has none, or can't be read, is an error.
+- Only a group that would be HIGH or MEDIUM gets a Bindings paragraph, and not if it's accepted.
+- A tagged binding of a name that tags keep apart counts if it landed in one of the group's files that its
+  tag rules out. It also counts if an export of the name is weak or unique, and the binding went to a path
+  that leads to no file that was read, unless that's the asker's own path. No other counts.
 - In the log, the program's name is the first word of its command line. After a start through the
   loader it's the loader's `--argv0`, or else the word that named the program. That name means the
   program even if it's also a path to another file.
 - In the log, a path in /proc/self or /dev/fd is the process's own.
+- An asker has no own copy if it wasn't read, needs none of the copies, or needs two in as few steps.
 - An own copy is a guess if every shortest way to it has a step that's a guess. So is a tie, if that's
   true of any file in it. A line is marked if any of its names is, but `not in the log` never is.
 - A preload isn't a need. So a program's call that lands in a preloaded rival of the copy that it needs
   is crossed.
 - Where one needed name may be either of two copies, that's a tie. The line is never crossed, and it's
   marked as a guess.
-- A tagged binding of a name that tags keep apart doesn't count if the log gives one path for both of its
-  files, and that path leads to no file that was read.
 - LD_BIND_NOW is read from the environment that the process was started with, and if it's there twice the
-  last one counts. Linking with `-z now` or opening with RTLD_NOW doesn't take its place.
+  last one counts. It mustn't be empty. Linking with `-z now` or opening with RTLD_NOW doesn't take its
+  place. CROSSED doesn't need it.
 
 ### Accepting
+- Names have to match exactly, and lists aren't joined together. Spare names do no harm, and nor does a list
+  that accepts nothing. A list with an empty name, or without two different names, is an error.
+- An accepted group is ordered and shown like any LOW group, and the summary counts it, as in
+  `found 0 likely clashes (2 accepted).`
 - For `--accept`, the last part of a path is as the report gives it, without ` (deleted)`. A file's
   other paths don't count. Spaces in a list are part of a name, and a name with a comma can't be given.
+
+### The report
+- Without `--all`, a list shows ten names or three other askers. A LOW group has no chains, and nor does a
+  KEPT APART one whose files aren't rivals. Only ten lines of bindings that aren't crossed are shown, apart
+  from `not cleared`.
+- An UNSURE file is marked `(unsure)` in each of its groups.
+- If the report's reader leaves early, the exit code is unchanged. Any other failure to write it is an error.
